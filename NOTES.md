@@ -1,0 +1,16 @@
+# Notes
+
+## Open questions
+- **What does a dump look like?** SPEC.md names no vendor and gives no sample. The program reads one JSON file for each radio, so a vendor's own export has to be converted first.
+- **What does the inventory system import?** SPEC.md doesn't say. The program writes one JSON document of sites, devices, ports and links.
+- **How near is "nearby"?** The guesses are 25 m for a site, 100 m for a cable and 30 km for a radio link. Each is an option.
+- **May a network name alone make a link?** Here it may, if just one hub in range has the name and nothing speaks against it. The link is marked as a guess.
+
+## Rules that must always hold
+1. Every port in the dumps is in the inventory exactly once.
+2. No port belongs to more than one link.
+3. Matching private addresses alone never connect two sites.
+4. A radio that could belong to either of two hubs stays unconnected, with both listed.
+5. Every connection says what its evidence is.
+6. The same dumps give the same inventory, in whatever order they're named.
+7. A dump is never skipped or overwritten. If one can't be used, no inventory is written.
