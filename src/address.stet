@@ -1,0 +1,29 @@
+// A port's IP address, along with the subnet that it's on.
+import addr
+
+pub type Address { pub readonly host: addr.Addr, pub readonly subnet: addr.Net }
+
+pub Address is Shown {
+  fn text(self) -> Text { "{@host}/{@subnet.prefix_length}" }
+}
+
+pub Address is FromText {
+  misfit = "must be an address with its prefix length, such as 10.0.0.2/24"
+
+  fn read(text: Str) -> Address? { parse(text) }
+}
+
+pub fn parse(text: Str) -> Address? {
+  (host, some(_)) = text.cut('/') else return none
+  Address { host: try addr.parse(host), subnet: try addr.parse_net_masked(text) }
+}
+
+test "an address keeps its host and knows its subnet" {
+  address = parse("10.1.2.3/23") else panic("it's valid")
+  expect "{address} on {address.subnet}" == "10.1.2.3/23 on 10.1.2.0/23"
+  expect parse("FD00:0::1/64").map(found => "{found}") == "fd00::1/64"
+}
+
+test "an address needs a prefix length that fits it" {
+  expect parse(each("10.1.2.3", "10.1.2.3/", "10.1.2.3/33", "10.1.2/24", "/24")) is none
+}

@@ -1,0 +1,38 @@
+// The settings dump of one device, as it's written in JSON.
+import json { Json }
+import ./address { Address }
+import ./mac { Mac }
+
+pub type Name = Text where not it.is_blank(), "can't be blank"
+pub type Latitude = F64 where -90.0 <= it <= 90.0, "must be from -90 to 90"
+pub type Longitude = F64 where -180.0 <= it <= 180.0, "must be from -180 to 180"
+
+// An `ap` is an access point, which a `station` joins. `other` is for what's never the end of a
+// link, such as a bridge or a VLAN.
+pub type Kind = ethernet | ap | station | other
+
+pub data Neighbor { mac: Mac, ssid: Text? = none }
+
+// Without its MAC address, nobody could tell whether a port was heard.
+pub data Port {
+  name: Name,
+  kind: Kind,
+  mac: Mac? = none,
+  ssid: Text? = none,
+  addresses: List<Address> = [],
+  neighbors: List<Neighbor> = [],
+} where kind is :other or mac is not none, "needs a mac, unless its type is other"
+
+pub data Dump {
+  name: Name,
+  model: Text? = none,
+  latitude: Latitude? = none,
+  longitude: Longitude? = none,
+  ports: List<Port>,
+} where (latitude is none) == (longitude is none), "needs both latitude and longitude, or neither"
+
+pub Port is Json { kind as "type" }
+pub Dump is Json
+
+// An unknown field is refused, since a misspelled "neighbors" would silently change the links.
+pub fn parse(source: [u8]) -> Dump { json.decode_strict<Dump>(source) }

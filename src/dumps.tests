@@ -1,0 +1,46 @@
+import tasks
+
+const full_dump = """
+  \{"name": "hill", "model": "Rocket M5", "latitude": 46.5, "longitude": -7, "ports": [
+    \{"name": "wlan0", "type": "ap", "mac": "02-00-00-00-00-0A", "ssid": "village",
+     "addresses": ["10.0.0.2/24"], "neighbors": [\{"mac": "02:00:00:00:00:0b", "ssid": "x"}]},
+    \{"name": "br0", "type": "other"}]}
+  """
+
+// What the reader says of the full dump after one change to it.
+fn complaint(before: Str, after: Str) -> Text {
+  _ = parse(full_dump.replace(before, after)) catch e { return "{e}" }
+  "accepted"
+}
+
+test "a dump is read whole" {
+  dump = parse(full_dump)
+  expect dump.name == "hill" and dump.model == "Rocket M5"
+  expect dump.latitude == 46.5 and dump.longitude == -7.0
+  expect dump.ports.map(port => port.kind) == [:ap, :other]
+
+  radio = dump.ports[0]
+  expect radio.mac == mac.parse("02:00:00:00:00:0a") and radio.ssid == "village"
+  expect "{radio.addresses[0]} {radio.neighbors[0].mac}" == "10.0.0.2/24 02:00:00:00:00:0b"
+}
+
+test "a mistake is refused with its place" {
+  expect complaint("46.5", "91") == `"latitude": must be from -90 to 90`
+  expect complaint("-7", "-181") == `"longitude": must be from -180 to 180`
+  expect complaint(`"latitude": 46.5,`, "") == "needs both latitude and longitude, or neither"
+  expect complaint(`"hill"`, `" "`) == `"name": can't be blank`
+  expect complaint(`"other"`, `"ap"`) == `"ports[1]": needs a mac, unless its type is other`
+  expect complaint("-0A", "").starts_with(`"ports[0].mac": must be a MAC address`)
+  expect complaint("/24", "").starts_with(`"ports[0].addresses[0]": must be an address`)
+  expect complaint("neighbors", "neighbours").ends_with("Did you mean neighbors?")
+}
+
+test "damaged input doesn't hang or crash the reader" (position: u16, new_byte: u8?) {
+  var source = copy full_dump.bytes
+  index = Int(position) % source.size
+  if new_byte is some(byte) { source[index] = byte } else { source.truncate(index) }
+  _ = tasks.isolated(
+    limits: tasks.Limits { cpu: :total(1s), memory: 1 << 28 },
+    () => parse(source).ports.size catch _ { 0 },
+  )
+}

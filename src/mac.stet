@@ -1,0 +1,31 @@
+// The hardware address by which one radio's dump names a port of another.
+
+pub type Mac { bits: u64 }
+
+pub Mac is Equal
+
+pub Mac is Shown {
+  fn text(self) -> Text { @bits.be_bytes()[2..].map(byte => byte.hex(2)).join(":") }
+}
+
+pub Mac is FromText {
+  misfit = "must be a MAC address, such as 02:00:5e:10:00:01"
+
+  fn read(text: Str) -> Mac? { parse(text) }
+}
+
+// Vendors spell the same address as aa:bb:cc:dd:ee:ff, AA-BB-CC-DD-EE-FF or aabb.ccdd.eeff.
+pub fn parse(text: Str) -> Mac? {
+  digits = text.replace(":", "").replace("-", "").replace(".", "")
+  if digits.size != 12 { return none }
+  Mac { bits: try u64.of(try digits.parse_digits(16)) }
+}
+
+test "every vendor's spelling is the same address" {
+  spelling = each("02:0a:5e:10:00:ff", "02-0A-5E-10-00-FF", "020a.5e10.00ff", "020A5E1000FF")
+  expect parse(spelling).map(mac => "{mac}") == "02:0a:5e:10:00:ff"
+}
+
+test "an address has twelve hex digits" {
+  expect parse(each("", "02:0a:5e:10:00", "02:0a:5e:10:00:ff:01", "02:0a:5e:10:00:fg")) is none
+}
