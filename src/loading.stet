@@ -1,0 +1,48 @@
+// Finds and reads the dumps that the command line names.
+import io
+import ./dumps { Dump }
+
+pub data Source { file: Text, dump: Dump }
+
+// Holds a line for each problem, so that all of them can be mended before the next run.
+pub data BadDumps { problems: List<Text> }
+
+// Hidden files are left out, since a Mac puts a ._x.json beside each x.json on a memory stick.
+fn is_dump_name(name: Str) -> Bool {
+  name.lower_ascii().ends_with(".json") and not name.starts_with(".")
+}
+
+type Loader { sources: List<Source> = [], problems: List<Text> = [] }
+
+fn Loader.add_file(edit self, path: Path) {
+  dump = dumps.parse(io.read(path)) catch e {
+    return @problems.push(match e {
+      io.Error(unreadable) => unreadable.unquoted()
+      else => "{path}: {e}"
+    })
+  }
+
+  @sources.push(Source { file: "{path}", dump })
+}
+
+fn Loader.add_file_or_folder(edit self, path: Path) {
+  if io.stat(path)?.kind != :folder { return @add_file(path) }
+
+  names = io.list_names(path).filter(name => is_dump_name(name))
+  if names.is_empty() {
+    @problems.push("{path}: there are no .json files in this folder")
+  }
+
+  for name in names { @add_file("{path}/{name}") }
+}
+
+// Each path is a dump, or a folder of dumps.
+pub fn load(paths: [Path]) -> List<Source> {
+  var loader = Loader {}
+  for path in paths {
+    loader.add_file_or_folder(path) catch e { loader.problems.push(e.unquoted()) }
+  }
+
+  if not loader.problems.is_empty() { fail BadDumps { problems: loader.problems } }
+  loader.sources
+}
