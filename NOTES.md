@@ -14,3 +14,8 @@
 5. Every connection says what its evidence is.
 6. The same dumps give the same inventory, in whatever order they're named.
 7. A dump is never skipped or overwritten. If one can't be used, no inventory is written.
+
+## Other rules
+- In a folder, the dumps are the files that end in .json, in any case. Hidden files and subfolders aren't searched.
+- Ports of one device may share a MAC address.
+- Device names, port names and network names are compared exactly, so case matters.

@@ -31,6 +31,9 @@ pub data Dump {
   ports: List<Port>,
 } where (latitude is none) == (longitude is none), "needs both latitude and longitude, or neither"
 
+// A dump, and the file that it came from.
+pub data Source { file: Text, dump: Dump }
+
 pub Port is Json { kind as "type" }
 pub Dump is Json
 

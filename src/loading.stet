@@ -1,8 +1,7 @@
 // Finds and reads the dumps that the command line names.
 import io
-import ./dumps { Dump }
-
-pub data Source { file: Text, dump: Dump }
+import ./clashes
+import ./dumps { Dump, Source }
 
 // Holds a line for each problem, so that all of them can be mended before the next run.
 pub data BadDumps { problems: List<Text> }
@@ -37,12 +36,13 @@ fn Loader.add_file_or_folder(edit self, path: Path) {
 }
 
 // Each path is a dump, or a folder of dumps.
-pub fn load(paths: [Path]) -> List<Source> {
+pub fn load(paths: [Path]) -> List<Dump> {
   var loader = Loader {}
   for path in paths {
     loader.add_file_or_folder(path) catch e { loader.problems.push(e.unquoted()) }
   }
 
-  if not loader.problems.is_empty() { fail BadDumps { problems: loader.problems } }
-  loader.sources
+  problems = loader.problems + clashes.find(loader.sources)
+  if not problems.is_empty() { fail BadDumps { problems } }
+  loader.sources.map(source => source.dump)
 }

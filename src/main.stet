@@ -29,7 +29,7 @@ fn is_among_dumps(out: Path, dumps: [Path]) -> Bool { dumps.any(path => io.is_wi
 fn run(options: Options) -> u8 {
   paths = options.dumps.map(file => file.path())
   out = options.out?.path()
-  sources = loading.load(paths) catch e {
+  all_dumps = loading.load(paths) catch e {
     for problem in e.problems { _ = report(bad_input, problem) }
     return bad_input
   }
@@ -38,7 +38,7 @@ fn run(options: Options) -> u8 {
     return cli.report(cli.invalid("radio-inventory", "--out can't be among the dumps"))
   }
 
-  found = inventory.build(Network(sources.map(source => source.dump)))
+  found = inventory.build(Network(all_dumps))
   io.save_or_print(out, add => add(found.to_json()))
   0
 }

@@ -46,6 +46,13 @@ test "every unusable dump is named, and nothing is written" with scenarios {
   })
 }
 
+test "a dump that's named twice is refused" with scenarios {
+  with_tool(() => {
+    expect run_command("dumps ./dumps/1.json")
+      == refusal(["./dumps/1.json: the device name hill is also in dumps/1.json"])
+  })
+}
+
 test "the inventory can't be written among the dumps" with scenarios {
   with_tool(() => {
     arguments =
