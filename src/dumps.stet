@@ -1,6 +1,7 @@
 // The settings dump of one device, as it's written in JSON.
 import json { Json }
 import ./address { Address }
+import ./geo { Place }
 import ./mac { Mac }
 
 pub type Name = Text where not it.is_blank(), "can't be blank"
@@ -39,3 +40,14 @@ pub Dump is Json
 
 // An unknown field is refused, since a misspelled "neighbors" would silently change the links.
 pub fn parse(source: [u8]) -> Dump { json.decode_strict<Dump>(source) }
+
+// Radios leave the factory at 0, 0, so that means that nobody set the coordinates.
+pub fn Dump.coordinates(self) -> (F64, F64)? {
+  (latitude, longitude) = (try @latitude, try @longitude)
+  if latitude == 0.0 and longitude == 0.0 { none } else { (latitude, longitude) }
+}
+
+pub fn Dump.place(self) -> Place? {
+  (latitude, longitude) = try @coordinates()
+  Place(latitude, longitude)
+}

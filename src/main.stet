@@ -1,15 +1,16 @@
-// radio-inventory DUMP... [--out FILE]
+// radio-inventory DUMP... [OPTIONS]
 import cli
 import io
 import system
 import ./inventory
 import ./loading
-import ./network { Network }
+import ./network { Network, Reach }
 
 // Turns radios' settings dumps into an inventory of sites, devices and links.
 data Options {
-  dumps: Dumps,    // a dump, or a folder of .json dumps
-  out: cli.File?,  // write the inventory here, and not to standard output
+  dumps: Dumps,                       // a dump, or a folder of .json dumps
+  out: cli.File?,                     // write the inventory here, and not to standard output
+  site_meters: Size = Reach {}.site,  // devices this near each other share a site
 }
 
 type Dumps = List<cli.File> where it.size > 0
@@ -38,7 +39,8 @@ fn run(options: Options) -> u8 {
     return cli.report(cli.invalid("radio-inventory", "--out can't be among the dumps"))
   }
 
-  found = inventory.build(Network(all_dumps))
+  reach = Reach { site: options.site_meters }
+  found = inventory.build(Network(all_dumps, reach))
   io.save_or_print(out, add => add(found.to_json()))
   0
 }

@@ -1,17 +1,41 @@
-// All the dumps side by side. Devices and ports are known by their positions in these lists.
+// All the dumps side by side. Devices and ports are known by their positions in these lists, and a
+// site by the position of its first device.
 import ./dumps { Dump }
+import ./geo { Place }
+import ./sites
 
-pub data Port { device: Size, settings: dumps.Port }
+// How far apart things can be, in meters.
+pub data Reach { site: Size = 25 }
 
-pub data Network { devices: List<Dump>, ports: List<Port> }
+pub data Device { dump: Dump, site: Size, place: Place? }
+
+// A port has its device's site and place, so that two ports can be compared by themselves.
+pub data Port { device: Size, site: Size, place: Place?, settings: dumps.Port }
+
+pub data Network { devices: List<Device>, ports: List<Port>, reach: Reach }
 
 // The devices are sorted, so that nothing depends on the order in which the dumps were read.
-pub fn Network.new(all_dumps: [Dump]) -> Network {
-  devices = all_dumps.sorted_by(dump => dump.name[..])
-  var ports = List<Port>()
-  for device, dump in devices {
-    for settings in dump.ports { ports.push(Port { device, settings }) }
+pub fn Network.new(all_dumps: [Dump], reach: Reach = Reach {}) -> Network {
+  sorted = all_dumps.sorted_by(dump => dump.name[..])
+  site_of = sites.group(sorted.map(dump => dump.place()), reach.site)
+  var devices = List<Device>(), ports = List<Port>()
+  for device, dump in sorted {
+    site = site_of[device]
+    place = dump.place()
+    devices.push(Device { dump, site, place })
+    for settings in dump.ports { ports.push(Port { device, site, place, settings }) }
   }
 
-  Network { devices, ports }
+  Network { devices, ports, reach }
+}
+
+pub fn Network.device_name(self, device: Size) -> Str { @devices[device].dump.name }
+
+pub fn Network.site_name(self, site: Size) -> Text { "site-{@device_name(site)}" }
+
+// The devices of each site, in order.
+pub fn Network.sites(self) -> Map<Size, List<Size>> {
+  var members = Map<Size, List<Size>>()
+  for at, device in @devices { members.get_or_insert(device.site, []).push(at) }
+  members
 }
