@@ -1,5 +1,6 @@
 // Builds small networks for the tests of other modules.
 import ./dumps { Dump, Port }
+import ./mac { Mac }
 
 // A device that many meters along a road that runs north, or with no coordinates.
 pub fn device(name: Text, meters: Int?, ports: [Port] = []) -> Dump {
@@ -9,4 +10,22 @@ pub fn device(name: Text, meters: Int?, ports: [Port] = []) -> Dump {
     longitude: meters.map(_ => dumps.Longitude(7.0)),
     ports: copy ports,
   }
+}
+
+// Ports are given MAC addresses by number, and `heard` lists the numbers of a port's neighbors.
+pub fn numbered_mac(number: Int) -> Mac {
+  mac.parse("02{number.zero_pad(10)}") else panic("the number has at most ten digits")
+}
+
+fn port(name: Text, kind: dumps.Kind, number: Int, heard: [Int]) -> Port {
+  neighbors = heard.map(other => dumps.Neighbor { mac: numbered_mac(other) })
+  Port { name, kind, mac: numbered_mac(number), neighbors }
+}
+
+pub fn ap(number: Int, ssid: Text, heard: [Int] = []) -> Port {
+  Port { ..port("ap{number}", :ap, number, heard), ssid }
+}
+
+pub fn station(number: Int, ssid: Text, heard: [Int] = []) -> Port {
+  Port { ..port("sta{number}", :station, number, heard), ssid }
 }
