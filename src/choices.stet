@@ -3,7 +3,7 @@ import ./leads
 import ./network { Network }
 
 // Why a port is left unconnected.
-pub type Doubt = no_candidate | several_hubs | hears_others
+pub type Doubt = no_candidate | several_hubs | hears_others | no_sure_station
 
 pub type Choice = sure(Size) | unsure(Doubt)
 

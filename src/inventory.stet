@@ -1,16 +1,24 @@
 // The document that the inventory system imports.
 import json { Json }
 import ./address { Address }
+import ./choices { Doubt }
 import ./dumps
+import ./links { Wiring }
 import ./mac { Mac }
 import ./network { Network }
 
-pub data Inventory { sites: List<Site>, devices: List<Device>, ports: List<Port> }
+pub data Inventory {
+  sites: List<Site>,
+  devices: List<Device>,
+  ports: List<Port>,
+  links: List<Link>,
+}
 
 pub data Site { name: Text, latitude: F64?, longitude: F64?, devices: List<Text> }
 
 pub data Device { name: Text, site: Text, model: Text?, latitude: F64?, longitude: F64? }
 
+// A port has either a `link` or `unconnected`.
 pub data Port {
   device: Text,
   name: Text,
@@ -18,16 +26,37 @@ pub data Port {
   mac: Mac?,
   ssid: Text?,
   addresses: List<Address>,
+  link: Text?,
+  unconnected: Unconnected?,
 }
 
+pub data Unconnected { reason: Doubt, candidates: List<PortName> }
+
+pub data PortName { device: Text, port: Text }
+
+// `undecided` lists the unconnected stations that may belong here too, so a pair may be a hub.
+pub data Link {
+  name: Text,
+  shape: links.Shape,
+  ssid: Text?,
+  from: PortName,
+  to: List<Connection>,
+  undecided: List<PortName>,
+}
+
+pub data Connection { device: Text, port: Text }
+
 pub Port is Json { kind as "type" }
+pub Link is Json { shape as "type" }
 pub Inventory is Json
 
 pub fn build(net: Network) -> Inventory {
+  wiring = links.connect(net)
   Inventory {
     sites: net.sites().map((site, devices) => export_site(net, site, devices)),
     devices: net.devices.map(device => export_device(net, device)),
-    ports: net.ports.map(port => export_port(net, port)),
+    ports: List.filled_by(net.ports.size, at => export_port(net, wiring, at)),
+    links: List.filled_by(wiring.links.size, at => export_link(net, wiring, at)),
   }
 }
 
@@ -54,14 +83,46 @@ fn export_device(net: Network, device: network.Device) -> Device {
   }
 }
 
-fn export_port(net: Network, port: network.Port) -> Port {
-  settings = port.settings
+fn port_name(net: Network, at: Size) -> PortName {
+  port = net.ports[at]
+  PortName { device: net.device_name(port.device), port: port.settings.name }
+}
+
+fn link_name(at: Size) -> Text { "link-{at + 1}" }
+
+fn export_port(net: Network, wiring: Wiring, at: Size) -> Port {
+  settings = net.ports[at].settings
+  link = wiring.links.find_where(each => each.has(at))
   Port {
-    device: net.device_name(port.device),
+    device: net.device_name(net.ports[at].device),
     name: settings.name,
     kind: settings.kind,
     mac: settings.mac,
     ssid: settings.ssid,
     addresses: settings.addresses,
+    link: link.map(found => link_name(found)),
+    unconnected: if link is none { export_unconnected(net, wiring, at) } else { none },
   }
+}
+
+fn export_unconnected(net: Network, wiring: Wiring, at: Size) -> Unconnected {
+  (reason, candidates) = wiring.explain(net, at)
+  Unconnected { reason, candidates: candidates.map(other => port_name(net, other)) }
+}
+
+fn export_link(net: Network, wiring: Wiring, at: Size) -> Link {
+  link = wiring.links[at]
+  Link {
+    name: link_name(at),
+    shape: link.shape(),
+    ssid: net.ports[link.anchor].settings.ssid,
+    from: port_name(net, link.anchor),
+    to: link.members.map(member => export_connection(net, member)),
+    undecided: wiring.undecided_stations(link.anchor).map(station => port_name(net, station)),
+  }
+}
+
+fn export_connection(net: Network, member: Size) -> Connection {
+  name = port_name(net, member)
+  Connection { device: name.device, port: name.port }
 }

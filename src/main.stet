@@ -8,9 +8,10 @@ import ./network { Network, Reach }
 
 // Turns radios' settings dumps into an inventory of sites, devices and links.
 data Options {
-  dumps: Dumps,                       // a dump, or a folder of .json dumps
-  out: cli.File?,                     // write the inventory here, and not to standard output
-  site_meters: Size = Reach {}.site,  // devices this near each other share a site
+  dumps: Dumps,                         // a dump, or a folder of .json dumps
+  out: cli.File?,                       // write the inventory here, and not to standard output
+  site_meters: Size = Reach {}.site,    // devices this near each other share a site
+  radio_meters: Size = Reach {}.radio,  // the longest radio link to guess from a network name
 }
 
 type Dumps = List<cli.File> where it.size > 0
@@ -39,7 +40,7 @@ fn run(options: Options) -> u8 {
     return cli.report(cli.invalid("radio-inventory", "--out can't be among the dumps"))
   }
 
-  reach = Reach { site: options.site_meters }
+  reach = Reach { site: options.site_meters, radio: options.radio_meters }
   found = inventory.build(Network(all_dumps, reach))
   io.save_or_print(out, add => add(found.to_json()))
   0

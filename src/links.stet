@@ -1,0 +1,65 @@
+// Turns each port's choice into links.
+import ./choices { Decision, Doubt }
+import ./network { Network }
+
+// The members have each joined the anchor, which is an access point.
+pub data Link { anchor: Size, members: List<Size> }
+
+pub type Shape = pair | hub
+
+// There's a decision for each port.
+pub data Wiring { decisions: List<Decision>, links: List<Link> }
+
+pub fn Link.has(self, port: Size) -> Bool { @anchor == port or @members.has(port) }
+
+pub fn Link.shape(self) -> Shape {
+  if @members.size == 1 { :pair } else { :hub }
+}
+
+// The port whose link the one at `at` is a member of.
+fn anchor_of(decisions: [Decision], at: Size) -> Size? {
+  if decisions[at].choice is :sure(other) { other } else { none }
+}
+
+// Makes a link of each anchor and the ports that have joined it.
+fn gather(anchors: [Size?]) -> List<Link> {
+  var links = List<Link>()
+  for anchor in 0..anchors.size {
+    var members = List<Size>()
+    for port, joined in anchors {
+      if joined == anchor { members.push(port) }
+    }
+
+    if not members.is_empty() { links.push(Link { anchor, members }) }
+  }
+
+  links
+}
+
+pub fn connect(net: Network) -> Wiring {
+  decisions = List.filled_by(net.ports.size, at => choices.decide(net, at))
+  anchors = List.filled_by(net.ports.size, at => anchor_of(decisions, at))
+  Wiring { decisions, links: gather(anchors) }
+}
+
+// The unconnected stations that have this port among their candidates.
+pub fn Wiring.undecided_stations(self, hub: Size) -> List<Size> {
+  var stations = List<Size>()
+  for at, decision in @decisions {
+    if decision.choice is :unsure(_) and decision.candidates.has(hub) { stations.push(at) }
+  }
+
+  stations
+}
+
+// Why a port that's in no link was left out, and the ports that it might be linked to.
+pub fn Wiring.explain(self, net: Network, at: Size) -> (Doubt, List<Size>) {
+  if net.ports[at].settings.kind is :ap {
+    stations = @undecided_stations(at)
+    return (if stations.is_empty() { :no_candidate } else { :no_sure_station }, stations)
+  }
+
+  decision = @decisions[at]
+  :unsure(doubt) = decision.choice else panic("a station that's sure of its hub is linked")
+  (doubt, decision.candidates)
+}
