@@ -3,7 +3,13 @@ import ./leads
 import ./network { Network }
 
 // Why a port is left unconnected.
-pub type Doubt = no_candidate | several_hubs | hears_others | no_sure_station
+pub type Doubt =
+  | no_candidate
+  | several_hubs
+  | several_ports
+  | hears_others
+  | not_mutual
+  | no_sure_station
 
 pub type Choice = sure(Size) | unsure(Doubt)
 
@@ -24,11 +30,14 @@ fn find_candidates(net: Network, at: Size) -> List<Size> {
 }
 
 fn choose(net: Network, at: Size, candidates: [Size]) -> Choice {
-  if candidates.size > 1 { return :unsure(:several_hubs) }
+  port = net.ports[at]
+  if candidates.size > 1 {
+    return :unsure(if port.settings.kind is :station { :several_hubs } else { :several_ports })
+  }
+
   only = candidates.first() else return :unsure(:no_candidate)
 
   // A port that hears others, but not its one candidate, is probably linked to one of those.
-  port = net.ports[at]
   is_guess = leads.between(port, net.ports[only], net.reach) == :guessed
   if is_guess and not port.settings.neighbors.is_empty() { return :unsure(:hears_others) }
   :sure(only)

@@ -114,11 +114,11 @@ fn export_link(net: Network, wiring: Wiring, at: Size) -> Link {
   link = wiring.links[at]
   Link {
     name: link_name(at),
-    shape: link.shape(),
+    shape: link.shape(net),
     ssid: net.ports[link.anchor].settings.ssid,
     from: port_name(net, link.anchor),
     to: link.members.map(member => export_connection(net, member)),
-    undecided: wiring.undecided_stations(link.anchor).map(station => port_name(net, station)),
+    undecided: wiring.undecided_stations(net, link.anchor).map(station => port_name(net, station)),
   }
 }
 

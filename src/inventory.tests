@@ -1,4 +1,4 @@
-import ./samples { ap, device, station }
+import ./samples { ap, bridge, device, ethernet, station, with_addresses }
 
 // A line for each link, and then for each unconnected port.
 fn outline(all_dumps: [dumps.Dump]) -> List<Text> {
@@ -50,4 +50,95 @@ test "a radio between two hubs stays unconnected, and both hubs mention it" {
   expect outline(all_dumps)
     == ["pair ap1: sta3", "ap2 no_sure_station [sta4]", "sta4 several_hubs [ap1 ap2]"]
   expect build(Network(all_dumps)).links[0].undecided == [PortName { device: "d", port: "sta4" }]
+}
+
+fn two_ports(apart: Int?, first: dumps.Port, second: dumps.Port) -> List<Text> {
+  outline([device("a", 0, [first]), device("b", apart, [second])])
+}
+
+const cabled: List<Text> = ["cable eth1: eth2"]
+const strangers: List<Text> = ["eth1 no_candidate []", "eth2 no_candidate []"]
+
+test "private addresses make a cable within a site, and never between sites" {
+  prefix =
+    each("10.0.0.", "172.16.0.", "192.168.1.", "100.64.0.", "192.0.2.", "fd00::", "::ffff:10.0.0.")
+  length = if prefix.contains(":") { 126 } else { 30 }
+  (first, second) = (ethernet(1, "{prefix}1/{length}"), ethernet(2, "{prefix}2/{length}"))
+  expect two_ports(24, first, second) == cabled
+  expect two_ports(26, first, second) == strangers
+  expect two_ports(none, first, second) == strangers
+}
+
+test "a public subnet or a neighbor makes a cable between sites, if one could reach" {
+  (first, second) = each(
+    (ethernet(1, "8.8.4.1/30"), ethernet(2, "8.8.4.2/30")),
+    (ethernet(1, heard: [2]), ethernet(2)),
+    (ethernet(1), ethernet(2, heard: [1])),
+  )
+
+  expect two_ports(99, first, second) == cabled
+  expect two_ports(101, first, second) == strangers
+  expect two_ports(none, first, second) == strangers
+}
+
+test "a reused address makes no cable" {
+  expect two_ports(0, ethernet(1, "192.168.1.20/24"), ethernet(2, "192.168.1.20/24")) == strangers
+}
+
+test "no cable is guessed to a port that hears only others" {
+  expect two_ports(0, ethernet(1, "10.0.0.1/24"), ethernet(2, "10.0.0.2/24", [7]))
+    == ["eth1 not_mutual [eth2]", "eth2 hears_others [eth1]"]
+}
+
+test "routers that hear each other across a radio bridge are cabled to their own radios" {
+  expect outline([
+    device("a", 0, [ethernet(1, "10.0.0.1/24", [2, 5, 6])]),
+    device("b", 0, [ethernet(2, "10.0.0.2/24"), ap(3, "bridge")]),
+    device("c", 4000, [station(4, "bridge"), ethernet(5, "10.0.0.5/24")]),
+    device("d", 4000, [ethernet(6, "10.0.0.6/24", [1, 2, 5])]),
+  ]) == ["cable eth1: eth2", "pair ap3: sta4", "cable eth5: eth6"]
+}
+
+test "three ports on a switch have no cable between them" {
+  expect outline([
+    device("a", 0, [ethernet(1, heard: [2, 3])]),
+    device("b", 0, [ethernet(2, heard: [3])]),
+    device("c", 0, [ethernet(3)]),
+  ])
+    == [
+      "eth1 several_ports [eth2 eth3]",
+      "eth2 several_ports [eth1 eth3]",
+      "eth3 several_ports [eth1 eth2]",
+    ]
+}
+
+test "a port that's heard wins over one that only shares the subnet" {
+  expect outline([
+    device("a", 0, [ethernet(1, "10.0.0.1/24", [2]), ethernet(4)]),
+    device("b", 0, [ethernet(2, "10.0.0.2/24")]),
+    device("c", 0, [ethernet(3, "10.0.0.3/24")]),
+  ]) == ["cable eth1: eth2", "eth4 no_candidate []", "eth3 several_ports [eth1 eth2]"]
+}
+
+test "two radios on a router's bridge aren't cabled to each other" {
+  expect outline([
+    device("a", 0, [ethernet(1, "10.0.0.1/24")]),
+    device("b", 0, [ethernet(2, "10.0.0.2/24")]),
+    device("router", 0, [bridge(3, "10.0.0.3/24")]),
+  ]) == ["eth1 several_ports [eth2 br3]", "eth2 several_ports [eth1 br3]", "br3 no_candidate []"]
+}
+
+test "a bridge that has its port's MAC address doesn't hide the cable" {
+  expect outline([
+    device("a", 0, [ethernet(1, heard: [2])]),
+    device("router", 0, [bridge(2, "10.0.0.3/24"), ethernet(2)]),
+  ]) == ["cable eth1: eth2", "br2 no_candidate []"]
+}
+
+test "a private subnet neither makes a radio link nor settles a tie" {
+  hub = device("a", 0, [with_addresses(ap(1, "village"), "10.0.0.1/24")])
+  other_hub = device("b", 900, [ap(2, "village")])
+  ssid = each("village", "elsewhere")
+  home = device("c", 300, [with_addresses(station(3, ssid), "10.0.0.3/24")])
+  expect build(Network([hub, other_hub, home])).links.is_empty()
 }

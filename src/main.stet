@@ -11,6 +11,7 @@ data Options {
   dumps: Dumps,                         // a dump, or a folder of .json dumps
   out: cli.File?,                       // write the inventory here, and not to standard output
   site_meters: Size = Reach {}.site,    // devices this near each other share a site
+  cable_meters: Size = Reach {}.cable,  // the longest cable between two sites
   radio_meters: Size = Reach {}.radio,  // the longest radio link to guess from a network name
 }
 
@@ -40,7 +41,12 @@ fn run(options: Options) -> u8 {
     return cli.report(cli.invalid("radio-inventory", "--out can't be among the dumps"))
   }
 
-  reach = Reach { site: options.site_meters, radio: options.radio_meters }
+  reach = Reach {
+    site: options.site_meters,
+    cable: options.cable_meters,
+    radio: options.radio_meters,
+  }
+
   found = inventory.build(Network(all_dumps, reach))
   io.save_or_print(out, add => add(found.to_json()))
   0

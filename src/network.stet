@@ -5,7 +5,7 @@ import ./geo { Place }
 import ./sites
 
 // How far apart things can be, in meters.
-pub data Reach { site: Size = 25, radio: Size = 30_000 }
+pub data Reach { site: Size = 25, cable: Size = 100, radio: Size = 30_000 }
 
 pub data Device { dump: Dump, site: Size, place: Place? }
 

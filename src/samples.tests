@@ -1,4 +1,5 @@
 // Builds small networks for the tests of other modules.
+import ./address
 import ./dumps { Dump, Port }
 import ./mac { Mac }
 
@@ -28,4 +29,20 @@ pub fn ap(number: Int, ssid: Text, heard: [Int] = []) -> Port {
 
 pub fn station(number: Int, ssid: Text, heard: [Int] = []) -> Port {
   Port { ..port("sta{number}", :station, number, heard), ssid }
+}
+
+// `addresses` are separated by spaces.
+pub fn ethernet(number: Int, addresses: Str = "", heard: [Int] = []) -> Port {
+  with_addresses(port("eth{number}", :ethernet, number, heard), addresses)
+}
+
+pub fn bridge(number: Int, addresses: Str) -> Port {
+  with_addresses(port("br{number}", :other, number, []), addresses)
+}
+
+pub fn with_addresses(plain: Port, addresses: Str) -> Port {
+  Port {
+    ..plain,
+    addresses: addresses.words().map(word => address.parse(word) else panic("a typo")),
+  }
 }
