@@ -1,5 +1,6 @@
 // Decides which port each port would join, if only it were asked.
 import ./leads
+import ./mac { Mac }
 import ./network { Network }
 
 // Why a port is left unconnected.
@@ -8,12 +9,14 @@ pub type Doubt =
   | several_hubs
   | several_ports
   | hears_others
+  | hub_has_no_dump
   | not_mutual
   | no_sure_station
 
 pub type Choice = sure(Size) | unsure(Doubt)
 
-pub data Decision { candidates: List<Size>, choice: Choice }
+// `unknown_hubs` are candidates too, but there's no port to name them by.
+pub data Decision { candidates: List<Size>, unknown_hubs: List<Mac>, choice: Choice }
 
 // The ports that the one at `at` has its best kind of lead to.
 fn find_candidates(net: Network, at: Size) -> List<Size> {
@@ -29,12 +32,29 @@ fn find_candidates(net: Network, at: Size) -> List<Size> {
   if heard.is_empty() { guessed } else { heard }
 }
 
-fn choose(net: Network, at: Size, candidates: [Size]) -> Choice {
+// The radios that a station hears under its own network name, and that no dump has under that name.
+fn find_unknown_hubs(net: Network, at: Size) -> List<Mac> {
+  station = net.ports[at]
+  var unknown = List<Mac>()
+  if station.settings.kind is not :station { return unknown }
+  for neighbor in station.settings.neighbors {
+    if not leads.is_same_ssid(station.settings.ssid, neighbor.ssid) { continue }
+    is_known = net.ports.any(
+      port => port.settings.mac == neighbor.mac and leads.has_same_ssid(station, port)
+    )
+    if not is_known { unknown.push_unique(neighbor.mac) }
+  }
+
+  unknown
+}
+
+fn choose(net: Network, at: Size, candidates: [Size], unknown_hubs: [Mac]) -> Choice {
   port = net.ports[at]
-  if candidates.size > 1 {
+  if candidates.size + unknown_hubs.size > 1 {
     return :unsure(if port.settings.kind is :station { :several_hubs } else { :several_ports })
   }
 
+  if not unknown_hubs.is_empty() { return :unsure(:hub_has_no_dump) }
   only = candidates.first() else return :unsure(:no_candidate)
 
   // A port that hears others, but not its one candidate, is probably linked to one of those.
@@ -45,5 +65,6 @@ fn choose(net: Network, at: Size, candidates: [Size]) -> Choice {
 
 pub fn decide(net: Network, at: Size) -> Decision {
   candidates = find_candidates(net, at)
-  Decision { candidates, choice: choose(net, at, candidates) }
+  unknown_hubs = find_unknown_hubs(net, at)
+  Decision { candidates, unknown_hubs, choice: choose(net, at, candidates, unknown_hubs) }
 }

@@ -30,7 +30,10 @@ pub data Port {
   unconnected: Unconnected?,
 }
 
-pub data Unconnected { reason: Doubt, candidates: List<PortName> }
+pub data Unconnected { reason: Doubt, candidates: List<Candidate> }
+
+// A hub that has no dump is known only by its MAC address.
+pub data Candidate { device: Text? = none, port: Text? = none, mac: Mac? }
 
 pub data PortName { device: Text, port: Text }
 
@@ -107,7 +110,14 @@ fn export_port(net: Network, wiring: Wiring, at: Size) -> Port {
 
 fn export_unconnected(net: Network, wiring: Wiring, at: Size) -> Unconnected {
   (reason, candidates) = wiring.explain(net, at)
-  Unconnected { reason, candidates: candidates.map(other => port_name(net, other)) }
+  known = candidates.map(other => export_candidate(net, other))
+  unknown = wiring.decisions[at].unknown_hubs.map(mac => Candidate { mac })
+  Unconnected { reason, candidates: known + unknown }
+}
+
+fn export_candidate(net: Network, at: Size) -> Candidate {
+  name = port_name(net, at)
+  Candidate { device: name.device, port: name.port, mac: net.ports[at].settings.mac }
 }
 
 fn export_link(net: Network, wiring: Wiring, at: Size) -> Link {

@@ -9,7 +9,8 @@ fn outline(all_dumps: [dumps.Dump]) -> List<Text> {
 
   linked + found.ports.filter_map(port => {
     loose = try port.unconnected
-    "{port.name} {loose.reason.name} [{loose.candidates.map(each => each.port).join(" ")}]"
+    names = loose.candidates.map(each => each.port else "{each.mac else panic("it has no name")}")
+    "{port.name} {loose.reason.name} [{names.join(" ")}]"
   })
 }
 
@@ -50,6 +51,26 @@ test "a radio between two hubs stays unconnected, and both hubs mention it" {
   expect outline(all_dumps)
     == ["pair ap1: sta3", "ap2 no_sure_station [sta4]", "sta4 several_hubs [ap1 ap2]"]
   expect build(Network(all_dumps)).links[0].undecided == [PortName { device: "d", port: "sta4" }]
+}
+
+// A station whose scan found these radios, each with its network name.
+fn after_scan(heard: [(Int, Str)]) -> List<Text> {
+  neighbors =
+    heard.map(((number, ssid)) => dumps.Neighbor { mac: samples.numbered_mac(number), ssid })
+  two_ports(500, dumps.Port { ..station(1, "village"), neighbors }, ap(2, "village"))
+}
+
+test "a hub that nobody dumped is still a candidate" {
+  expect after_scan([(2, "village"), (7, "village"), (7, "village")])
+    == ["sta1 several_hubs [ap2 02:00:00:00:00:07]", "ap2 no_sure_station [sta1]"]
+  expect after_scan([(2, "village"), (7, "cafe")]) == ["pair ap2: sta1"]
+
+  alone = dumps.Port {
+    ..station(1, "x"),
+    neighbors: [dumps.Neighbor { mac: samples.numbered_mac(7), ssid: "x" }],
+  }
+
+  expect outline([device("a", 0, [alone])]) == ["sta1 hub_has_no_dump [02:00:00:00:00:07]"]
 }
 
 fn two_ports(apart: Int?, first: dumps.Port, second: dumps.Port) -> List<Text> {

@@ -11,8 +11,13 @@ pub fn hears(port: Port, other: Port) -> Bool {
   port.settings.neighbors.any(neighbor => neighbor.mac == other.settings.mac)
 }
 
+// A blank name is one that's unset or hidden, so it matches nothing.
+pub fn is_same_ssid(a: Str?, b: Str?) -> Bool {
+  a is some(ssid) and not ssid.is_empty() and b == ssid
+}
+
 pub fn has_same_ssid(port: Port, other: Port) -> Bool {
-  port.settings.ssid is some(ssid) and not ssid.is_empty() and other.settings.ssid == ssid
+  is_same_ssid(port.settings.ssid, other.settings.ssid)
 }
 
 // Says whether a pair of addresses is a reason to think that these ports are linked. Volunteers
