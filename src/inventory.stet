@@ -3,6 +3,9 @@ import json { Json }
 import ./address { Address }
 import ./choices { Doubt }
 import ./dumps
+import ./evidence { Evidence }
+import ./geo
+import ./leads { Lead }
 import ./links { Wiring }
 import ./mac { Mac }
 import ./network { Network }
@@ -47,7 +50,13 @@ pub data Link {
   undecided: List<PortName>,
 }
 
-pub data Connection { device: Text, port: Text }
+pub data Connection {
+  device: Text,
+  port: Text,
+  basis: Lead,
+  meters: Int?,
+  evidence: List<Evidence>,
+}
 
 pub Port is Json { kind as "type" }
 pub Link is Json { shape as "type" }
@@ -127,12 +136,20 @@ fn export_link(net: Network, wiring: Wiring, at: Size) -> Link {
     shape: link.shape(net),
     ssid: net.ports[link.anchor].settings.ssid,
     from: port_name(net, link.anchor),
-    to: link.members.map(member => export_connection(net, member)),
+    to: link.members.map(member => export_connection(net, link.anchor, member)),
     undecided: wiring.undecided_stations(net, link.anchor).map(station => port_name(net, station)),
   }
 }
 
-fn export_connection(net: Network, member: Size) -> Connection {
+fn export_connection(net: Network, anchor: Size, member: Size) -> Connection {
   name = port_name(net, member)
-  Connection { device: name.device, port: name.port }
+  (near, far) = (net.ports[member], net.ports[anchor])
+  apart = geo.meters_between(near.place, far.place)
+  Connection {
+    device: name.device,
+    port: name.port,
+    basis: leads.between(near, far, net.reach) else panic("only a candidate is linked"),
+    meters: apart.map(meters => meters.round().to_int() else panic("both are on the Earth")),
+    evidence: evidence.collect(net, anchor, member),
+  }
 }

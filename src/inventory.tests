@@ -40,6 +40,17 @@ test "an access point with one station is a pair, and with more it's a hub" {
     == "link-1 link-2 - link-1 link-2 link-2"
 }
 
+test "each connection to a hub has its own basis, length and evidence" {
+  found = build(Network([
+    device("a", 0, [ap(1, "village", [2])]),
+    device("b", 900, [station(2, "village")]),
+    device("c", none, [station(3, "village")]),
+  ]))
+
+  expect found.links[0].to.map(end => (end.basis, end.meters, end.evidence.size))
+    == [(:heard, 900, 2), (:guessed, none, 1)]
+}
+
 test "a radio between two hubs stays unconnected, and both hubs mention it" {
   all_dumps = [
     device("a", 0, [ap(1, "village")]),

@@ -33,6 +33,10 @@ pub fn Network.device_name(self, device: Size) -> Str { @devices[device].dump.na
 
 pub fn Network.site_name(self, site: Size) -> Text { "site-{@device_name(site)}" }
 
+pub fn Network.port_label(self, at: Size) -> Text {
+  "{@device_name(@ports[at].device)} {@ports[at].settings.name}"
+}
+
 // The devices of each site, in order.
 pub fn Network.sites(self) -> Map<Size, List<Size>> {
   var members = Map<Size, List<Size>>()
