@@ -174,3 +174,10 @@ test "a private subnet neither makes a radio link nor settles a tie" {
   home = device("c", 300, [with_addresses(station(3, ssid), "10.0.0.3/24")])
   expect build(Network([hub, other_hub, home])).links.is_empty()
 }
+
+test "a street that has become one site gets no cable from end to end" {
+  var street = List.filled_by(9, house => device("house-{house}", house * 20))
+  street[0].ports.push(ethernet(1, "10.0.0.1/24", [2]))
+  street[8].ports.push(ethernet(2, "10.0.0.2/24"))
+  expect build(Network(street)).sites.size == 1 and outline(street) == strangers
+}

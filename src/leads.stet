@@ -53,11 +53,11 @@ fn radio_lead(station: Port, hub: Port, reach: Reach) -> Lead? {
 }
 
 // Radios usually bridge their ports, so an Ethernet port also hears devices across the valley. It
-// takes a known, short distance to believe in a cable.
+// takes a known, short distance to believe in a cable, even within a site, which may be a whole
+// street of close houses.
 fn cable_lead(port: Port, other: Port, reach: Reach) -> Lead? {
-  is_near = port.site == other.site
-    or geo.meters_between(port.place, other.place) is some(meters) and meters <= F64(reach.cable)
-  if not is_near { return none }
+  meters = try geo.meters_between(port.place, other.place)
+  if meters > F64(reach.cable) { return none }
   if other.settings.kind is :ethernet and (hears(port, other) or hears(other, port)) {
     return :heard
   }

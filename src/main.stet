@@ -11,7 +11,7 @@ data Options {
   dumps: Dumps,                         // a dump, or a folder of .json dumps
   out: cli.File?,                       // write the inventory here, and not to standard output
   site_meters: Size = Reach {}.site,    // devices this near each other share a site
-  cable_meters: Size = Reach {}.cable,  // the longest cable between two sites
+  cable_meters: Size = Reach {}.cable,  // the longest cable
   radio_meters: Size = Reach {}.radio,  // the longest radio link to guess from a network name
 }
 
