@@ -1,10 +1,12 @@
 // radio-inventory DUMP... [OPTIONS]
 import cli
 import io
+import printf
 import system
 import ./inventory
 import ./loading
 import ./network { Network, Reach }
+import ./summary
 
 // Turns radios' settings dumps into an inventory of sites, devices and links.
 data Options {
@@ -47,8 +49,10 @@ fn run(options: Options) -> u8 {
     radio: options.radio_meters,
   }
 
-  found = inventory.build(Network(all_dumps, reach))
+  net = Network(all_dumps, reach)
+  found = inventory.build(net)
   io.save_or_print(out, add => add(found.to_json()))
+  for line in summary.lines(net, found) { io.print_error(printf.replace_control_chars(line)) }
   0
 }
 

@@ -63,6 +63,14 @@ test "the inventory can't be written among the dumps" with scenarios {
   })
 }
 
+test "a name can't add lines or colors to the summary" with scenarios {
+  with_tool(() => {
+    write_file("odd.json", `{"name": "a\n\u001b[31mb", "ports": []}`)
+    stderr = run_command("odd.json").stderr
+    expect stderr.count("\n") == 3 and not stderr.bytes.has(0x1b)
+  })
+}
+
 test "whatever fails, the inventory is the old one or the new one" with scenarios {
   with_tool(() => {
     write_file("out.json", "old")

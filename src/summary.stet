@@ -1,0 +1,60 @@
+// Tells the person at the terminal what was found, and what needs a second look.
+import ./geo
+import ./inventory { Candidate, Inventory }
+import ./network { Network }
+
+pub fn lines(net: Network, found: Inventory) -> List<Text> {
+  var report = totals(found)
+  for site, devices in net.sites() {
+    if site_warning(net, site, devices) is some(warning) { report.push(warning) }
+  }
+
+  for port in found.ports {
+    // An access point's doubt is already on its stations' lines.
+    if port.unconnected is some(loose) and loose.reason is not :no_candidate | :no_sure_station {
+      names = loose.candidates.map(candidate => label(candidate)).join(", ")
+      report.push("{port.device} {port.name} is unconnected ({loose.reason.name}): {names}")
+    }
+  }
+
+  report
+}
+
+fn totals(found: Inventory) -> List<Text> {
+  cables = found.links.count(link => link.shape is :cable)
+  pairs = found.links.count(link => link.shape is :pair)
+  hubs = found.links.count(link => link.shape is :hub)
+  guesses = found.links.sum(link => link.to.count(end => end.basis is :guessed))
+  loose = found.ports.count(port => port.link is none)
+  [
+    "sites: {found.sites.size}, devices: {found.devices.size}, ports: {found.ports.size} ({loose} unconnected)",
+    "cables: {cables}, pairs: {pairs}, hubs: {hubs}, guessed connections: {guesses}",
+  ]
+}
+
+fn site_warning(net: Network, site: Size, devices: [Size]) -> Text? {
+  if net.devices[site].place is none {
+    return "{net.device_name(site)} has no coordinates, so it has a site of its own and no cables"
+  }
+
+  var width = 0.0
+  for a in devices {
+    for b in devices {
+      if geo.meters_between(net.devices[a].place, net.devices[b].place) is some(apart)
+          and apart > width {
+        width = apart
+      }
+    }
+  }
+
+  if width <= F64(net.reach.site) { return none }
+  "{net.site_name(site)} is {width.ceil()} m across, and may be several homes (see --site-meters)"
+}
+
+fn label(candidate: Candidate) -> Text {
+  if candidate is Candidate { device: some(device), port: some(port), .. } {
+    return "{device} {port}"
+  }
+
+  "{candidate.mac else panic("a hub with no dump was heard by its MAC address")} (no dump)"
+}

@@ -1,0 +1,28 @@
+import ./dumps { Dump, Neighbor }
+import ./samples { ap, device, ethernet, numbered_mac, station }
+
+fn summarize(all_dumps: [Dump]) -> List<Text> {
+  net = Network(all_dumps)
+  lines(net, inventory.build(net))
+}
+
+test "the summary counts what was found, and lists each doubt" {
+  neighbors = [Neighbor { mac: numbered_mac(9), ssid: "village" }]
+  expect summarize([
+    device("hill", 0, [ap(1, "village"), ethernet(2)]),
+    device("mill", none, [station(3, "village")]),
+    device("shop", 500, [dumps.Port { ..station(4, "village"), neighbors }]),
+  ])
+    == [
+      "sites: 3, devices: 3, ports: 4 (2 unconnected)",
+      "cables: 0, pairs: 1, hubs: 0, guessed connections: 1",
+      "mill has no coordinates, so it has a site of its own and no cables",
+      "shop sta4 is unconnected (several_hubs): hill ap1, 02:00:00:00:00:09 (no dump)",
+    ]
+}
+
+test "a site that grew by a chain of neighbors is pointed out" {
+  expect summarize([device("a", 0), device("b", 20)]).size == 2
+  expect summarize([device("a", 0), device("b", 20), device("c", 40)]).last()
+    == "site-a is 40 m across, and may be several homes (see --site-meters)"
+}
