@@ -34,6 +34,40 @@ test "a folder and its files in any order give the same inventory" with scenario
   })
 }
 
+const example = embed "../example/"
+
+test "the example village, and each option's effect on it" with scenarios {
+  scenarios.run(main, autostart: false, files: example, () => {
+    result = run_command(".")
+    expect result.exit_code == 0
+    expect result.stderr.lines() == [
+      "sites: 5, devices: 6, ports: 11 (4 unconnected)",
+      "cables: 1, pairs: 1, hubs: 1, guessed connections: 0",
+      "bakery wlan0 is unconnected (several_hubs): hill-sector wlan0, school wlan1",
+    ]
+
+    expect json.parse(result.stdout)
+      .at("links")
+      .item(1)
+      .json()
+      .contains(
+        `"type":"hub","ssid":"village","from":{"device":"hill-sector","port":"wlan0"},"to":[{"device":"farm","port":"wlan0","basis":"heard","meters":1071,`
+      )
+
+    // The farm and the mill are 58 m apart, and both use 192.168.1.0/24.
+    expect run_command(". --site-meters 60").stderr.contains("cables: 2,")
+    expect run_command(". --cable-meters 3").stderr.contains("cables: 0,")
+
+    write_file(
+      "inn.json",
+      `{"name": "inn", "latitude": 46.49, "longitude": 7.3, "ports": [{"name": "wlan0", "type": "station", "mac": "020000000701", "ssid": "village"}]}`,
+    )
+    expect run_command(".").stderr.contains("inn wlan0 is unconnected (several_hubs)")
+    expect run_command(". --radio-meters 2000").stderr
+      .contains("pairs: 2, hubs: 1, guessed connections: 1")
+  })
+}
+
 test "every unusable dump is named, and nothing is written" with scenarios {
   with_tool(() => {
     write_file("dumps/3.json", `{"ports": []}`)
