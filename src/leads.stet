@@ -1,5 +1,6 @@
 // Judges two ports at a time: could these be linked, and how good is the reason to think so?
 import ./address { Address }
+import ./dumps
 import ./geo
 import ./network { Port, Reach }
 
@@ -32,8 +33,47 @@ fn shares_subnet(port: Port, other: Port) -> Bool {
   })
 }
 
+// Do two ports have anything in common besides private addresses? This is worded apart from the
+// code below, so that one slip can't change both.
+pub spec fn share_more_than_private_addresses(a: dumps.Port, b: dumps.Port) -> Bool {
+  is_heard(a, b) or (a.kind is :station and is_hub_of(b, a)) or any own in a.addresses {
+    any theirs in b.addresses {
+      own.subnet == theirs.subnet and own.host.scope() is :public and theirs.host.scope() is :public
+    }
+  }
+}
+
+spec fn is_heard(a: dumps.Port, b: dumps.Port) -> Bool {
+  (any neighbor in a.neighbors { b.mac == neighbor.mac })
+    or (any neighbor in b.neighbors { a.mac == neighbor.mac })
+}
+
+spec fn is_hub_of(hub: dumps.Port, station: dumps.Port) -> Bool {
+  hub.kind is :ap and station.ssid is some(ssid) and ssid.size > 0 and hub.ssid == ssid
+}
+
 // A station looks for an access point, and not the other way around.
 pub fn between(port: Port, other: Port, reach: Reach) -> Lead? {
+  claim if result is not none and port.site != other.site {
+    share_more_than_private_addresses(port.settings, other.settings)
+  }
+
+  claim if result is not none { port.settings.kind is :station | :ethernet }
+
+  // A station has a lead to each hub of its network name that's heard or may be in range.
+  claim if port.settings.kind is :station {
+    if port.device == other.device or not is_hub_of(other.settings, port.settings) {
+      result is none
+    } else if is_heard(port.settings, other.settings) {
+      result == :heard
+    } else if geo.meters_between(port.place, other.place) is some(meters)
+        and meters > F64(reach.radio) {
+      result is none
+    } else {
+      result == :guessed
+    }
+  }
+
   if port.device == other.device { return none }
   match (port.settings.kind, other.settings.kind) {
     (:station, :ap) => radio_lead(port, other, reach)
