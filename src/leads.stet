@@ -58,7 +58,9 @@ pub fn between(port: Port, other: Port, reach: Reach) -> Lead? {
     share_more_than_private_addresses(port.settings, other.settings)
   }
 
-  claim if result is not none { port.settings.kind is :station | :ethernet }
+  claim if result is not none {
+    (port.settings.kind, other.settings.kind) is (:station, :ap) | (:ethernet, :ethernet | :other)
+  }
 
   // A station has a lead to each hub of its network name that's heard or may be in range.
   claim if port.settings.kind is :station {

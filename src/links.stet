@@ -1,5 +1,6 @@
 // Turns each port's choice into links.
 import ./choices { Decision, Doubt }
+import ./leads
 import ./network { Network }
 
 // The members have each joined the anchor, which is an access point or the first end of a cable.
@@ -17,6 +18,45 @@ pub fn Link.shape(self, net: Network) -> Shape {
   if @members.size == 1 { :pair } else { :hub }
 }
 
+// No port is in two links, or in one link twice.
+pub spec fn uses_each_port_once(links: [Link]) -> Bool {
+  (every link in links {
+    not link.members.has(link.anchor) and is_rising(link.members)
+  })
+    and every i in 0..links.size {
+      every j in 0..i {
+        not links[j].has(links[i].anchor)
+          and every member in links[i].members { not links[j].has(member) }
+      }
+    }
+}
+
+spec fn is_rising(ports: [Size]) -> Bool {
+  every i in 0..ports.size {
+    every j in 0..i { ports[j] < ports[i] }
+  }
+}
+
+// These ports are at one site, or have more in common than private addresses.
+pub spec fn is_justified(net: Network, anchor: Int, member: Int) -> Bool {
+  0 <= anchor < net.ports.size
+    and 0 <= member < net.ports.size
+    and (net.ports[member].site == net.ports[anchor].site
+      or leads.share_more_than_private_addresses(
+        net.ports[member].settings,
+        net.ports[anchor].settings,
+      ))
+}
+
+// The port at `at` is a station that could belong to either of two hubs.
+pub spec fn is_torn(net: Network, at: Int, hub: Int, other_hub: Int) -> Bool {
+  0 <= at < net.ports.size
+    and net.ports[at].settings.kind is :station
+    and hub != other_hub
+    and choices.is_candidate(net, at, hub)
+    and choices.is_candidate(net, at, other_hub)
+}
+
 // The port whose link the one at `at` is a member of. An access point takes every station that's
 // sure of it, but a cable's ends have to choose each other.
 fn anchor_of(net: Network, decisions: [Decision], at: Size) -> Size? {
@@ -27,22 +67,79 @@ fn anchor_of(net: Network, decisions: [Decision], at: Size) -> Size? {
 
 // Makes a link of each anchor and the ports that have joined it.
 fn gather(anchors: [Size?]) -> List<Link> {
+  claim every link in result { is_gathered(anchors, link) }
+  claim every i in 0..result.size {
+    every j in 0..i { result[j].anchor < result[i].anchor }
+  }
+
   var links = List<Link>()
   for anchor in 0..anchors.size {
-    var members = List<Size>()
-    for port, joined in anchors {
-      if joined == anchor { members.push(port) }
+    invariant every link in links { link.anchor < anchor and is_gathered(anchors, link) }
+    invariant every i in 0..links.size {
+      every j in 0..i { links[j].anchor < links[i].anchor }
     }
 
+    members = members_of(anchors, anchor)
     if not members.is_empty() { links.push(Link { anchor, members }) }
   }
 
   links
 }
 
+fn members_of(anchors: [Size?], anchor: Size) -> List<Size> {
+  claim is_rising(result)
+  claim every member in result { member < anchors.size and anchors[member] == anchor }
+
+  var members = List<Size>()
+  for port, joined in anchors {
+    invariant is_rising(members)
+    invariant every member in members { member < port and anchors[member] == anchor }
+
+    if joined == anchor { members.push(port) }
+  }
+
+  members
+}
+
+spec fn is_gathered(anchors: [Size?], link: Link) -> Bool {
+  link.members.size > 0
+    and is_rising(link.members)
+    and every member in link.members { member < anchors.size and anchors[member] == link.anchor }
+}
+
 pub fn connect(net: Network) -> Wiring {
+  claim uses_each_port_once(result.links)
+  claim every link in result.links {
+    every member in link.members { is_justified(net, link.anchor, member) }
+  }
+
+  claim result.decisions.size == net.ports.size
+  claim every at in 0..net.ports.size { choices.is_sound(net, at, result.decisions[at]) }
+  claim every at: Int, hub: Int, other_hub: Int {
+    if is_torn(net, at, hub, other_hub) {
+      every link in result.links {
+        link.anchor != at and every member in link.members { member != at }
+      }
+    }
+  }
+
   decisions = List.filled_by(net.ports.size, at => choices.decide(net, at))
+  prove every at in 0..net.ports.size { choices.is_sound(net, at, decisions[at]) }
   anchors = List.filled_by(net.ports.size, at => anchor_of(net, decisions, at))
+  prove every at in 0..net.ports.size {
+    if anchors[at] is some(anchor) {
+      decisions[at].candidates == [anchor] and choices.is_candidate(net, at, anchor)
+    }
+  }
+
+  prove every at in 0..net.ports.size {
+    if anchors[at] is some(anchor) {
+      is_justified(net, anchor, at)
+        and net.ports[anchor].settings.kind is not :station
+        and anchors[anchor] is none
+    }
+  }
+
   Wiring { decisions, links: gather(anchors) }
 }
 
