@@ -62,7 +62,44 @@ pub Port is Json { kind as "type" }
 pub Link is Json { shape as "type" }
 pub Inventory is Json
 
+spec fn names(net: Network, at: Int, device: Str?, port: Str?) -> Bool {
+  net.ports.get(at) is some(found)
+    and net.devices.get(found.device) is some(owner)
+    and device == owner.dump.name
+    and port == found.settings.name
+}
+
+spec fn lists_candidate(net: Network, port: Port, hub: Int) -> Bool {
+  port.unconnected is some(loose)
+    and any each in loose.candidates { names(net, hub, each.device, each.port) }
+}
+
+spec fn is_export_of(net: Network, exported: Link, link: links.Link) -> Bool {
+  names(net, link.anchor, exported.from.device, exported.from.port)
+    and exported.to.size == link.members.size
+    and every i in 0..link.members.size {
+      names(net, link.members[i], exported.to[i].device, exported.to[i].port)
+    }
+}
+
 pub fn build(net: Network) -> Inventory {
+  // Every port is exported exactly once.
+  claim result.ports.size == net.ports.size
+  claim every at, port in result.ports { names(net, at, port.device, port.name) }
+
+  // The links are those of `links.connect`, so its claims hold of the inventory too.
+  claim result.links.size == links.connect(net).links.size
+  claim every at, link in result.links { is_export_of(net, link, links.connect(net).links[at]) }
+
+  // A radio that could belong to either of two hubs stays unconnected, with both listed.
+  claim every at: Int, hub: Int, other_hub: Int {
+    if links.is_torn(net, at, hub, other_hub) {
+      result.ports[at].link is none
+        and lists_candidate(net, result.ports[at], hub)
+        and lists_candidate(net, result.ports[at], other_hub)
+    }
+  }
+
   wiring = links.connect(net)
   Inventory {
     sites: net.sites().map((site, devices) => export_site(net, site, devices)),
@@ -103,6 +140,13 @@ fn port_name(net: Network, at: Size) -> PortName {
 fn link_name(at: Size) -> Text { "link-{at + 1}" }
 
 fn export_port(net: Network, wiring: Wiring, at: Size) -> Port {
+  claim names(net, at, result.device, result.name)
+  claim if net.ports[at].settings.kind is :station
+      and every link in wiring.links { not link.has(at) } {
+    result.link is none
+      and every hub in wiring.decisions[at].candidates { lists_candidate(net, result, hub) }
+  }
+
   settings = net.ports[at].settings
   link = wiring.links.find_where(each => each.has(at))
   Port {
@@ -130,6 +174,8 @@ fn export_candidate(net: Network, at: Size) -> Candidate {
 }
 
 fn export_link(net: Network, wiring: Wiring, at: Size) -> Link {
+  claim is_export_of(net, result, wiring.links[at])
+
   link = wiring.links[at]
   Link {
     name: link_name(at),

@@ -16,14 +16,31 @@ pub data Network { devices: List<Device>, ports: List<Port>, reach: Reach }
 
 // The devices are sorted, so that nothing depends on the order in which the dumps were read.
 pub fn Network.new(all_dumps: [Dump], reach: Reach = Reach {}) -> Network {
+  // No dump and no port is lost or repeated.
+  claim is_permutation(result.devices.map(device => device.dump), all_dumps)
+  claim result.ports.map(port => port.settings)
+    == result.devices.flat_map(device => device.dump.ports)
+
   sorted = all_dumps.sorted_by(dump => dump.name[..])
   site_of = sites.group(sorted.map(dump => dump.place()), reach.site)
-  var devices = List<Device>(), ports = List<Port>()
-  for device, dump in sorted {
-    site = site_of[device]
-    place = dump.place()
-    devices.push(Device { dump, site, place })
-    for settings in dump.ports { ports.push(Port { device, site, place, settings }) }
+  devices = List.filled_by(sorted.size, at => Device {
+    dump: sorted[at],
+    site: site_of[at],
+    place: sorted[at].place(),
+  })
+
+  prove identical(devices.map(device => device.dump), sorted)
+
+  var ports = List<Port>()
+  for at, device in devices {
+    invariant ports.map(port => port.settings) == devices[..at].flat_map(each => each.dump.ports)
+
+    ports.append(device.dump.ports.map(settings => Port {
+      device: at,
+      site: device.site,
+      place: device.place,
+      settings,
+    }))
   }
 
   Network { devices, ports, reach }
