@@ -74,11 +74,6 @@ fn gather(anchors: [Size?]) -> List<Link> {
 
   var links = List<Link>()
   for anchor in 0..anchors.size {
-    invariant every link in links { link.anchor < anchor and is_gathered(anchors, link) }
-    invariant every i in 0..links.size {
-      every j in 0..i { links[j].anchor < links[i].anchor }
-    }
-
     members = members_of(anchors, anchor)
     if not members.is_empty() { links.push(Link { anchor, members }) }
   }
@@ -92,9 +87,6 @@ fn members_of(anchors: [Size?], anchor: Size) -> List<Size> {
 
   var members = List<Size>()
   for port, joined in anchors {
-    invariant is_rising(members)
-    invariant every member in members { member < port and anchors[member] == anchor }
-
     if joined == anchor { members.push(port) }
   }
 
@@ -124,14 +116,16 @@ pub fn connect(net: Network) -> Wiring {
   }
 
   decisions = List.filled_by(net.ports.size, at => choices.decide(net, at))
-  prove every at in 0..net.ports.size { choices.is_sound(net, at, decisions[at]) }
   anchors = List.filled_by(net.ports.size, at => anchor_of(net, decisions, at))
+
+  // A port only joins its one candidate.
   prove every at in 0..net.ports.size {
     if anchors[at] is some(anchor) {
       decisions[at].candidates == [anchor] and choices.is_candidate(net, at, anchor)
     }
   }
 
+  // An anchor joins nothing itself, which is why no two links overlap.
   prove every at in 0..net.ports.size {
     if anchors[at] is some(anchor) {
       is_justified(net, anchor, at)

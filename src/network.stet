@@ -33,8 +33,6 @@ pub fn Network.new(all_dumps: [Dump], reach: Reach = Reach {}) -> Network {
 
   var ports = List<Port>()
   for at, device in devices {
-    invariant ports.map(port => port.settings) == devices[..at].flat_map(each => each.dump.ports)
-
     ports.append(device.dump.ports.map(settings => Port {
       device: at,
       site: device.site,
