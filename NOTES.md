@@ -4,6 +4,7 @@
 - **What does a dump look like?** SPEC.md names no vendor and gives no sample. The program reads one JSON file for each radio, so a vendor's own export has to be converted first.
 - **What does the inventory system import?** SPEC.md doesn't say. The program writes one JSON document of sites, devices, ports and links.
 - **How near is "nearby"?** The guesses are 25 m for a site, 100 m for a cable and 30 km for a radio link. Each is an option.
+- **Does "heard" mean joined?** A dump may list a scan or the current peers, and SPEC.md doesn't say which. The program assumes a scan, so a station that hears two hubs of its network stays unconnected.
 - **May a network name alone make a link?** Here it may, if just one hub in range has the name and nothing speaks against it. The link is marked as a guess.
 
 ## Rules that must always hold
@@ -20,3 +21,6 @@
 - Ports of one device may share a MAC address.
 - Device names, port names and network names are compared exactly, so case matters.
 - A site is named after the first of its devices in the order of their names, and has that device's coordinates.
+- A blank network name matches nothing.
+- Addresses for carrier-grade NAT and for documentation count as private.
+- Links are numbered afresh on each run, so adding a dump may change their names.
