@@ -21,6 +21,13 @@ pub fn Network.new(all_dumps: [Dump], reach: Reach = Reach {}) -> Network {
   claim result.ports.map(port => port.settings)
     == result.devices.flat_map(device => device.dump.ports)
 
+  // The rules about links go by a port's own device and site, so those have to be right.
+  claim every port in result.ports {
+    result.devices.get(port.device) is some(owner)
+      and owner.site == port.site
+      and owner.dump.ports.has(port.settings)
+  }
+
   sorted = all_dumps.sorted_by(dump => dump.name[..])
   site_of = sites.group(sorted.map(dump => dump.place()), reach.site)
   devices = List.filled_by(sorted.size, at => Device {
