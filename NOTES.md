@@ -21,6 +21,6 @@
 - Ports of one device may share a MAC address.
 - Device names, port names and network names are compared exactly, so case matters.
 - A site is named after the first of its devices in the order of their names, and has that device's coordinates.
-- A blank network name matches nothing.
+- A network name that's empty or only whitespace matches nothing.
 - Addresses for carrier-grade NAT and for documentation count as private.
 - Links are numbered afresh on each run, so adding a dump may change their names.

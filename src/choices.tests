@@ -50,9 +50,15 @@ test "a hub without coordinates can't be ruled out" {
 }
 
 test "a radio that's heard on another network, or on none, is no candidate" {
-  (mine, theirs) = each(("village", "Village"), ("", ""))
+  (mine, theirs) = each(("village", "Village"), ("", ""), (" ", " "), ("\t\u{a0}", "\t\u{a0}"))
   expect decision([device("home", 0, [station(9, mine, [1])]), device("hub", 50, [ap(1, theirs)])])
     == "no_candidate []"
+}
+
+test "a network name that has spaces in it is compared exactly" {
+  home = device("home", 0, [station(9, " my village")])
+  expect decision([home, device("hub", 50, [ap(1, " my village")])]) == "joins ap1"
+  expect decision([home, device("hub", 50, [ap(1, "my village")])]) == "no_candidate []"
 }
 
 test "a repeater doesn't join itself, and stations don't join each other" {

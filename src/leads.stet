@@ -14,7 +14,7 @@ pub fn hears(port: Port, other: Port) -> Bool {
 
 // A blank name is one that's unset or hidden, so it matches nothing.
 pub fn is_same_ssid(a: Str?, b: Str?) -> Bool {
-  a is some(ssid) and not ssid.is_empty() and b == ssid
+  a is some(ssid) and b == ssid and not ssid.is_blank()
 }
 
 pub fn has_same_ssid(port: Port, other: Port) -> Bool {
@@ -49,7 +49,7 @@ spec fn is_heard(a: dumps.Port, b: dumps.Port) -> Bool {
 }
 
 spec fn is_hub_of(hub: dumps.Port, station: dumps.Port) -> Bool {
-  hub.kind is :ap and station.ssid is some(ssid) and ssid.size > 0 and hub.ssid == ssid
+  hub.kind is :ap and station.ssid is some(ssid) and not ssid.is_blank() and hub.ssid == ssid
 }
 
 // A station looks for an access point, and not the other way around.
