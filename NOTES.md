@@ -6,6 +6,7 @@
 - **How near is "nearby"?** The guesses are 25 m for a site, 100 m for a cable and 30 km for a radio link. Each is an option.
 - **Does "heard" mean joined?** A dump may list a scan or the current peers, and SPEC.md doesn't say which. The program assumes a scan, so a station that hears two hubs of its network stays unconnected.
 - **May a network name alone make a link?** Here it may, if just one hub in range has the name and nothing speaks against it. The link is marked as a guess.
+- **Which dump is right when they disagree on a hub's network name?** If a station hears an access point under its own name, and that access point's dump has another name or none, the program trusts neither. The hub is listed as a candidate, and the station stays unconnected (`hub_name_differs`).
 
 ## Rules that must always hold
 1. Every port in the dumps is in the inventory exactly once.
@@ -22,5 +23,6 @@
 - Device names, port names and network names are compared exactly, so case matters.
 - A site is named after the first of its devices in the order of their names, and has that device's coordinates.
 - A network name that's empty or only whitespace matches nothing.
+- A neighbor is no candidate for a station if the dumps show that it's the station's own access point, or a port of that network name that isn't an access point.
 - Addresses for carrier-grade NAT and for documentation count as private.
 - Links are numbered afresh on each run, so adding a dump may change their names.

@@ -47,7 +47,7 @@ Each device has one JSON file. There are more in example/.
 
 A port is *heard* if either it or the other port lists the other's MAC address as a neighbor. Ports of one device are never linked.
 
-**Radio links.** A station's candidates are the access points with its network name that are heard. If none is, they're those with that name that aren't known to be beyond `--radio-meters`. A neighbor that it hears under that name is a candidate too, even if nobody dumped it. The station joins its candidate if it has just one. Neither addresses nor being nearer settle a tie. An access point with one station is a `pair`, and with more it's a `hub`.
+**Radio links.** A station's candidates are the access points with its network name that are heard. If none is, they're those with that name that aren't known to be beyond `--radio-meters`. A neighbor that it hears under that name is a candidate too, even if nobody dumped it or its dump has another name. The station joins its candidate if it has just one, and both dumps have the name. Neither addresses nor being nearer settle a tie. An access point with one station is a `pair`, and with more it's a `hub`.
 
 **Cables.** An Ethernet port's candidates are the Ethernet ports within `--cable-meters` that are heard. If none is, they're the Ethernet and `other` ports within that distance that have another address on one of its subnets. Between sites, only public addresses count, and link-local ones never do. Two ports are cabled if each is the other's only candidate.
 
@@ -68,6 +68,7 @@ It's one JSON object with four lists.
 | `several_ports` | The cable could go to any of them, or they share a switch. |
 | `hears_others` | Its settings match one port, but it hears only others. |
 | `hub_has_no_dump` | It hears a hub of its network that no dump describes. |
+| `hub_name_differs` | It hears a hub under its own network name, but that hub's dump has another name, or none. |
 | `not_mutual` | Its one candidate isn't sure of it, or is a port that's never linked. |
 | `no_sure_station` | The access point's only possible stations are undecided. |
 

@@ -10,6 +10,7 @@ pub type Doubt =
   | several_ports
   | hears_others
   | hub_has_no_dump
+  | hub_name_differs
   | not_mutual
   | no_sure_station
 
@@ -26,11 +27,39 @@ pub spec fn lead(net: Network, at: Int, other: Int) -> Lead? {
   }
 }
 
-// A port's candidates are those that it has its best kind of lead to.
-pub spec fn is_candidate(net: Network, at: Int, other: Int) -> Bool {
+// A port's best leads are those that were heard, or its guesses if none was.
+pub spec fn has_best_lead(net: Network, at: Int, other: Int) -> Bool {
   lead(net, at, other) == :heard
     or (lead(net, at, other) == :guessed
       and every rival in 0..net.ports.size { lead(net, at, rival) != :heard })
+}
+
+// A station hears this radio under its own network name, which no access point's dump confirms.
+spec fn is_stranger(net: Network, at: Int, mac: Mac) -> Bool {
+  net.ports.get(at) is some(station)
+    and station.settings.kind is :station
+    and station.settings.ssid is some(ssid)
+    and not ssid.is_blank()
+    and (any neighbor in station.settings.neighbors {
+      neighbor.mac == mac and neighbor.ssid == ssid
+    })
+    and every port in net.ports {
+      not (port.settings.kind is :ap and port.settings.mac == mac and port.settings.ssid == ssid)
+    }
+}
+
+// The stranger is an access point whose own dump has another network name, or none.
+pub spec fn is_misnamed_hub(net: Network, at: Int, other: Int) -> Bool {
+  net.ports.get(at) is some(station)
+    and net.ports.get(other) is some(hub)
+    and hub.settings.kind is :ap
+    and hub.device != station.device
+    and hub.settings.mac is some(mac)
+    and is_stranger(net, at, mac)
+}
+
+pub spec fn is_candidate(net: Network, at: Int, other: Int) -> Bool {
+  has_best_lead(net, at, other) or is_misnamed_hub(net, at, other)
 }
 
 // The decision lists all the port's candidates, and is sure only if there's just one.
@@ -40,17 +69,19 @@ pub spec fn is_sound(net: Network, at: Int, decision: Decision) -> Bool {
       if is_candidate(net, at, other) { decision.candidates.has(other) }
     })
     and if decision.choice is :sure(only) {
-      decision.candidates == [only] and decision.unknown_hubs.is_empty()
+      decision.candidates == [only]
+        and decision.unknown_hubs.is_empty()
+        and lead(net, at, only) is not none
     } else {
       true
     }
 }
 
-fn find_candidates(net: Network, at: Size) -> List<Size> {
+fn find_best_leads(net: Network, at: Size) -> List<Size> {
   require at < net.ports.size
-  claim every other in result { is_candidate(net, at, other) }
+  claim every other in result { has_best_lead(net, at, other) }
   claim every other in 0..net.ports.size {
-    if is_candidate(net, at, other) { result.has(other) }
+    if has_best_lead(net, at, other) { result.has(other) }
   }
 
   var heard = List<Size>(), guessed = List<Size>()
@@ -72,20 +103,41 @@ fn find_candidates(net: Network, at: Size) -> List<Size> {
   if heard.is_empty() { guessed } else { heard }
 }
 
-// The radios that a station hears under its own network name, and that no dump has under that name.
-fn find_unknown_hubs(net: Network, at: Size) -> List<Mac> {
+fn find_strangers(net: Network, at: Size) -> List<Mac> {
   station = net.ports[at]
-  var unknown = List<Mac>()
-  if station.settings.kind is not :station { return unknown }
+  var strangers = List<Mac>()
+  if station.settings.kind is not :station { return strangers }
   for neighbor in station.settings.neighbors {
     if not leads.is_same_ssid(station.settings.ssid, neighbor.ssid) { continue }
-    is_known = net.ports.any(
-      port => port.settings.mac == neighbor.mac and leads.has_same_ssid(station, port)
-    )
-    if not is_known { unknown.push_unique(neighbor.mac) }
+    is_confirmed = net.ports.any(port => {
+      port.settings.mac == neighbor.mac
+        and port.settings.kind is :ap
+        and leads.has_same_ssid(station, port)
+    })
+
+    if not is_confirmed { strangers.push_unique(neighbor.mac) }
   }
 
-  unknown
+  strangers
+}
+
+fn find_misnamed_hubs(net: Network, at: Size, strangers: [Mac]) -> List<Size> {
+  var hubs = List<Size>()
+  if strangers.is_empty() { return hubs }
+  for other, port in net.ports {
+    is_hub = port.settings.kind is :ap and port.device != net.ports[at].device
+    if is_hub and port.settings.mac is some(mac) and strangers.has(mac) { hubs.push(other) }
+  }
+
+  hubs
+}
+
+// Does a dump say what a stranger is? It may be an access point, or a fellow station.
+fn is_dumped(net: Network, at: Size, stranger: Mac) -> Bool {
+  net.ports.any(port => {
+    port.settings.mac == stranger
+      and (port.settings.kind is :ap or leads.has_same_ssid(net.ports[at], port))
+  })
 }
 
 fn choose(net: Network, at: Size, candidates: [Size], unknown_hubs: [Mac]) -> Choice {
@@ -97,9 +149,11 @@ fn choose(net: Network, at: Size, candidates: [Size], unknown_hubs: [Mac]) -> Ch
   if not unknown_hubs.is_empty() { return :unsure(:hub_has_no_dump) }
   only = candidates.first() else return :unsure(:no_candidate)
 
+  // Only a misnamed hub is a candidate without a lead. One of the two dumps must be out of date.
+  basis = leads.between(port, net.ports[only], net.reach) else return :unsure(:hub_name_differs)
+
   // A port that hears others, but not its one candidate, is probably linked to one of those.
-  is_guess = leads.between(port, net.ports[only], net.reach) == :guessed
-  if is_guess and not port.settings.neighbors.is_empty() { return :unsure(:hears_others) }
+  if basis is :guessed and not port.settings.neighbors.is_empty() { return :unsure(:hears_others) }
   :sure(only)
 }
 
@@ -107,7 +161,8 @@ pub fn decide(net: Network, at: Size) -> Decision {
   require at < net.ports.size
   claim is_sound(net, at, result)
 
-  candidates = find_candidates(net, at)
-  unknown_hubs = find_unknown_hubs(net, at)
+  strangers = find_strangers(net, at)
+  candidates = find_best_leads(net, at) + find_misnamed_hubs(net, at, strangers)
+  unknown_hubs = strangers.filter(stranger => not is_dumped(net, at, stranger))
   Decision { candidates, unknown_hubs, choice: choose(net, at, candidates, unknown_hubs) }
 }

@@ -1,4 +1,4 @@
-import ./samples { ap, bridge, device, ethernet, station, with_addresses }
+import ./samples { ap, bridge, device, ethernet, scanner, station, with_addresses }
 
 // A line for each link, and then for each unconnected port.
 fn outline(all_dumps: [dumps.Dump]) -> List<Text> {
@@ -64,11 +64,8 @@ test "a radio between two hubs stays unconnected, and both hubs mention it" {
   expect build(Network(all_dumps)).links[0].undecided == [PortName { device: "d", port: "sta4" }]
 }
 
-// A station whose scan found these radios, each with its network name.
 fn after_scan(heard: [(Int, Str)]) -> List<Text> {
-  neighbors =
-    heard.map(((number, ssid)) => dumps.Neighbor { mac: samples.numbered_mac(number), ssid })
-  two_ports(500, dumps.Port { ..station(1, "village"), neighbors }, ap(2, "village"))
+  two_ports(500, scanner(1, "village", heard), ap(2, "village"))
 }
 
 test "a hub that nobody dumped is still a candidate" {
@@ -76,12 +73,29 @@ test "a hub that nobody dumped is still a candidate" {
     == ["sta1 several_hubs [ap2 02:00:00:00:00:07]", "ap2 no_sure_station [sta1]"]
   expect after_scan([(2, "village"), (7, "cafe")]) == ["pair ap2: sta1"]
 
-  alone = dumps.Port {
-    ..station(1, "x"),
-    neighbors: [dumps.Neighbor { mac: samples.numbered_mac(7), ssid: "x" }],
-  }
-
+  alone = scanner(1, "x", [(7, "x")])
   expect outline([device("a", 0, [alone])]) == ["sta1 hub_has_no_dump [02:00:00:00:00:07]"]
+}
+
+test "a hub whose own dump has another network name, or none, is named but not joined" {
+  hub = dumps.Port { ..ap(2, ""), ssid: each(none, "", "farm") }
+  expect two_ports(500, scanner(1, "village", [(2, "village")]), hub)
+    == ["sta1 hub_name_differs [ap2]", "ap2 no_sure_station [sta1]"]
+}
+
+test "such a hub is a rival, even if its own station has its MAC address and that name" {
+  expect outline([
+    device("a", 0, [scanner(1, "village", [(2, "village"), (3, "village")])]),
+    device("b", 500, [ap(2, ""), station(2, "village", [3])]),
+    device("c", 900, [ap(3, "village")]),
+  ]) == ["pair ap3: sta2", "sta1 several_hubs [ap3 ap2]", "ap2 no_sure_station [sta1]"]
+}
+
+test "a repeater's own access point is no rival, whatever its dump calls it" {
+  expect outline([
+    device("a", 0, [scanner(1, "village", [(2, "village"), (3, "village")]), ap(2, "")]),
+    device("b", 900, [ap(3, "village")]),
+  ]) == ["pair ap3: sta1", "ap2 no_candidate []"]
 }
 
 fn two_ports(apart: Int?, first: dumps.Port, second: dumps.Port) -> List<Text> {

@@ -110,13 +110,21 @@ fn Village.strangers(self, port: Sketch) -> Set<Int> {
   Set.of(named.map(((number, _)) => number).filter(number => @ports.get(number)?.ssid != port.ssid))
 }
 
+// The dumped access points among a port's strangers.
+fn Village.misnamed_hubs(self, port: Sketch) -> List<Sketch> {
+  @ports.filter(
+    hub => hub.kind is :ap and hub.device != port.device and @strangers(port).has(hub.number)
+  )
+}
+
+fn Village.unknown_hubs(self, port: Sketch) -> List<Int> {
+  @strangers(port).keys().filter(number => @ports.get(number)?.kind != :ap)
+}
+
 fn Village.pick(self, port: Sketch) -> Int? {
   ([only], was_heard) = @candidates(port) else return none
-  if @strangers(port).is_empty() and (was_heard or port.heard.is_empty()) {
-    only.number
-  } else {
-    none
-  }
+  has_rival = @misnamed_hubs(port).size + @unknown_hubs(port).size > 0
+  if not has_rival and (was_heard or port.heard.is_empty()) { only.number } else { none }
 }
 
 fn Village.joins(self, port: Sketch, anchor: Sketch) -> Bool {
@@ -157,15 +165,15 @@ test "sites, links and candidates are the model's" {
       loose = found.ports[port.number].unconnected else continue
       reasons.add(loose.reason.name)
       if port.kind is :ap { continue }
-      numbers =
-        village.candidates(port).0.map(other => other.number) + village.strangers(port).keys()
+      dumped = village.candidates(port).0 + village.misnamed_hubs(port)
+      numbers = dumped.map(other => other.number) + village.unknown_hubs(port)
       expect loose.candidates.filter_map(each => each.mac)
         == numbers.map(n => samples.numbered_mac(n))
     }
   }
 
   // The villages are varied enough to reach every outcome.
-  expect shapes.size == 3 and reasons.size == 7
+  expect shapes.size == 3 and reasons.size == 8
 }
 
 test "each port is listed once, in the one link that it names or in none" (seed: u64) {

@@ -31,6 +31,12 @@ pub fn station(number: Int, ssid: Text, heard: [Int] = []) -> Port {
   Port { ..port("sta{number}", :station, number, heard), ssid }
 }
 
+// A station whose scan found these radios, each with its network name.
+pub fn scanner(number: Int, own_ssid: Text, heard: [(Int, Str)]) -> Port {
+  neighbors = heard.map(((other, ssid)) => dumps.Neighbor { mac: numbered_mac(other), ssid })
+  Port { ..station(number, own_ssid), neighbors }
+}
+
 // `addresses` are separated by spaces.
 pub fn ethernet(number: Int, addresses: Str = "", heard: [Int] = []) -> Port {
   with_addresses(port("eth{number}", :ethernet, number, heard), addresses)
