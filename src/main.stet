@@ -1,5 +1,6 @@
 // radio-inventory DUMP... [OPTIONS]
 import cli
+import file_details
 import io
 import printf
 import system
@@ -29,7 +30,11 @@ fn report(exit_code: u8, message: Str) -> u8 {
 }
 
 // There the inventory would replace a dump, or be taken for one on the next run.
-fn is_among_dumps(out: Path, dumps: [Path]) -> Bool { dumps.any(path => io.is_within(out, path)) }
+fn is_among_dumps(out: Path, dumps: [Path]) -> Bool {
+  // A save follows a link to a file that isn't there yet, but `is_within` doesn't.
+  target = file_details.resolve_link(out)
+  dumps.any(path => io.is_within(target, path))
+}
 
 fn run(options: Options) -> u8 {
   paths = options.dumps.map(file => file.path())

@@ -28,6 +28,18 @@ ln -s dumps/hill.json alias.json
 expect_exit 2 "$PROGRAM" dumps --out alias.json
 expect_text dumps/hill.json '"ports": [{'
 
+# Nor can a link to a file that isn't there yet put the inventory among the dumps.
+ln -s dumps/new.json dangling.json
+expect_exit 2 "$PROGRAM" dumps --out dangling.json
+[ "$(ls dumps)" = hill.json ]
+
+# A link that leads elsewhere is followed, and so is a standard stream's name.
+ln -s elsewhere.json latest.json
+expect_exit 0 "$PROGRAM" dumps --out latest.json
+cmp elsewhere.json inventory.json
+expect_exit 0 "$PROGRAM" dumps --out /dev/stdout
+cmp out inventory.json
+
 expect_exit 1 "$PROGRAM" missing
 expect_text err 'no such file or folder'
 
