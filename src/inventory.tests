@@ -27,6 +27,20 @@ test "radios that were left at 0, 0 aren't one site" {
   expect build(Network(unset)).sites.map(site => site.latitude) == [none, none]
 }
 
+test "a place on the equator or the prime meridian is a place" {
+  (latitude, longitude) = each((0.0, 32.5), (51.5, 0.0))
+  pair = (["a", "b"]).map(name => dumps.Dump {
+    name,
+    latitude: dumps.Latitude(latitude),
+    longitude: dumps.Longitude(longitude),
+    ports: [],
+  })
+
+  found = build(Network(pair))
+  expect found.sites == [Site { name: "site-a", latitude, longitude, devices: ["a", "b"] }]
+  expect found.devices.all(each => each.latitude == latitude and each.longitude == longitude)
+}
+
 test "an access point with one station is a pair, and with more it's a hub" {
   all_dumps = [
     device("a", 0, [ap(1, "backbone"), ap(2, "village"), ap(3, "spare")]),
@@ -62,6 +76,19 @@ test "a radio between two hubs stays unconnected, and both hubs mention it" {
   expect outline(all_dumps)
     == ["pair ap1: sta3", "ap2 no_sure_station [sta4]", "sta4 several_hubs [ap1 ap2]"]
   expect build(Network(all_dumps)).links[0].undecided == [PortName { device: "d", port: "sta4" }]
+}
+
+test "a hub lists every station that's undecided about it" {
+  all_dumps = [
+    device("a", 0, [ap(1, "village", [3])]),
+    device("b", 900, [ap(2, "village")]),
+    device("c", 300, [station(3, "village")]),
+    device("d", 600, [station(4, "village")]),
+    device("e", 700, [station(5, "village")]),
+  ]
+
+  expect outline(all_dumps).has("ap2 no_sure_station [sta4 sta5]")
+  expect build(Network(all_dumps)).links[0].undecided.map(each => each.port) == ["sta4", "sta5"]
 }
 
 fn after_scan(heard: [(Int, Str)]) -> List<Text> {
@@ -125,6 +152,12 @@ test "a public subnet or a neighbor makes a cable between sites, if one could re
   expect two_ports(99, first, second) == cabled
   expect two_ports(101, first, second) == strangers
   expect two_ports(none, first, second) == strangers
+}
+
+test "any address of one port may match any address of the other" {
+  first = each("10.0.0.1/24 fe80::1/64 10.1.0.1/24", "10.1.0.1/24 fe80::1/64 10.0.0.1/24")
+  second = each("10.0.0.2/24 fe80::2/64 10.2.0.2/24", "10.2.0.2/24 fe80::2/64 10.0.0.2/24")
+  expect two_ports(0, ethernet(1, first), ethernet(2, second)) == cabled
 }
 
 test "a reused address makes no cable" {

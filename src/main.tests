@@ -34,6 +34,56 @@ test "a folder and its files in any order give the same inventory" with scenario
   })
 }
 
+const tower = `
+  {"name": "tower", "model": "Rocket", "latitude": 46.5, "longitude": -7.25, "ports": [
+    {"name": "wlan0", "type": "ap", "mac": "0200.0000.0001", "ssid": "village",
+     "addresses": ["10.0.0.1/24", "FD00::1/64"]}]}
+  `
+
+const home = `
+  {"name": "home", "latitude": 46.51, "longitude": -7.25, "ports": [
+    {"name": "wlan0", "type": "station", "mac": "020000000002", "ssid": "village"},
+    {"name": "wlan1", "type": "station", "mac": "020000000003", "ssid": "village",
+     "neighbors": [{"mac": "020000000009", "ssid": "village"}]}]}
+  `
+
+const tower_and_home = `
+  {
+    "sites": [
+      {"name": "site-home", "latitude": 46.51, "longitude": -7.25, "devices": ["home"]},
+      {"name": "site-tower", "latitude": 46.5, "longitude": -7.25, "devices": ["tower"]}],
+    "devices": [
+      {"name": "home", "site": "site-home", "latitude": 46.51, "longitude": -7.25},
+      {"name": "tower", "site": "site-tower", "model": "Rocket",
+       "latitude": 46.5, "longitude": -7.25}],
+    "ports": [
+      {"device": "home", "name": "wlan0", "type": "station", "mac": "02:00:00:00:00:02",
+       "ssid": "village", "addresses": [], "link": "link-1"},
+      {"device": "home", "name": "wlan1", "type": "station", "mac": "02:00:00:00:00:03",
+       "ssid": "village", "addresses": [],
+       "unconnected": {"reason": "several_hubs", "candidates": [
+         {"device": "tower", "port": "wlan0", "mac": "02:00:00:00:00:01"},
+         {"mac": "02:00:00:00:00:09"}]}},
+      {"device": "tower", "name": "wlan0", "type": "ap", "mac": "02:00:00:00:00:01",
+       "ssid": "village", "addresses": ["10.0.0.1/24", "fd00::1/64"], "link": "link-1"}],
+    "links": [
+      {"name": "link-1", "type": "pair", "ssid": "village",
+       "from": {"device": "tower", "port": "wlan0"},
+       "to": [{"device": "home", "port": "wlan0", "basis": "guessed", "meters": 1112,
+         "evidence": [{"kind": "same_ssid", "detail": "both are on the network village"}]}],
+       "undecided": [{"device": "home", "port": "wlan1"}]}]}
+  `
+
+test "every field of the document is written, under the name that an importer expects"
+    with scenarios {
+  with_tool(() => {
+    write_file("tower.json", tower)
+    write_file("home.json", home)
+    written = run_command("tower.json home.json").stdout
+    expect json.pretty(written) == json.pretty(tower_and_home)
+  })
+}
+
 const example = embed "../example/"
 
 test "the example village, and each option's effect on it" with scenarios {
