@@ -1,0 +1,109 @@
+// Draws small, crowded villages in whole numbers, for the model to work on.
+import random { Rng }
+import ./dumps { Dump, Kind, Neighbor }
+import ./network { Reach }
+import ./samples { numbered_mac }
+
+pub type Scope = public | private | link_local
+
+// Two of these differ only in their prefix length, and two are parts of one subnet.
+pub table Range | start: Str   | subnet: Str  | length: Int | scope: Scope {
+  public_v4     | "8.0.0."     | "8.0.0.0"    | 24          | :public
+  public_v6     | "2600::"     | "2600::"     | 64          | :public
+  private_v4    | "10.0.0."    | "10.0.0.0"   | 24          | :private
+  private_wide  | "10.0.0."    | "10.0.0.0"   | 16          | :private
+  private_v6    | "fd00::"     | "fd00::"     | 64          | :private
+  carrier       | "100.64.0."  | "100.64.0.0" | 10          | :private
+  part_public   | "192.1.0."   | "192.0.0.0"  | 8           | :public
+  part_private  | "192.168.0." | "192.0.0.0"  | 8           | :private
+  automatic     | "fe80::"     | "fe80::"     | 64          | :link_local
+}
+
+pub data Host { range: Range, number: Int }
+
+pub fn Host.text(self) -> Text { "{@range.start}{@number}" }
+
+pub fn Host.subnet(self) -> Text { "{@range.subnet}/{@range.length}" }
+
+pub fn Host.with_length(self) -> Text { "{@text()}/{@range.length}" }
+
+// A port's number is its position in the village, and also its name. MAC addresses are numbers too.
+pub data Sketch {
+  number: Int,
+  device: Int,
+  kind: Kind,
+  mac: Int?,
+  ssid: Text?,
+  hosts: List<Host>,
+  heard: List<(Int, Text?)>,
+}
+
+// `spots` has each device's place along a road, in meters.
+pub data Village { spots: List<Int?>, ports: List<Sketch>, reach: Reach }
+
+const spots: List<Int?> = [0, 0, 0, 20, 40, 90, 130, 5000, 40_000, none]
+const kinds: List<Kind> = [:ethernet, :ethernet, :ethernet, :ap, :ap, :station, :station, :other]
+const ssids: List<Text?> = ["village", "village", "village", "village", "farm", "", " ", none]
+
+fn one_of<T: Copy + Owned>(edit rng: Rng, choices: [T]) -> T {
+  copy choices[rng.below(choices.size)]
+}
+
+pub fn draw(seed: u64) -> Village {
+  var rng = random.new(seed), ports = List<Sketch>()
+
+  // A village uses only a few ranges, so that its ports often share one.
+  ranges = List.filled_by(3, _ => one_of(edit rng, Range.all))
+  places = List.filled_by(2 + rng.below(5), _ => one_of(edit rng, spots))
+  for device in 0..places.size {
+    first = ports.size
+    for _ in 0..rng.below(4) {
+      number = ports.size
+      kind = one_of(edit rng, kinds)
+      mac = one_of(edit rng, [number, number, first])
+      ports.push(Sketch {
+        number,
+        device,
+        kind,
+        mac: if kind is :other and rng.below(3) == 0 { none } else { mac },
+        ssid: one_of(edit rng, ssids),
+        hosts: List.filled_by(rng.below(4), _ => Host {
+          range: one_of(edit rng, ranges),
+          number: 1 + rng.below(3),
+        }),
+        heard: List.filled_by(
+          rng.below(2) * rng.below(4),
+          _ => (rng.below(9), one_of(edit rng, ssids)),
+        ),
+      })
+    }
+  }
+
+  // Besides the defaults, these are 0, and distances that two spots are exactly apart.
+  reach = Reach {
+    site: Size(one_of(edit rng, [25, 25, 0, 20, 50, 5000])),
+    cable: Size(one_of(edit rng, [100, 100, 0, 20, 130, 5000])),
+    radio: Size(one_of(edit rng, [30_000, 30_000, 0, 90, 5000, 40_000])),
+  }
+
+  Village { spots: places, ports, reach }
+}
+
+fn Sketch.to_port(self) -> dumps.Port {
+  port = dumps.Port {
+    name: "{@number}",
+    kind: @kind,
+    mac: @mac.map(number => numbered_mac(number)),
+    ssid: @ssid,
+    neighbors: @heard.map(((number, ssid)) => Neighbor { mac: numbered_mac(number), ssid }),
+  }
+
+  samples.with_addresses(port, @hosts.map(host => host.with_length()).join(" "))
+}
+
+pub fn Village.to_dumps(self) -> List<Dump> {
+  List.filled_by(@spots.size, device => {
+    ports = @ports.filter(port => port.device == device).map(port => port.to_port())
+    samples.device("d{device}", @spots[device], ports)
+  })
+}
