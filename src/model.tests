@@ -1,9 +1,12 @@
 // Compares the inventory of small, crowded villages with a plain model of README.md's rules. The
 // model works on whole numbers, and calls none of the program's code.
 import random
-import ./inventory { Inventory }
+import ./choices { Doubt }
+import ./evidence { Evidence }
+import ./inventory { Candidate, Connection, Device, Inventory, Link, PortName, Site, Unconnected }
+import ./mac { Mac }
 import ./network { Network }
-import ./samples
+import ./samples { numbered_mac }
 import ./villages { Host, Sketch, Village }
 
 fn Village.apart(self, a: Int, b: Int) -> Int? { ((try @spots[a]) - (try @spots[b])).abs() }
@@ -90,50 +93,156 @@ fn Village.joins(self, port: Sketch, anchor: Sketch) -> Bool {
     and (anchor.kind is :ap or (@pick(anchor) == port.number and anchor.number < port.number))
 }
 
-fn Village.expected_links(self) -> List<Text> {
-  @ports.filter_map(anchor => {
-    members = @ports.filter(port => @joins(port, anchor)).map(port => "{port.number}")
-    shape = if anchor.kind is :ethernet {
-      "cable"
-    } else if members.size > 1 {
-      "hub"
-    } else {
-      "pair"
-    }
+fn Village.members(self, anchor: Sketch) -> List<Sketch> {
+  @ports.filter(port => @joins(port, anchor))
+}
 
-    if members.is_empty() { none } else { "{shape} {anchor.number}: {members.join(" ")}" }
+fn Village.anchors(self) -> List<Sketch> { @ports.filter(port => @members(port).size > 0) }
+
+fn Village.link_name(self, port: Sketch) -> Text? {
+  at = try @anchors().find_where(anchor => anchor == port or @joins(port, anchor))
+  "link-{at + 1}"
+}
+
+fn Village.candidates(self, port: Sketch) -> List<Sketch> { @leads(port).0 + @misnamed_hubs(port) }
+
+fn Village.undecided(self, hub: Sketch) -> List<Sketch> {
+  @ports.filter(
+    port => port.kind is :station and @pick(port) is none and @candidates(port).has(hub)
+  )
+}
+
+// The rows of README.md's table, for a port that's in no link.
+fn Village.reason(self, port: Sketch) -> Doubt {
+  if @undecided(port).size > 0 { return :no_sure_station }
+  (matched, was_heard) = @leads(port)
+  match (matched.size, @misnamed_hubs(port).size, @unknown_hubs(port).size) {
+    (0, 0, 0) => :no_candidate
+    (0, 0, 1) => :hub_has_no_dump
+    (0, 1, 0) => :hub_name_differs
+    (1, 0, 0) => if was_heard or port.heard.is_empty() { :not_mutual } else { :hears_others }
+    else => if port.kind is :station { :several_hubs } else { :several_ports }
+  }
+}
+
+fn Sketch.name(self) -> PortName { PortName { device: "d{@device}", port: "{@number}" } }
+
+fn Sketch.label(self) -> Text { "d{@device} {@number}" }
+
+fn Sketch.hardware(self) -> Mac? { @mac.map(number => numbered_mac(number)) }
+
+fn Village.unconnected(self, port: Sketch) -> Unconnected {
+  dumped = (@candidates(port) + @undecided(port)).map(other => Candidate {
+    device: other.name().device,
+    port: other.name().port,
+    mac: other.hardware(),
   })
+
+  unknown = @unknown_hubs(port).map(number => Candidate { mac: numbered_mac(number) })
+  Unconnected { reason: @reason(port), candidates: dumped + unknown }
+}
+
+// All that's true of two linked ports, and counts as evidence.
+fn Village.facts(self, anchor: Sketch, port: Sketch) -> List<Evidence> {
+  var facts = List<Evidence>()
+  for (listener, speaker) in [(anchor, port), (port, anchor)] {
+    if listener.lists(speaker) {
+      facts.push(Evidence { kind: :heard, detail: "{listener.label()} hears {speaker.label()}" })
+    }
+  }
+
+  if port.kind is :station and port.ssid is some(ssid) and anchor.ssid == ssid {
+    facts.push(Evidence { kind: :same_ssid, detail: "both are on the network {ssid}" })
+  }
+
+  for (own, theirs) in @matches(anchor, port) {
+    detail = "{own.text()} and {theirs.text()} are on {own.subnet()}"
+    facts.push(Evidence { kind: :same_subnet, detail })
+  }
+
+  if @site(anchor.device) == @site(port.device) {
+    facts.push(Evidence { kind: :same_site, detail: "both are at site-d{@site(port.device)}" })
+  }
+
+  facts
+}
+
+fn Village.link(self, anchor: Sketch) -> Link {
+  members = @members(anchor)
+  Link {
+    name: @link_name(anchor) else panic("it's an anchor"),
+    shape: if anchor.kind is :ethernet { :cable } else if members.size > 1 { :hub } else { :pair },
+    ssid: anchor.ssid,
+    from: anchor.name(),
+    to: members.map(port => Connection {
+      device: port.name().device,
+      port: port.name().port,
+      basis: if port.lists(anchor) or anchor.lists(port) { :heard } else { :guessed },
+      meters: @apart(port.device, anchor.device),
+      evidence: @facts(anchor, port),
+    }),
+    undecided: @undecided(anchor).map(station => station.name()),
+  }
 }
 
 fn inventory_of(village: Village) -> Inventory {
   inventory.build(Network(village.to_dumps(), village.reach))
 }
 
-test "sites, links and candidates are the model's" {
-  var shapes = Set<Text>(), reasons = Set<Text>()
-  for seed in 0..3000 {
+fn expect_sites(village: Village, found: Inventory) {
+  all_dumps = village.to_dumps()
+  numbers = List.filled_by(all_dumps.size, device => device)
+  expect found.devices == numbers.map(device => Device {
+    name: "d{device}",
+    site: "site-d{village.site(device)}",
+    model: none,
+    latitude: all_dumps[device].latitude,
+    longitude: all_dumps[device].longitude,
+  })
+
+  expect found.sites == numbers.filter(device => village.site(device) == device).map(first => Site {
+    name: "site-d{first}",
+    latitude: all_dumps[first].latitude,
+    longitude: all_dumps[first].longitude,
+    devices: numbers.filter(device => village.site(device) == first).map(device => "d{device}"),
+  })
+}
+
+fn expect_ports(village: Village, found: Inventory) {
+  expect found.ports.size == village.ports.size
+  for port in village.ports {
+    exported = found.ports[port.number]
+    expect (exported.kind, exported.mac, exported.ssid) == (port.kind, port.hardware(), port.ssid)
+    expect exported.addresses.map(each => "{each}") == port.hosts.map(host => host.with_length())
+    expect exported.link == village.link_name(port)
+    expect exported.unconnected
+      == if exported.link is none { village.unconnected(port) } else { none }
+  }
+}
+
+fn outcomes(found: Inventory) -> List<Text> {
+  connections = found.links.flat_map(link => link.to.flat_map(end => {
+    ["{end.basis.name} {link.shape.name}"] + end.evidence.map(each => "{each.kind.name}")
+  }))
+
+  connections + found.ports.filter_map(port => port.unconnected.map(loose => "{loose.reason.name}"))
+}
+
+test "the whole inventory is the model's" {
+  set_time_limit(120s)
+  var counts = Map<Text, Int>()
+  for seed in 0..5000 {
     village = villages.draw(u64(seed))
     found = inventory_of(village)
-    expect found.devices.map(device => device.site)
-      == List.filled_by(village.spots.size, device => "site-d{village.site(device)}")
-    expect found.links.map(link => {
-      "{link.shape.name} {link.from.port}: {link.to.map(end => end.port).join(" ")}"
-    }) == village.expected_links()
-
-    for link in found.links { shapes.add(link.shape.name) }
-    for port in village.ports {
-      loose = found.ports[port.number].unconnected else continue
-      reasons.add(loose.reason.name)
-      if port.kind is :ap { continue }
-      dumped = village.leads(port).0 + village.misnamed_hubs(port)
-      numbers = dumped.filter_map(other => other.mac) + village.unknown_hubs(port)
-      expect loose.candidates.filter_map(each => each.mac)
-        == numbers.map(n => samples.numbered_mac(n))
-    }
+    expect_sites(village, found)
+    expect_ports(village, found)
+    expect found.links == village.anchors().map(anchor => village.link(anchor))
+    for outcome in outcomes(found) { counts.increment(outcome) }
   }
 
-  // The villages are varied enough to reach every outcome.
-  expect shapes.size == 3 and reasons.size == 8
+  // The villages often reach each shape with each basis, each kind of evidence and each reason.
+  expect counts.size == 3 * 2 + 4 + Doubt.all.size
+  expect counts.filter((_, count) => count < 20).is_empty()
 }
 
 test "each port is listed once, in the one link that it names or in none" (seed: u64) {
