@@ -36,6 +36,12 @@ pub spec fn has_best_lead(net: Network, at: Int, other: Int) -> Bool {
 
 // A station hears this radio under its own network name, which no access point's dump confirms.
 spec fn is_stranger(net: Network, at: Int, mac: Mac) -> Bool {
+  opaque
+
+  claim if result {
+    0 <= at < net.ports.size and net.ports[at].settings.kind is :station
+  }
+
   net.ports.get(at) is some(station)
     and station.settings.kind is :station
     and station.settings.ssid is some(ssid)
@@ -58,6 +64,15 @@ pub spec fn is_misnamed_hub(net: Network, at: Int, other: Int) -> Bool {
     and is_stranger(net, at, mac)
 }
 
+// No dump says what the stranger is, so it may be a hub.
+pub spec fn is_unknown_hub(net: Network, at: Int, mac: Mac) -> Bool {
+  net.ports.get(at) is some(station) and is_stranger(net, at, mac) and every port in net.ports {
+    if port.settings.mac == mac {
+      port.settings.kind is not :ap and port.settings.ssid != station.settings.ssid
+    }
+  }
+}
+
 pub spec fn is_candidate(net: Network, at: Int, other: Int) -> Bool {
   has_best_lead(net, at, other) or is_misnamed_hub(net, at, other)
 }
@@ -67,6 +82,9 @@ pub spec fn is_sound(net: Network, at: Int, decision: Decision) -> Bool {
   (every other in decision.candidates { is_candidate(net, at, other) })
     and (every other in 0..net.ports.size {
       if is_candidate(net, at, other) { decision.candidates.has(other) }
+    })
+    and (every mac: Mac {
+      decision.unknown_hubs.has(mac) == is_unknown_hub(net, at, mac)
     })
     and if decision.choice is :sure(only) {
       decision.candidates == [only]
@@ -104,6 +122,8 @@ fn find_best_leads(net: Network, at: Size) -> List<Size> {
 }
 
 fn find_strangers(net: Network, at: Size) -> List<Mac> {
+  claim every mac: Mac { result.has(mac) == is_stranger(net, at, mac) }
+
   station = net.ports[at]
   var strangers = List<Mac>()
   if station.settings.kind is not :station { return strangers }
@@ -122,6 +142,12 @@ fn find_strangers(net: Network, at: Size) -> List<Mac> {
 }
 
 fn find_misnamed_hubs(net: Network, at: Size, strangers: [Mac]) -> List<Size> {
+  proved require every mac: Mac { strangers.has(mac) == is_stranger(net, at, mac) }
+  claim every other in result { is_misnamed_hub(net, at, other) }
+  claim every other in 0..net.ports.size {
+    if is_misnamed_hub(net, at, other) { result.has(other) }
+  }
+
   var hubs = List<Size>()
   if strangers.is_empty() { return hubs }
   for other, port in net.ports {

@@ -74,6 +74,14 @@ spec fn lists_candidate(net: Network, port: Port, hub: Int) -> Bool {
     and any each in loose.candidates { names(net, hub, each.device, each.port) }
 }
 
+spec fn lists_mac(port: Port, mac: Mac) -> Bool {
+  port.unconnected is some(loose) and any each in loose.candidates { each.mac == mac }
+}
+
+spec fn lists_undecided(net: Network, link: Link, station: Int) -> Bool {
+  any each in link.undecided { names(net, station, each.device, each.port) }
+}
+
 spec fn is_export_of(net: Network, exported: Link, link: links.Link) -> Bool {
   names(net, link.anchor, exported.from.device, exported.from.port)
     and exported.to.size == link.members.size
@@ -97,6 +105,27 @@ pub fn build(net: Network) -> Inventory {
       result.ports[at].link is none
         and lists_candidate(net, result.ports[at], hub)
         and lists_candidate(net, result.ports[at], other_hub)
+    }
+  }
+
+  // So does one that hears a hub that nobody dumped, which is listed beside any that were.
+  claim every at: Int, mac: Mac {
+    if choices.is_unknown_hub(net, at, mac) {
+      result.ports[at].link is none
+        and lists_mac(result.ports[at], mac)
+        and every hub in 0..net.ports.size {
+          if choices.is_candidate(net, at, hub) { lists_candidate(net, result.ports[at], hub) }
+        }
+    }
+  }
+
+  // Each of the two hubs lists the radio in turn, on its own port or on its link.
+  claim every at: Int, hub: Int, other_hub: Int {
+    if links.is_torn(net, at, hub, other_hub) {
+      (result.ports[hub].link is not none or lists_candidate(net, result.ports[hub], at))
+        and every i, link in links.connect(net).links {
+          if link.anchor == hub { lists_undecided(net, result.links[i], at) }
+        }
     }
   }
 
@@ -147,6 +176,16 @@ fn export_port(net: Network, wiring: Wiring, at: Size) -> Port {
       and every hub in wiring.decisions[at].candidates { lists_candidate(net, result, hub) }
   }
 
+  claim if result.link is none {
+    every mac in wiring.decisions[at].unknown_hubs { lists_mac(result, mac) }
+  }
+
+  claim if net.ports[at].settings.kind is :ap and result.link is none {
+    every station: Size {
+      if links.is_undecided(net, wiring, station, at) { lists_candidate(net, result, station) }
+    }
+  }
+
   settings = net.ports[at].settings
   link = wiring.links.find_where(each => each.has(at))
   Port {
@@ -175,6 +214,11 @@ fn export_candidate(net: Network, at: Size) -> Candidate {
 
 fn export_link(net: Network, wiring: Wiring, at: Size) -> Link {
   claim is_export_of(net, result, wiring.links[at])
+  claim every station: Size {
+    if links.is_undecided(net, wiring, station, wiring.links[at].anchor) {
+      lists_undecided(net, result, station)
+    }
+  }
 
   link = wiring.links[at]
   Link {

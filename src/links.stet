@@ -1,6 +1,7 @@
 // Turns each port's choice into links.
 import ./choices { Decision, Doubt }
 import ./leads
+import ./mac { Mac }
 import ./network { Network }
 
 // The members have each joined the anchor, which is an access point or the first end of a cable.
@@ -67,6 +68,12 @@ fn anchor_of(net: Network, decisions: [Decision], at: Size) -> Size? {
 
 // Makes a link of each anchor and the ports that have joined it.
 fn gather(anchors: [Size?]) -> List<Link> {
+  // An anchor joins nothing itself, which is why no two links overlap.
+  proved require every joined in anchors {
+    if joined is some(anchor) { anchor < anchors.size and anchors[anchor] is none }
+  }
+
+  claim uses_each_port_once(result)
   claim every link in result { is_gathered(anchors, link) }
   claim every i in 0..result.size {
     every j in 0..i { result[j].anchor < result[i].anchor }
@@ -74,6 +81,11 @@ fn gather(anchors: [Size?]) -> List<Link> {
 
   var links = List<Link>()
   for anchor in 0..anchors.size {
+    invariant every link in links { link.anchor < anchor and is_gathered(anchors, link) }
+    invariant every i in 0..links.size {
+      every j in 0..i { links[j].anchor < links[i].anchor }
+    }
+
     members = members_of(anchors, anchor)
     if not members.is_empty() { links.push(Link { anchor, members }) }
   }
@@ -99,16 +111,34 @@ spec fn is_gathered(anchors: [Size?], link: Link) -> Bool {
     and every member in link.members { member < anchors.size and anchors[member] == link.anchor }
 }
 
+// Each member is sure of the anchor, which isn't a station.
+pub spec fn is_chosen(net: Network, decisions: [Decision], link: Link) -> Bool {
+  net.ports.get(link.anchor) is some(anchor)
+    and anchor.settings.kind is not :station
+    and every member in link.members {
+      member < decisions.size and decisions[member].choice == :sure(link.anchor)
+    }
+}
+
 pub fn connect(net: Network) -> Wiring {
   claim uses_each_port_once(result.links)
   claim every link in result.links {
     every member in link.members { is_justified(net, link.anchor, member) }
   }
 
+  claim every link in result.links { is_chosen(net, result.decisions, link) }
   claim result.decisions.size == net.ports.size
   claim every at in 0..net.ports.size { choices.is_sound(net, at, result.decisions[at]) }
   claim every at: Int, hub: Int, other_hub: Int {
     if is_torn(net, at, hub, other_hub) {
+      every link in result.links {
+        link.anchor != at and every member in link.members { member != at }
+      }
+    }
+  }
+
+  claim every at: Int, mac: Mac {
+    if choices.is_unknown_hub(net, at, mac) {
       every link in result.links {
         link.anchor != at and every member in link.members { member != at }
       }
@@ -121,11 +151,12 @@ pub fn connect(net: Network) -> Wiring {
   // A port only joins its one candidate.
   prove every at in 0..net.ports.size {
     if anchors[at] is some(anchor) {
-      decisions[at].candidates == [anchor] and choices.is_candidate(net, at, anchor)
+      decisions[at].candidates == [anchor]
+        and decisions[at].unknown_hubs.is_empty()
+        and choices.has_best_lead(net, at, anchor)
     }
   }
 
-  // An anchor joins nothing itself, which is why no two links overlap.
   prove every at in 0..net.ports.size {
     if anchors[at] is some(anchor) {
       is_justified(net, anchor, at)
@@ -134,15 +165,39 @@ pub fn connect(net: Network) -> Wiring {
     }
   }
 
-  Wiring { decisions, links: gather(anchors) }
+  links = gather(anchors)
+  prove every link in links { is_chosen(net, decisions, link) }
+  prove every at: Int, hub: Int, other_hub: Int {
+    if is_torn(net, at, hub, other_hub) { decisions[at].choice is :unsure(_) }
+  }
+
+  prove every at: Int, mac: Mac {
+    if choices.is_unknown_hub(net, at, mac) {
+      0 <= at < net.ports.size
+        and net.ports[at].settings.kind is :station
+        and decisions[at].choice is :unsure(_)
+    }
+  }
+
+  Wiring { decisions, links }
 }
 
-// The unconnected stations that have this port among their candidates.
+// The port at `at` is a station that isn't sure of any hub, and has this one among its candidates.
+pub spec fn is_undecided(net: Network, wiring: Wiring, at: Int, hub: Size) -> Bool {
+  net.ports.get(at) is some(station)
+    and station.settings.kind is :station
+    and wiring.decisions.get(at) is some(decision)
+    and decision.choice is :unsure(_)
+    and decision.candidates.has(hub)
+}
+
 pub fn Wiring.undecided_stations(self, net: Network, hub: Size) -> List<Size> {
+  claim every at: Size { result.has(at) == is_undecided(net, self, at, hub) }
+
   var stations = List<Size>()
   for at, decision in @decisions {
-    is_undecided = net.ports[at].settings.kind is :station and decision.choice is :unsure(_)
-    if is_undecided and decision.candidates.has(hub) { stations.push(at) }
+    is_unsure = net.ports[at].settings.kind is :station and decision.choice is :unsure(_)
+    if is_unsure and decision.candidates.has(hub) { stations.push(at) }
   }
 
   stations
