@@ -41,8 +41,19 @@ pub Dump is Json
 // An unknown field is refused, since a misspelled "neighbors" would silently change the links.
 pub fn parse(source: [u8]) -> Dump { json.decode_strict<Dump>(source) }
 
+// These are the dump's own coordinates, or none if it has none or both are 0.
+pub spec fn Dump.is_at(self, latitude: F64?, longitude: F64?) -> Bool {
+  if @latitude is some(north) and @longitude is some(east) and (north != 0.0 or east != 0.0) {
+    latitude == north and longitude == east
+  } else {
+    latitude is none and longitude is none
+  }
+}
+
 // Radios leave the factory at 0, 0, so that means that nobody set the coordinates.
 pub fn Dump.coordinates(self) -> (F64, F64)? {
+  claim @is_at(result?.0, result?.1)
+
   (latitude, longitude) = (try @latitude, try @longitude)
   if latitude == 0.0 and longitude == 0.0 { none } else { (latitude, longitude) }
 }

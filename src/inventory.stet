@@ -69,6 +69,27 @@ spec fn names(net: Network, at: Int, device: Str?, port: Str?) -> Bool {
     and port == found.settings.name
 }
 
+spec fn has_settings(port: Port, settings: dumps.Port) -> Bool {
+  port.kind == settings.kind
+    and port.mac == settings.mac
+    and port.ssid == settings.ssid
+    and port.addresses == settings.addresses
+}
+
+spec fn describes(device: Device, dump: dumps.Dump) -> Bool {
+  device.name == dump.name
+    and device.model == dump.model
+    and dump.is_at(device.latitude, device.longitude)
+}
+
+// The port names the link that it's in, or else says why it's in none.
+spec fn names_its_link(port: Port, at: Size, found: [links.Link]) -> Bool {
+  match found.find_where(link => link.has(at)) {
+    some(position) => port.link == link_name(position) and port.unconnected is none
+    none => port.link is none and port.unconnected is not none
+  }
+}
+
 spec fn lists_candidate(net: Network, port: Port, hub: Int) -> Bool {
   port.unconnected is some(loose)
     and any each in loose.candidates { names(net, hub, each.device, each.port) }
@@ -95,9 +116,17 @@ pub fn build(net: Network) -> Inventory {
   claim result.ports.size == net.ports.size
   claim every at, port in result.ports { names(net, at, port.device, port.name) }
 
+  // Each port and device is exported as it was dumped.
+  claim every at, port in result.ports { has_settings(port, net.ports[at].settings) }
+  claim result.devices.size == net.devices.size
+  claim every at, device in result.devices { describes(device, net.devices[at].dump) }
+
   // The links are those of `links.connect`, so its claims hold of the inventory too.
   claim result.links.size == links.connect(net).links.size
   claim every at, link in result.links { is_export_of(net, link, links.connect(net).links[at]) }
+
+  claim every at, link in result.links { link.name == link_name(at) }
+  claim every at, port in result.ports { names_its_link(port, at, links.connect(net).links) }
 
   // A radio that could belong to either of two hubs stays unconnected, with both listed.
   claim every at: Int, hub: Int, other_hub: Int {
@@ -151,6 +180,8 @@ fn export_site(net: Network, site: Size, devices: [Size]) -> Site {
 }
 
 fn export_device(net: Network, device: network.Device) -> Device {
+  claim describes(result, device.dump)
+
   coordinates = device.dump.coordinates()
   Device {
     name: device.dump.name,
@@ -168,8 +199,13 @@ fn port_name(net: Network, at: Size) -> PortName {
 
 fn link_name(at: Size) -> Text { "link-{at + 1}" }
 
+pub proof fn link_names_differ(at: Size, other: Size) {
+  claim (link_name(at) == link_name(other)) == (at == other)
+}
+
 fn export_port(net: Network, wiring: Wiring, at: Size) -> Port {
   claim names(net, at, result.device, result.name)
+  claim has_settings(result, net.ports[at].settings) and names_its_link(result, at, wiring.links)
   claim if net.ports[at].settings.kind is :station
       and every link in wiring.links { not link.has(at) } {
     result.link is none
