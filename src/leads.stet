@@ -24,6 +24,8 @@ pub fn has_same_ssid(port: Port, other: Port) -> Bool {
 // Says whether a pair of addresses is a reason to think that these ports are linked. Volunteers
 // reuse private addresses, so those only count within a site.
 pub fn is_telling(port: Port, own: Address, other: Port, theirs: Address) -> Bool {
+  claim result == are_telling(own, theirs, port.site == other.site)
+
   own.matches(theirs) and (port.site == other.site or (own.is_public() and theirs.is_public()))
 }
 
@@ -52,6 +54,30 @@ spec fn is_hub_of(hub: dumps.Port, station: dumps.Port) -> Bool {
   hub.kind is :ap and station.ssid is some(ssid) and not ssid.is_blank() and hub.ssid == ssid
 }
 
+// Two different addresses on one subnet, which are both public, or else usable and at one site.
+pub spec fn are_telling(own: Address, theirs: Address, is_one_site: Bool) -> Bool {
+  own.subnet == theirs.subnet
+    and own.host != theirs.host
+    and match (own.host.scope(), theirs.host.scope()) {
+      (:public, :public) => true
+      (:public | :private | :special, :public | :private | :special) => is_one_site
+      else => false
+    }
+}
+
+pub spec fn have_telling_addresses(port: Port, other: Port) -> Bool {
+  any own in port.settings.addresses {
+    any theirs in other.settings.addresses { are_telling(own, theirs, port.site == other.site) }
+  }
+}
+
+spec fn could_be_cabled(port: Port, other: Port, reach: Reach) -> Bool {
+  port.device != other.device
+    and other.settings.kind is :ethernet | :other
+    and geo.meters_between(port.place, other.place) is some(meters)
+    and not (meters > F64(reach.cable))
+}
+
 // A station looks for an access point, and not the other way around.
 pub fn between(port: Port, other: Port, reach: Reach) -> Lead? {
   claim if result is not none and port.site != other.site {
@@ -73,6 +99,19 @@ pub fn between(port: Port, other: Port, reach: Reach) -> Lead? {
       result is none
     } else {
       result == :guessed
+    }
+  }
+
+  // An Ethernet port has a lead to each port within a cable's reach that's heard or on its subnet.
+  claim if port.settings.kind is :ethernet {
+    if not could_be_cabled(port, other, reach) {
+      result is none
+    } else if other.settings.kind is :ethernet and is_heard(port.settings, other.settings) {
+      result == :heard
+    } else if have_telling_addresses(port, other) {
+      result == :guessed
+    } else {
+      result is none
     }
   }
 
