@@ -28,3 +28,23 @@ test "distances are right anywhere on the globe" {
   expect Place(0.0, 179.9999).meters_to(Place(0.0, -179.9999)).round() == 22.0
   expect Place(90.0, 0.0).meters_to(Place(90.0, 180.0)).round() == 0.0
 }
+
+// The haversine formula, for the straight line between two places that are given in degrees.
+fn chord(from: (F64, F64), to: (F64, F64)) -> F64 {
+  north = ((to.0 - from.0).to_radians() / 2.0).sin()
+  east = ((to.1 - from.1).to_radians() / 2.0).sin()
+  shrink = from.0.to_radians().cos() * to.0.to_radians().cos()
+  12_742_000.0 * (north * north + shrink * east * east).sqrt()
+}
+
+test "distances agree with another formula, to a millimeter" (
+  north: u16,
+  east: u16,
+  up: i8,
+  right: i8,
+) {
+  from = (F64(north % 177) - 88.0, F64(east % 361) - 180.0)
+  step = each(0.000_01, 0.01)
+  to = (from.0 + F64(up) * step, from.1 + F64(right) * step)
+  expect (Place(from.0, from.1).meters_to(Place(to.0, to.1)) - chord(from, to)).abs() < 0.001
+}
