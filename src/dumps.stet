@@ -59,6 +59,12 @@ pub fn Dump.coordinates(self) -> (F64, F64)? {
 }
 
 pub fn Dump.place(self) -> Place? {
+  claim if @coordinates() is some((latitude, longitude)) {
+    identical(result, some(Place(latitude, longitude)))
+  } else {
+    result is none
+  }
+
   (latitude, longitude) = try @coordinates()
   Place(latitude, longitude)
 }

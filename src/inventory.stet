@@ -9,6 +9,7 @@ import ./leads { Lead }
 import ./links { Wiring }
 import ./mac { Mac }
 import ./network { Network }
+import ./sites
 
 pub data Inventory {
   sites: List<Site>,
@@ -121,12 +122,48 @@ pub fn build(net: Network) -> Inventory {
   claim result.devices.size == net.devices.size
   claim every at, device in result.devices { describes(device, net.devices[at].dump) }
 
+  // A device names its site. That site lists it, and no site of another name does.
+  claim every at, device in result.devices { device.site == net.site_name(net.devices[at].site) }
+  claim every device in result.devices {
+    any site in result.sites { site.name == device.site and site.devices.has(device.name) }
+  }
+
+  claim every site in result.sites {
+    every name in site.devices {
+      any device in result.devices { device.name == name and device.site == site.name }
+    }
+  }
+
   // The links are those of `links.connect`, so its claims hold of the inventory too.
   claim result.links.size == links.connect(net).links.size
   claim every at, link in result.links { is_export_of(net, link, links.connect(net).links[at]) }
 
   claim every at, link in result.links { link.name == link_name(at) }
   claim every at, port in result.ports { names_its_link(port, at, links.connect(net).links) }
+
+  // Private addresses alone never connect two of the inventory's sites.
+  claim every link in links.connect(net).links {
+    every member in link.members {
+      (near, far) = (net.ports[member], net.ports[link.anchor])
+      if result.devices[near.device].site != result.devices[far.device].site {
+        leads.share_more_than_private_addresses(near.settings, far.settings)
+      }
+    }
+  }
+
+  // Nor do they cross a gap between the dumps' coordinates, whatever the sites are taken to be.
+  claim every sides: List<Bool> {
+    if sites.is_gap(net.devices.map(device => device.place), net.reach.site, sides) {
+      every link in links.connect(net).links {
+        every member in link.members {
+          (near, far) = (net.ports[member], net.ports[link.anchor])
+          if sides[near.device] != sides[far.device] {
+            leads.share_more_than_private_addresses(near.settings, far.settings)
+          }
+        }
+      }
+    }
+  }
 
   // A radio that could belong to either of two hubs stays unconnected, with both listed.
   claim every at: Int, hub: Int, other_hub: Int {

@@ -12,7 +12,26 @@ pub data Device { dump: Dump, site: Size, place: Place? }
 // A port has its device's site and place, so that two ports can be compared by themselves.
 pub data Port { device: Size, site: Size, place: Place?, settings: dumps.Port }
 
-pub data Network { devices: List<Device>, ports: List<Port>, reach: Reach }
+pub type Network {
+  pub readonly devices: List<Device>,
+  pub readonly ports: List<Port>,
+  pub readonly reach: Reach,
+}
+  // The sites follow from the dumps' coordinates.
+  claim every device in @devices { identical(device.place, device.dump.place()) }
+  claim sites.is_grouping(
+    @devices.map(device => device.place),
+    @reach.site,
+    @devices.map(device => device.site),
+  )
+
+  // The rules about links go by a port's own device, site and place, so those have to be right.
+  claim every port in @ports {
+    @devices.get(port.device) is some(owner)
+      and owner.site == port.site
+      and identical(owner.place, port.place)
+      and owner.dump.ports.has(port.settings)
+  }
 
 // The devices are sorted, so that nothing depends on the order in which the dumps were read.
 pub fn Network.new(all_dumps: [Dump], reach: Reach = Reach {}) -> Network {
@@ -21,22 +40,20 @@ pub fn Network.new(all_dumps: [Dump], reach: Reach = Reach {}) -> Network {
   claim result.ports.map(port => port.settings)
     == result.devices.flat_map(device => device.dump.ports)
 
-  // The rules about links go by a port's own device and site, so those have to be right.
-  claim every port in result.ports {
-    result.devices.get(port.device) is some(owner)
-      and owner.site == port.site
-      and owner.dump.ports.has(port.settings)
-  }
+  claim result.reach == reach
 
   sorted = all_dumps.sorted_by(dump => dump.name[..])
-  site_of = sites.group(sorted.map(dump => dump.place()), reach.site)
+  places = sorted.map(dump => dump.place())
+  site_of = sites.group(places, reach.site)
   devices = List.filled_by(sorted.size, at => Device {
     dump: sorted[at],
     site: site_of[at],
-    place: sorted[at].place(),
+    place: places[at],
   })
 
   prove identical(devices.map(device => device.dump), sorted)
+  prove identical(devices.map(device => device.place), places)
+  prove identical(devices.map(device => device.site), site_of)
 
   var ports = List<Port>()
   for at, device in devices {
@@ -55,12 +72,26 @@ pub fn Network.device_name(self, device: Size) -> Str { @devices[device].dump.na
 
 pub fn Network.site_name(self, site: Size) -> Text { "site-{@device_name(site)}" }
 
+pub proof fn site_names_differ(net: Network, site: Size, other: Size) {
+  claim if net.site_name(site) returns name and net.site_name(other) returns other_name {
+    (name == other_name) == (net.devices[site].dump.name == net.devices[other].dump.name)
+  }
+}
+
 pub fn Network.port_label(self, at: Size) -> Text {
   "{@device_name(@ports[at].device)} {@ports[at].settings.name}"
 }
 
 // The devices of each site, in order.
 pub fn Network.sites(self) -> Map<Size, List<Size>> {
+  claim every at, device in @devices {
+    result.get(device.site) is some(members) and members.has(at)
+  }
+
+  claim every site, members in result {
+    members.size > 0 and every at in members { at < @devices.size and @devices[at].site == site }
+  }
+
   var members = Map<Size, List<Size>>()
   for at, device in @devices { members.get_or_insert(device.site, []).push(at) }
   members
