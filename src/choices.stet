@@ -77,6 +77,19 @@ pub spec fn is_candidate(net: Network, at: Int, other: Int) -> Bool {
   has_best_lead(net, at, other) or is_misnamed_hub(net, at, other)
 }
 
+// The port has no candidate but `other`, and either that was heard or nothing speaks against a
+// guess.
+pub spec fn is_settled(net: Network, at: Int, other: Int) -> Bool {
+  opaque
+
+  claim if result { 0 <= at < net.ports.size and 0 <= other < net.ports.size }
+
+  (lead(net, at, other) == :heard
+      or (lead(net, at, other) == :guessed and net.ports[at].settings.neighbors.size == 0))
+    and (every rival in 0..net.ports.size { is_candidate(net, at, rival) == (rival == other) })
+    and every mac: Mac { not is_unknown_hub(net, at, mac) }
+}
+
 // The decision lists all the port's candidates, and is sure only if there's just one.
 pub spec fn is_sound(net: Network, at: Int, decision: Decision) -> Bool {
   (every other in decision.candidates { is_candidate(net, at, other) })
@@ -95,8 +108,15 @@ pub spec fn is_sound(net: Network, at: Int, decision: Decision) -> Bool {
     }
 }
 
+pub spec fn is_rising(ports: [Size]) -> Bool {
+  every i in 0..ports.size {
+    every j in 0..i { ports[j] < ports[i] }
+  }
+}
+
 fn find_best_leads(net: Network, at: Size) -> List<Size> {
   require at < net.ports.size
+  claim is_rising(result)
   claim every other in result { has_best_lead(net, at, other) }
   claim every other in 0..net.ports.size {
     if has_best_lead(net, at, other) { result.has(other) }
@@ -104,6 +124,8 @@ fn find_best_leads(net: Network, at: Size) -> List<Size> {
 
   var heard = List<Size>(), guessed = List<Size>()
   for other, port in net.ports {
+    invariant is_rising(heard) and every found in heard { found < other }
+    invariant is_rising(guessed) and every found in guessed { found < other }
     invariant every found in heard { lead(net, at, found) == :heard }
     invariant every found in guessed { lead(net, at, found) == :guessed }
     invariant every done in 0..other {
@@ -143,7 +165,11 @@ fn find_strangers(net: Network, at: Size) -> List<Mac> {
 
 fn find_misnamed_hubs(net: Network, at: Size, strangers: [Mac]) -> List<Size> {
   proved require every mac: Mac { strangers.has(mac) == is_stranger(net, at, mac) }
-  claim every other in result { is_misnamed_hub(net, at, other) }
+  claim is_rising(result)
+  claim every other in result {
+    is_misnamed_hub(net, at, other) and lead(net, at, other) is none
+  }
+
   claim every other in 0..net.ports.size {
     if is_misnamed_hub(net, at, other) { result.has(other) }
   }
@@ -186,9 +212,21 @@ fn choose(net: Network, at: Size, candidates: [Size], unknown_hubs: [Mac]) -> Ch
 pub fn decide(net: Network, at: Size) -> Decision {
   require at < net.ports.size
   claim is_sound(net, at, result)
+  claim every other in 0..net.ports.size {
+    (result.choice == :sure(other)) == is_settled(net, at, other)
+  }
 
   strangers = find_strangers(net, at)
   candidates = find_best_leads(net, at) + find_misnamed_hubs(net, at, strangers)
   unknown_hubs = strangers.filter(stranger => not is_dumped(net, at, stranger))
+  prove every other in candidates { other < net.ports.size and is_candidate(net, at, other) }
+  prove if candidates.size > 1 {
+    candidates[0] != candidates[1]
+      and is_candidate(net, at, candidates[0])
+      and is_candidate(net, at, candidates[1])
+  }
+
+  prove every mac: Mac { unknown_hubs.has(mac) == is_unknown_hub(net, at, mac) }
+  prove if unknown_hubs.size > 0 { is_unknown_hub(net, at, unknown_hubs[0]) }
   Decision { candidates, unknown_hubs, choice: choose(net, at, candidates, unknown_hubs) }
 }

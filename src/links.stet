@@ -1,5 +1,5 @@
 // Turns each port's choice into links.
-import ./choices { Decision, Doubt }
+import ./choices { Decision, Doubt, is_rising }
 import ./leads
 import ./mac { Mac }
 import ./network { Network }
@@ -32,12 +32,6 @@ pub spec fn uses_each_port_once(links: [Link]) -> Bool {
     }
 }
 
-spec fn is_rising(ports: [Size]) -> Bool {
-  every i in 0..ports.size {
-    every j in 0..i { ports[j] < ports[i] }
-  }
-}
-
 // These ports are at one site, or have more in common than private addresses.
 pub spec fn is_justified(net: Network, anchor: Int, member: Int) -> Bool {
   0 <= anchor < net.ports.size
@@ -58,6 +52,14 @@ pub spec fn is_torn(net: Network, at: Int, hub: Int, other_hub: Int) -> Bool {
     and choices.is_candidate(net, at, other_hub)
 }
 
+// A station joins the hub that it's settled on, and of two Ethernet ports that are settled on each
+// other, the later joins the earlier.
+pub spec fn joins(net: Network, at: Int, anchor: Int) -> Bool {
+  choices.is_settled(net, at, anchor)
+    and (net.ports[at].settings.kind is :station
+      or (anchor < at and choices.is_settled(net, anchor, at)))
+}
+
 // The port whose link the one at `at` is a member of. An access point takes every station that's
 // sure of it, but a cable's ends have to choose each other.
 fn anchor_of(net: Network, decisions: [Decision], at: Size) -> Size? {
@@ -75,12 +77,24 @@ fn gather(anchors: [Size?]) -> List<Link> {
 
   claim uses_each_port_once(result)
   claim every link in result { is_gathered(anchors, link) }
+  claim every port, joined in anchors {
+    if joined is some(anchor) {
+      any link in result { link.anchor == anchor and link.members.has(port) }
+    }
+  }
+
   claim every i in 0..result.size {
     every j in 0..i { result[j].anchor < result[i].anchor }
   }
 
   var links = List<Link>()
   for anchor in 0..anchors.size {
+    invariant every port, joined in anchors {
+      if joined is some(done) and done < anchor {
+        any link in links { link.anchor == done and link.members.has(port) }
+      }
+    }
+
     invariant every link in links { link.anchor < anchor and is_gathered(anchors, link) }
     invariant every i in 0..links.size {
       every j in 0..i { links[j].anchor < links[i].anchor }
@@ -96,6 +110,9 @@ fn gather(anchors: [Size?]) -> List<Link> {
 fn members_of(anchors: [Size?], anchor: Size) -> List<Size> {
   claim is_rising(result)
   claim every member in result { member < anchors.size and anchors[member] == anchor }
+  claim every port, joined in anchors {
+    if joined == anchor { result.has(port) }
+  }
 
   var members = List<Size>()
   for port, joined in anchors {
@@ -127,6 +144,18 @@ pub fn connect(net: Network) -> Wiring {
   }
 
   claim every link in result.links { is_chosen(net, result.decisions, link) }
+
+  // The links are exactly those that README.md's rules give.
+  claim every link in result.links {
+    link.members.size > 0 and every member in link.members { joins(net, member, link.anchor) }
+  }
+
+  claim every at: Size, anchor: Size {
+    if joins(net, at, anchor) {
+      any link in result.links { link.anchor == anchor and link.members.has(at) }
+    }
+  }
+
   claim result.decisions.size == net.ports.size
   claim every at in 0..net.ports.size { choices.is_sound(net, at, result.decisions[at]) }
   claim every at: Int, hub: Int, other_hub: Int {
@@ -163,6 +192,10 @@ pub fn connect(net: Network) -> Wiring {
         and net.ports[anchor].settings.kind is not :station
         and anchors[anchor] is none
     }
+  }
+
+  prove every at in 0..net.ports.size {
+    every anchor in 0..net.ports.size { (anchors[at] == anchor) == joins(net, at, anchor) }
   }
 
   links = gather(anchors)
