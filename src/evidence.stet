@@ -6,7 +6,21 @@ pub type Kind = heard | same_ssid | same_subnet | same_site
 
 pub data Evidence { kind: Kind, detail: Text }
 
+pub spec fn mentions(found: [Evidence], kind: Kind) -> Bool {
+  any each in found { each.kind == kind }
+}
+
+// Each kind of evidence is given if it's true of the two ports, and only then.
+pub spec fn is_truthful(found: [Evidence], anchor: network.Port, member: network.Port) -> Bool {
+  mentions(found, :heard) == leads.is_heard(member.settings, anchor.settings)
+    and mentions(found, :same_ssid) == leads.is_hub_of(anchor.settings, member.settings)
+    and mentions(found, :same_subnet) == leads.have_telling_addresses(member, anchor)
+    and mentions(found, :same_site) == (member.site == anchor.site)
+}
+
 pub fn collect(net: Network, anchor: Size, member: Size) -> List<Evidence> {
+  claim is_truthful(result, net.ports[anchor], net.ports[member])
+
   (first, second) = (net.ports[anchor], net.ports[member])
   var found = List<Evidence>()
   if leads.hears(first, second) { found.push(hearing(net, anchor, member)) }
@@ -18,6 +32,27 @@ pub fn collect(net: Network, anchor: Size, member: Size) -> List<Evidence> {
     found.push(Evidence { kind: :same_ssid, detail: "both are on the network {ssid}" })
   }
 
+  subnets = shared_subnets(first, second)
+  prove not mentions(found, :same_subnet) and not mentions(found, :same_site)
+  prove mentions(subnets, :same_subnet) == (subnets.size > 0)
+  found.append(subnets)
+  prove mentions(found, :same_subnet) == leads.have_telling_addresses(second, first)
+  if first.site == second.site {
+    found.push(Evidence { kind: :same_site, detail: "both are at {net.site_name(first.site)}" })
+  }
+
+  found
+}
+
+fn hearing(net: Network, listener: Size, speaker: Size) -> Evidence {
+  Evidence { kind: :heard, detail: "{net.port_label(listener)} hears {net.port_label(speaker)}" }
+}
+
+fn shared_subnets(first: network.Port, second: network.Port) -> List<Evidence> {
+  claim every each in result { each.kind is :same_subnet }
+  claim (result.size > 0) == leads.have_telling_addresses(second, first)
+
+  var found = List<Evidence>()
   for own in first.settings.addresses {
     for theirs in second.settings.addresses {
       if leads.is_telling(first, own, second, theirs) {
@@ -29,13 +64,5 @@ pub fn collect(net: Network, anchor: Size, member: Size) -> List<Evidence> {
     }
   }
 
-  if first.site == second.site {
-    found.push(Evidence { kind: :same_site, detail: "both are at {net.site_name(first.site)}" })
-  }
-
   found
-}
-
-fn hearing(net: Network, listener: Size, speaker: Size) -> Evidence {
-  Evidence { kind: :heard, detail: "{net.port_label(listener)} hears {net.port_label(speaker)}" }
 }

@@ -104,6 +104,21 @@ spec fn lists_undecided(net: Network, link: Link, station: Int) -> Bool {
   any each in link.undecided { names(net, station, each.device, each.port) }
 }
 
+// The evidence is true, says more than that the ports are near, and agrees with the basis.
+spec fn is_explained(net: Network, end: Connection, anchor: Int, member: Int) -> Bool {
+  opaque
+  net.ports.get(anchor) is some(far)
+    and net.ports.get(member) is some(near)
+    and evidence.is_truthful(end.evidence, far, near)
+    and match end.basis {
+      :heard => evidence.mentions(end.evidence, :heard)
+      :guessed => evidence.mentions(
+        end.evidence,
+        if near.settings.kind is :station { :same_ssid } else { :same_subnet },
+      )
+    }
+}
+
 spec fn is_export_of(net: Network, exported: Link, link: links.Link) -> Bool {
   names(net, link.anchor, exported.from.device, exported.from.port)
     and (exported.shape is :cable) == (net.ports[link.anchor].settings.kind is :ethernet)
@@ -111,6 +126,7 @@ spec fn is_export_of(net: Network, exported: Link, link: links.Link) -> Bool {
     and exported.to.size == link.members.size
     and every i in 0..link.members.size {
       names(net, link.members[i], exported.to[i].device, exported.to[i].port)
+        and is_explained(net, exported.to[i], link.anchor, link.members[i])
     }
 }
 
@@ -307,6 +323,8 @@ fn export_link(net: Network, wiring: Wiring, at: Size) -> Link {
 }
 
 fn export_connection(net: Network, anchor: Size, member: Size) -> Connection {
+  claim names(net, member, result.device, result.port) and is_explained(net, result, anchor, member)
+
   name = port_name(net, member)
   (near, far) = (net.ports[member], net.ports[anchor])
   apart = geo.meters_between(near.place, far.place)

@@ -45,12 +45,12 @@ pub spec fn share_more_than_private_addresses(a: dumps.Port, b: dumps.Port) -> B
   }
 }
 
-spec fn is_heard(a: dumps.Port, b: dumps.Port) -> Bool {
+pub spec fn is_heard(a: dumps.Port, b: dumps.Port) -> Bool {
   (any neighbor in a.neighbors { b.mac == neighbor.mac })
     or (any neighbor in b.neighbors { a.mac == neighbor.mac })
 }
 
-spec fn is_hub_of(hub: dumps.Port, station: dumps.Port) -> Bool {
+pub spec fn is_hub_of(hub: dumps.Port, station: dumps.Port) -> Bool {
   hub.kind is :ap and station.ssid is some(ssid) and not ssid.is_blank() and hub.ssid == ssid
 }
 
@@ -66,6 +66,7 @@ pub spec fn are_telling(own: Address, theirs: Address, is_one_site: Bool) -> Boo
 }
 
 pub spec fn have_telling_addresses(port: Port, other: Port) -> Bool {
+  opaque
   any own in port.settings.addresses {
     any theirs in other.settings.addresses { are_telling(own, theirs, port.site == other.site) }
   }
