@@ -23,6 +23,22 @@ test "a device can't have two ports of one name" {
     == ["a.json: two ports are named lo"]
 }
 
+test "a clash is found wherever it is among the dumps and their ports" {
+  var sources = List.filled_by(3, at => source("{at}.json", "radio-{at}", [
+    ("lo", ""),
+    ("eth0", "02000000001{at}"),
+  ]))
+  (earlier, later) = each((0, 1), (0, 2), (1, 2))
+  sources[later].dump.ports.push(dumps.Port {
+    name: "br0",
+    kind: :other,
+    mac: sources[earlier].dump.ports[1].mac,
+  })
+
+  expect find(sources)
+    == ["{later}.json: the MAC address 02:00:00:00:00:1{earlier} is also in {earlier}.json"]
+}
+
 test "a copy of a dump is reported once" {
   expect find([
     source("a.json", "hill", [("eth0", one)]),

@@ -37,6 +37,8 @@ fn Loader.add_file_or_folder(edit self, path: Path) {
 
 // Each path is a dump, or a folder of dumps.
 pub fn load(paths: [Path]) -> List<Dump> {
+  claim if succeeds { clashes.are_distinct(result) }
+
   var loader = Loader {}
   for path in paths {
     loader.add_file_or_folder(path) catch e { loader.problems.push(e.unquoted()) }
