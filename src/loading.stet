@@ -25,6 +25,14 @@ fn Loader.add_file(edit self, path: Path) {
 }
 
 fn Loader.add_file_or_folder(edit self, path: Path) {
+  claim @problems.size >= (old @problems).size
+  claim if succeeds and @problems.is_empty() {
+    io.list_names never failed
+      and io.read never failed
+      and dumps.parse never failed
+      and @sources.size == (old @sources).size + io.read.calls.size
+  }
+
   if io.stat(path)?.kind != :folder { return @add_file(path) }
 
   names = io.list_names(path).filter(name => is_dump_name(name))
@@ -32,15 +40,38 @@ fn Loader.add_file_or_folder(edit self, path: Path) {
     @problems.push("{path}: there are no .json files in this folder")
   }
 
-  for name in names { @add_file("{path}/{name}") }
+  for name in names {
+    invariant @problems.size >= (old @problems).size
+    invariant if @problems.is_empty() {
+      io.read never failed
+        and dumps.parse never failed
+        and @sources.size == (old @sources).size + io.read.calls.size
+    }
+
+    @add_file("{path}/{name}")
+  }
 }
 
 // Each path is a dump, or a folder of dumps.
 pub fn load(paths: [Path]) -> List<Dump> {
   claim if succeeds { clashes.are_distinct(result) }
 
+  // No failure is passed over, and there's a dump for each file that was read.
+  claim if succeeds {
+    io.list_names never failed and io.read never failed and dumps.parse never failed
+  }
+
+  claim if succeeds { result.size == io.read.calls.size }
+
   var loader = Loader {}
   for path in paths {
+    invariant if loader.problems.is_empty() {
+      io.list_names never failed
+        and io.read never failed
+        and dumps.parse never failed
+        and loader.sources.size == io.read.calls.size
+    }
+
     loader.add_file_or_folder(path) catch e { loader.problems.push(e.unquoted()) }
   }
 

@@ -25,6 +25,15 @@ Options is cli.Cli { dumps as "DUMP", out as "-o --out" }
 const bad_input: u8 = 1
 const not_written: u8 = 3
 
+// The only thing that's written is the inventory, once every dump has loaded, and never among them.
+claim never uses files except [files.read, io.save_or_print]
+
+claim before io.save_or_print(out, _) {
+  any loading.load(paths) returned _ {
+    if out is some(path) { is_among_dumps(path, paths) returned false }
+  }
+}
+
 fn report(exit_code: u8, message: Str) -> u8 {
   io.report(exit_code, "radio-inventory: {system.unquoted_line(message)}")
 }

@@ -118,6 +118,14 @@ test "the example village, and each option's effect on it" with scenarios {
   })
 }
 
+test "a folder's subfolders and other files aren't read" with scenarios {
+  with_tool(() => {
+    before = run_command("dumps")
+    for name in ["old/1.json", "1.json.bak", "notes.txt"] { write_file("dumps/{name}", hill) }
+    expect before.exit_code == 0 and run_command("dumps") == before
+  })
+}
+
 test "every unusable dump is named, and nothing is written" with scenarios {
   with_tool(() => {
     write_file("dumps/3.json", `{"ports": []}`)
