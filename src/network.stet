@@ -1,5 +1,6 @@
 // All the dumps side by side. Devices and ports are known by their positions in these lists, and a
 // site by the position of its first device.
+import ./clashes
 import ./dumps { Dump }
 import ./geo { Place }
 import ./sites
@@ -42,7 +43,47 @@ pub fn Network.new(all_dumps: [Dump], reach: Reach = Reach {}) -> Network {
 
   claim result.reach == reach
 
-  sorted = all_dumps.sorted_by(dump => dump.name[..])
+  from_sorted(by_name(all_dumps), reach)
+}
+
+// The network, and so the inventory, is the same in whatever order the dumps were read.
+pub proof fn order_is_ignored(first: [Dump], second: [Dump], reach: Reach) {
+  require is_permutation(first, second), clashes.are_distinct(first)
+  claim if Network(first, reach) returns one and Network(second, reach) returns other {
+    identical(one, other)
+  }
+
+  if by_name(first) returns a and by_name(second) returns b {
+    prove is_permutation(a, b)
+    prove every x in first {
+      every y in first {
+        if x.name == y.name { identical(x, y) }
+      }
+    }
+
+    prove every x in b { first.count_of(x) > 0 }
+    prove every x in b {
+      every y in b {
+        if x.name == y.name { identical(x, y) }
+      }
+    }
+
+    permutation_sorted(a, b, (x, y) => x.name < y.name)
+  }
+}
+
+fn by_name(all_dumps: [Dump]) -> List<Dump> {
+  claim is_permutation(result, all_dumps)
+  claim result.sorted((x, y) => x.name < y.name)
+
+  all_dumps.sorted_by(dump => dump.name[..])
+}
+
+fn from_sorted(sorted: [Dump], reach: Reach) -> Network {
+  claim identical(result.devices.map(device => device.dump), sorted) and result.reach == reach
+  claim result.ports.map(port => port.settings)
+    == result.devices.flat_map(device => device.dump.ports)
+
   places = sorted.map(dump => dump.place())
   site_of = sites.group(places, reach.site)
   devices = List.filled_by(sorted.size, at => Device {
