@@ -34,6 +34,24 @@ pub type Network {
       and owner.dump.ports.has(port.settings)
   }
 
+  // Each device has its own ports, even if another's dump has one that's just the same.
+  claim every at, device in @devices { settings_of(@ports, at) == device.dump.ports }
+
+spec fn settings_of(ports: [Port], device: Int) -> [dumps.Port] {
+  opaque
+  ports.filter(port => port.device == device).map(port => port.settings)
+}
+
+proof fn one_more_device(ports: [Port], added: [Port], device: Int, other: Int) {
+  require every port in ports { port.device < device }
+  require every port in added { port.device == device }
+  claim if other < device {
+    identical(settings_of(ports + added, other), settings_of(ports, other))
+  }
+
+  claim identical(settings_of(ports + added, device), added.map(port => port.settings))
+}
+
 // The devices are sorted, so that nothing depends on the order in which the dumps were read.
 pub fn Network.new(all_dumps: [Dump], reach: Reach = Reach {}) -> Network {
   // No dump and no port is lost or repeated.
@@ -98,12 +116,21 @@ fn from_sorted(sorted: [Dump], reach: Reach) -> Network {
 
   var ports = List<Port>()
   for at, device in devices {
-    ports.append(device.dump.ports.map(settings => Port {
+    invariant every port in ports { port.device < at }
+    invariant every done in 0..at { settings_of(ports, done) == devices[done].dump.ports }
+
+    own = device.dump.ports.map(settings => Port {
       device: at,
       site: device.site,
       place: device.place,
       settings,
-    }))
+    })
+
+    prove every done in 0..=at { settings_of(ports + own, done) == devices[done].dump.ports } by {
+      one_more_device(ports, own, at, done)
+    }
+
+    ports.append(own)
   }
 
   Network { devices, ports, reach }
