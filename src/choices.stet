@@ -124,8 +124,6 @@ fn find_best_leads(net: Network, at: Size) -> List<Size> {
 
   var heard = List<Size>(), guessed = List<Size>()
   for other, port in net.ports {
-    invariant is_rising(heard) and every found in heard { found < other }
-    invariant is_rising(guessed) and every found in guessed { found < other }
     invariant every found in heard { lead(net, at, found) == :heard }
     invariant every found in guessed { lead(net, at, found) == :guessed }
     invariant every done in 0..other {

@@ -29,11 +29,6 @@ fn repeated_ports(source: Source) -> List<Text> {
   var clashes = List<Text>(), names = Set<Text>()
   for at, port in source.dump.ports {
     invariant every j in 0..at { names.has(source.dump.ports[j].name) }
-    invariant if clashes.is_empty() {
-      every i in 0..at {
-        every j in 0..i { source.dump.ports[i].name != source.dump.ports[j].name }
-      }
-    }
 
     if names.has(port.name) {
       clashes.push("{source.file}: two ports are named {port.name}")

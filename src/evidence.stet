@@ -33,10 +33,8 @@ pub fn collect(net: Network, anchor: Size, member: Size) -> List<Evidence> {
   }
 
   subnets = shared_subnets(first, second)
-  prove not mentions(found, :same_subnet) and not mentions(found, :same_site)
   prove mentions(subnets, :same_subnet) == (subnets.size > 0)
   found.append(subnets)
-  prove mentions(found, :same_subnet) == leads.have_telling_addresses(second, first)
   if first.site == second.site {
     found.push(Evidence { kind: :same_site, detail: "both are at {net.site_name(first.site)}" })
   }

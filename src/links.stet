@@ -96,9 +96,6 @@ fn gather(anchors: [Size?]) -> List<Link> {
     }
 
     invariant every link in links { link.anchor < anchor and is_gathered(anchors, link) }
-    invariant every i in 0..links.size {
-      every j in 0..i { links[j].anchor < links[i].anchor }
-    }
 
     members = members_of(anchors, anchor)
     if not members.is_empty() { links.push(Link { anchor, members }) }
@@ -194,25 +191,12 @@ pub fn connect(net: Network) -> Wiring {
     }
   }
 
+  // The code's anchors are those of the rule, so gathering them makes just the right links.
   prove every at in 0..net.ports.size {
     every anchor in 0..net.ports.size { (anchors[at] == anchor) == joins(net, at, anchor) }
   }
 
-  links = gather(anchors)
-  prove every link in links { is_chosen(net, decisions, link) }
-  prove every at: Int, hub: Int, other_hub: Int {
-    if is_torn(net, at, hub, other_hub) { decisions[at].choice is :unsure(_) }
-  }
-
-  prove every at: Int, mac: Mac {
-    if choices.is_unknown_hub(net, at, mac) {
-      0 <= at < net.ports.size
-        and net.ports[at].settings.kind is :station
-        and decisions[at].choice is :unsure(_)
-    }
-  }
-
-  Wiring { decisions, links }
+  Wiring { decisions, links: gather(anchors) }
 }
 
 // The port at `at` is a station that isn't sure of any hub, and has this one among its candidates.

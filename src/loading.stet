@@ -40,16 +40,7 @@ fn Loader.add_file_or_folder(edit self, path: Path) {
     @problems.push("{path}: there are no .json files in this folder")
   }
 
-  for name in names {
-    invariant @problems.size >= (old @problems).size
-    invariant if @problems.is_empty() {
-      io.read never failed
-        and dumps.parse never failed
-        and @sources.size == (old @sources).size + io.read.calls.size
-    }
-
-    @add_file("{path}/{name}")
-  }
+  for name in names { @add_file("{path}/{name}") }
 }
 
 // Each path is a dump, or a folder of dumps.

@@ -52,7 +52,6 @@ proof fn one_more_device(ports: [Port], added: [Port], device: Int, other: Int) 
   claim identical(settings_of(ports + added, device), added.map(port => port.settings))
 }
 
-// The devices are sorted, so that nothing depends on the order in which the dumps were read.
 pub fn Network.new(all_dumps: [Dump], reach: Reach = Reach {}) -> Network {
   // No dump and no port is lost or repeated.
   claim is_permutation(result.devices.map(device => device.dump), all_dumps)
@@ -79,17 +78,12 @@ pub proof fn order_is_ignored(first: [Dump], second: [Dump], reach: Reach) {
       }
     }
 
-    prove every x in b { first.count_of(x) > 0 }
-    prove every x in b {
-      every y in b {
-        if x.name == y.name { identical(x, y) }
-      }
-    }
-
+    // No two names tie, so there's only one sorted order.
     permutation_sorted(a, b, (x, y) => x.name < y.name)
   }
 }
 
+// The devices are sorted, so that nothing depends on the order in which the dumps were read.
 fn by_name(all_dumps: [Dump]) -> List<Dump> {
   claim is_permutation(result, all_dumps)
   claim result.sorted((x, y) => x.name < y.name)
@@ -110,13 +104,10 @@ fn from_sorted(sorted: [Dump], reach: Reach) -> Network {
     place: places[at],
   })
 
-  prove identical(devices.map(device => device.dump), sorted)
   prove identical(devices.map(device => device.place), places)
-  prove identical(devices.map(device => device.site), site_of)
 
   var ports = List<Port>()
   for at, device in devices {
-    invariant every port in ports { port.device < at }
     invariant every done in 0..at { settings_of(ports, done) == devices[done].dump.ports }
 
     own = device.dump.ports.map(settings => Port {

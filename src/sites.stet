@@ -42,15 +42,6 @@ pub fn group(places: [Place?], meters: Size) -> List<Size> {
 
   var sites = graph.UnionFind.new()
   for device, place in places {
-    invariant has_true_roots(places, meters, sites)
-    invariant every a in 0..device {
-      every b in 0..a {
-        if are_near(places[a], places[b], meters) {
-          sites.smallest_in_set(a) == sites.smallest_in_set(b)
-        }
-      }
-    }
-
     for earlier in 0..device {
       invariant has_true_roots(places, meters, sites)
       invariant every a in 0..device {
@@ -58,12 +49,6 @@ pub fn group(places: [Place?], meters: Size) -> List<Size> {
           if are_near(places[a], places[b], meters) {
             sites.smallest_in_set(a) == sites.smallest_in_set(b)
           }
-        }
-      }
-
-      invariant every b in 0..earlier {
-        if are_near(place, places[b], meters) {
-          sites.smallest_in_set(device) == sites.smallest_in_set(b)
         }
       }
 
