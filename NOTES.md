@@ -24,5 +24,5 @@
 - A site is named after the first of its devices in the order of their names, and has that device's coordinates.
 - A network name that's empty or only whitespace matches nothing.
 - A neighbor is no candidate for a station if the dumps show that it's the station's own access point, or a port of that network name that isn't an access point.
-- Addresses for carrier-grade NAT and for documentation count as private.
+- Addresses for carrier-grade NAT and for documentation count as private. Loopback, multicast and all-zero addresses match nothing, like link-local ones.
 - Links are numbered afresh on each run, so adding a dump may change their names.

@@ -73,12 +73,32 @@ It's one JSON object with four lists.
 | `no_sure_station` | The access point's only possible stations are undecided. |
 
 ## What's proved, and what's tested
-Proved, for any dumps once they've been read:
-- The inventory has one entry for each port of each dump.
-- No port is in the `from` or `to` of two links, or twice in one.
-- A link between two sites rests on more than private addresses: a neighbor that was heard, a network name or a public subnet.
-- A station that has two dumped hubs as candidates is in no link, and both are listed on its port.
+Proved, for any dumps once they've been read, and any distances in the options:
+- **Ports.** The inventory has one entry for each port of each dump, under its own device, with its type, MAC address, network name and addresses. Each device has its dump's name, model and coordinates.
+- **One link at most.** No port is in the `from` or `to` of two links, or twice in one. A port names the link that it's in, and has `unconnected` just when it's in none.
+- **Sites.** Two devices share a site just when a chain of near devices joins them. Each device is listed by the site that it names, and by none of another name.
+- **Private addresses.** A link between two of the inventory's sites rests on more than private addresses: a neighbor that was heard, a network name or a public subnet. So does a link between two devices that no chain of near devices joins.
+- **Two hubs.** A station that has two hubs as candidates is in no link, and both are listed on its port, even if one or both have no dump. If both have one, each lists the station too, as a candidate or under `undecided`.
+- **Links.** Every link that "How it decides" gives is made, and no other, and it has the right type.
+- **Evidence.** A connection has each kind of evidence that's true of its two ports, and no other kind. That includes the one that its `basis` needs, so it's never just `same_site`.
+- **Order.** The inventory is built from the same data, in whatever order the dumps were read.
 
-Only tested: reading dumps and refusing repeated names and MAC addresses, distances and sites, that the links that should be found are found, telling pairs from hubs, hubs that have no dump, the evidence and the reasons, the `link` that a linked port names, that the order of the dumps doesn't matter, and writing the JSON all or nothing. Sites, links and candidates are compared with a plain model on 3,000 generated villages.
+Proved of the command:
+- Dumps that repeat a device's name, a port's name within a device or another device's MAC address aren't accepted.
+- Nothing is written if a folder couldn't be listed, or a dump couldn't be read or parsed.
+- No file is written but the inventory, and that only once `--out` has passed the check that it isn't among the dumps.
+
+The proofs stop at these, which are only tested:
+- Finding the dumps in a folder, and reading their JSON, addresses and MAC addresses. Which addresses are public is the standard library's answer.
+- The distance in meters between two coordinates. The proofs use the program's own formula, which is tested against a second one.
+- That good dumps are accepted, and that the check of `--out` is right.
+- Handing the dumps and the options to the proved code, and writing its result as JSON, all or nothing.
+- Which reason an unconnected port gets, the candidates that are listed in cases other than those above, and that no others are.
+- The words of the evidence, whether a connection that was heard says so in its `basis`, its `meters`, and a link's `ssid`.
+- That a site is listed just once, its coordinates, and the summary.
+
+The whole inventory is compared with a plain model on 5,000 generated villages. They have several IPv4 and IPv6 addresses on a port, shared MAC addresses, blank network names and varied options.
+
+The proofs are about runs that finish. Indexes, and that each linked port has a basis, are checked as the program runs, and a failure there would stop it without an inventory.
 
 Every pair of ports is compared, so 5,000 devices take under a second, and 20,000 about 12 seconds.
