@@ -74,7 +74,7 @@ It's one JSON object with four lists.
 
 ## What's proved, and what's tested
 Proved, for any dumps once they've been read, and any distances in the options:
-- **Ports.** The inventory has one entry for each port of each dump, under its own device, with its type, MAC address, network name and addresses. Each device has its dump's name, model and coordinates.
+- **Ports.** The inventory has one entry for each port of each dump, under its own device, with its type, MAC address, network name and addresses. Each device has its dump's name, model and coordinates, unless both are 0.
 - **One link at most.** No port is in the `from` or `to` of two links, or twice in one. A port names the link that it's in, and has `unconnected` just when it's in none.
 - **Sites.** Two devices share a site just when a chain of near devices joins them. Each device is listed by the site that it names, and by none of another name.
 - **Private addresses.** A link between two of the inventory's sites rests on more than private addresses: a neighbor that was heard, a network name or a public subnet. So does a link between two devices that no chain of near devices joins.
@@ -86,7 +86,7 @@ Proved, for any dumps once they've been read, and any distances in the options:
 Proved of the command:
 - Dumps that repeat a device's name, a port's name within a device or another device's MAC address aren't accepted.
 - Nothing is written if a folder couldn't be listed, or a dump couldn't be read or parsed.
-- No file is written but the inventory, and that only once `--out` has passed the check that it isn't among the dumps.
+- A file is only written once its path has passed the check that it isn't among the dumps.
 
 The proofs stop at these, which are only tested:
 - Finding the dumps in a folder, and reading their JSON, addresses and MAC addresses. Which addresses are public is the standard library's answer.

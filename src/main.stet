@@ -25,7 +25,7 @@ Options is cli.Cli { dumps as "DUMP", out as "-o --out" }
 const bad_input: u8 = 1
 const not_written: u8 = 3
 
-// The only thing that's written is the inventory, once every dump has loaded, and never among them.
+// A file is only written once every dump has loaded, and never among them.
 claim never uses files except [files.read, io.save_or_print]
 
 claim before io.save_or_print(out, _) {
