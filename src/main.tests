@@ -155,6 +155,15 @@ test "the inventory can't be written among the dumps" with scenarios {
   })
 }
 
+test "a dump that a wildcard puts after --out isn't replaced" with scenarios {
+  with_tool(() => {
+    // This is what a shell makes of `-o dumps/*`, when the name of the output was forgotten.
+    result = run_command("-o dumps/1.json dumps/2.JSON")
+    expect read_file("dumps/1.json") == hill
+    expect result.exit_code == 2 and result.stderr.contains("--out may be a dump")
+  })
+}
+
 test "a name can't add lines or colors to the summary" with scenarios {
   with_tool(() => {
     write_file("odd.json", `{"name": "a\n\u001b[31mb", "ports": []}`)
