@@ -164,6 +164,31 @@ test "a dump that a wildcard puts after --out isn't replaced" with scenarios {
   })
 }
 
+test "no dump is replaced, wherever it is, and even if it needs mending" (
+  position: u16,
+  is_cut: Bool,
+) with scenarios {
+  whole = each("", "\r\n", "\u{feff}") + each(barn, tower.trim())
+  opening = whole.find('{') else panic("a dump is an object")
+
+  // A character is missing, or all the rest, unless `at` is at the end.
+  at = opening + 1 + Int(position) % (whole.size - opening)
+  dump = whole[..at] + if is_cut { "" } else { whole[min(at + 1, whole.size)..] }
+  with_tool(() => {
+    write_file("etc/radio", dump)
+    expect run_command("dumps -o etc/radio").exit_code == 2
+    expect read_file("etc/radio") == dump
+  })
+}
+
+test "an earlier inventory is replaced, and so is a file that's no dump" with scenarios {
+  with_tool(() => {
+    write_file("out.json", each("", "old", tower_and_home, run_command("dumps/1.json").stdout))
+    expect run_command("dumps -o out.json").exit_code == 0
+    expect read_file("out.json") == run_command("dumps").stdout
+  })
+}
+
 test "a name can't add lines or colors to the summary" with scenarios {
   with_tool(() => {
     write_file("odd.json", `{"name": "a\n\u001b[31mb", "ports": []}`)
