@@ -15,7 +15,7 @@ Name any number of dumps, or folders of them.
 
 | Option | Meaning | Default |
 |-|-|-|
-| `-o`, `--out FILE` | Where to write. It can't be a dump, or inside a folder of them. | standard output |
+| `-o`, `--out FILE` | Where to write. It can't be a dump, even one that you don't name, or inside a folder that you name. | standard output |
 | `--site-meters N` | Devices this near each other share a site. | 25 |
 | `--cable-meters N` | The longest cable. | 100 |
 | `--radio-meters N` | The longest radio link to guess from a network name. | 30000 |
@@ -86,12 +86,12 @@ Proved, for any dumps once they've been read, and any distances in the options:
 Proved of the command:
 - Dumps that repeat a device's name, a port's name within a device or another device's MAC address aren't accepted.
 - Nothing is written if a folder couldn't be listed, or a dump couldn't be read or parsed.
-- A file is only written once its path has passed the check that it isn't among the dumps.
+- A file is only written once its path has passed the checks that it isn't among the dumps, and doesn't hold one.
 
 The proofs stop at these, which are only tested:
 - Finding the dumps in a folder, and reading their JSON, addresses and MAC addresses. Which addresses are public is the standard library's answer.
 - The distance in meters between two coordinates. The proofs use the program's own formula, which is tested against a second one.
-- That good dumps are accepted, and that the check of `--out` is right.
+- That good dumps are accepted, and that the checks of `--out` are right.
 - Handing the dumps and the options to the proved code, and writing its result as JSON, all or nothing.
 - Which reason an unconnected port gets, the candidates that are listed in cases other than those above, and that no others are.
 - The words of the evidence, whether a connection that was heard says so in its `basis`, its `meters`, and a link's `ssid`.

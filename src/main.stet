@@ -2,6 +2,7 @@
 import cli
 import file_details
 import io
+import json
 import printf
 import system
 import ./inventory
@@ -25,12 +26,14 @@ Options is cli.Cli { dumps as "DUMP", out as "-o --out" }
 const bad_input: u8 = 1
 const not_written: u8 = 3
 
-// A file is only written once every dump has loaded, and never among them.
+// A file is only written once every dump has loaded, and never among them or over another.
 claim never uses files except [files.read, io.save_or_print]
 
 claim before io.save_or_print(out, _) {
   any loading.load(paths) returned _ {
-    if out is some(path) { is_among_dumps(path, paths) returned false }
+    if out is some(path) {
+      is_among_dumps(path, paths) returned false and may_hold_dump(path) returned false
+    }
   }
 }
 
@@ -45,6 +48,18 @@ fn is_among_dumps(out: Path, dumps: [Path]) -> Bool {
   dumps.any(path => io.is_within(target, path))
 }
 
+// Any JSON object but an inventory may be a dump that wasn't named, even one that doesn't parse.
+fn may_hold_dump(out: Path) -> Bool {
+  if not (io.stat(out) is some(stat) and stat.kind is :file and stat.size > 0) { return false }
+
+  contents = io.read(out)
+  if not contents.utf8_lossy().trim_prefix("\u{feff}").trim().starts_with("\{") { return false }
+  document = json.parse(contents) catch _ { return true }
+  not document.at("sites").has_value()
+}
+
+fn refuse(message: LogLine) -> u8 { cli.report(cli.invalid("radio-inventory", message)) }
+
 fn run(options: Options) -> u8 {
   paths = options.dumps.map(file => file.path())
   out = options.out?.path()
@@ -53,8 +68,11 @@ fn run(options: Options) -> u8 {
     return bad_input
   }
 
-  if out is some(path) and is_among_dumps(path, paths) {
-    return cli.report(cli.invalid("radio-inventory", "--out can't be among the dumps"))
+  if out is some(path) {
+    if is_among_dumps(path, paths) { return refuse("--out can't be among the dumps") }
+    if may_hold_dump(path) {
+      return refuse("--out may be a dump, so it won't be replaced")
+    }
   }
 
   reach = Reach {
