@@ -40,6 +40,11 @@ cmp elsewhere.json inventory.json
 expect_exit 0 "$PROGRAM" dumps --out /dev/stdout
 cmp out inventory.json
 
+# A dump may come from a pipe and the inventory may go to one, as with bash's <(…) and >(…).
+cat dumps/hill.json | expect_exit 0 "$PROGRAM" /dev/fd/5 --out piped.json 5<&0 < /dev/null
+cmp piped.json inventory.json
+expect_exit 0 "$PROGRAM" dumps --out /dev/fd/5 5>&1 > /dev/null | cmp - inventory.json
+
 expect_exit 1 "$PROGRAM" missing
 expect_text err 'no such file or folder'
 
