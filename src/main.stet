@@ -41,11 +41,18 @@ fn report(exit_code: u8, message: Str) -> u8 {
   io.report(exit_code, "radio-inventory: {system.unquoted_line(message)}")
 }
 
+// A pipe or a device holds nothing to replace, and may have no path to compare.
+fn is_stream(path: Path) -> Bool {
+  io.stat(path) is some(stat) and stat.kind is not :file | :folder
+}
+
 // There the inventory would replace a dump, or be taken for one on the next run.
 fn is_among_dumps(out: Path, dumps: [Path]) -> Bool {
+  if is_stream(out) { return false }
+
   // A save follows a link to a file that isn't there yet, but `is_within` doesn't.
   target = file_details.resolve_link(out)
-  dumps.any(path => io.is_within(target, path))
+  dumps.any(path => not is_stream(path) and io.is_within(target, path))
 }
 
 // Any JSON object but an inventory may be a dump that wasn't named, even one that doesn't parse.
