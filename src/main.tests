@@ -118,6 +118,13 @@ test "the example village, and each option's effect on it" with scenarios {
   })
 }
 
+test "the bakery is still between two hubs when the school's dump is missing" with scenarios {
+  scenarios.run(main, autostart: false, files: example, () => {
+    expect run_command("bakery.json hill-sector.json").stderr.lines().last()
+      == "bakery wlan0 is unconnected (several_hubs): hill-sector wlan0, 02:00:00:00:01:02 (no dump)"
+  })
+}
+
 test "a folder's subfolders and other files aren't read" with scenarios {
   with_tool(() => {
     before = run_command("dumps")
