@@ -1,5 +1,6 @@
 // Turns each port's choice into links.
 import ./choices { Decision, Doubt, is_rising }
+import ./dumps { Neighbor }
 import ./leads
 import ./mac { Mac }
 import ./network { Network }
@@ -50,6 +51,34 @@ pub spec fn is_torn(net: Network, at: Int, hub: Int, other_hub: Int) -> Bool {
     and hub != other_hub
     and choices.is_candidate(net, at, hub)
     and choices.is_candidate(net, at, other_hub)
+}
+
+spec fn is_other_network(ssid: Text?, own: Text?) -> Bool {
+  ssid is some(name) and not name.is_blank() and ssid != own
+}
+
+// Neither the station's entry for this neighbor nor any dump shows that it isn't the station's hub.
+// This is worded apart from the rules on candidates, so that one slip can't change both.
+spec fn may_be_its_hub(net: Network, station: network.Port, neighbor: Neighbor) -> Bool {
+  own = station.settings.ssid
+  not is_other_network(neighbor.ssid, own)
+    and (every port in net.ports {
+      if port.device == station.device { port.settings.mac != neighbor.mac }
+    })
+    and ((every port in net.ports { port.settings.mac != neighbor.mac }) or any port in net.ports {
+      port.settings.mac == neighbor.mac
+        and port.settings.kind is :ap
+        and not is_other_network(port.settings.ssid, own)
+    })
+}
+
+// A station is only ever joined to a hub if all the other radios that it hears are ruled out.
+pub proof fn no_rival_hub_is_overlooked(net: Network, at: Size, hub: Size, neighbor: Neighbor) {
+  require joins(net, at, hub), net.ports[at].settings.kind is :station
+  require net.ports[at].settings.neighbors.has(neighbor)
+  claim if may_be_its_hub(net, net.ports[at], neighbor) {
+    net.ports[hub].settings.mac == neighbor.mac
+  }
 }
 
 // A station joins the hub that it's settled on, and of two Ethernet ports that are settled on each
