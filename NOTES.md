@@ -5,6 +5,7 @@
 - **What does the inventory system import?** SPEC.md doesn't say. The program writes one JSON document of sites, devices, ports and links.
 - **How near is "nearby"?** The guesses are 25 m for a site, 100 m for a cable and 30 km for a radio link. Each is an option.
 - **Does "heard" mean joined?** A dump may list a scan or the current peers, and SPEC.md doesn't say which. The program assumes a scan, so a station that hears two hubs of its network stays unconnected.
+- **May a neighbor with no network name be a hub?** Here it may, unless a dump shows otherwise, so a station that hears one stays unconnected. The price is that a stranger's hidden network has the same effect, until its entry is given a name or removed. Ignoring such neighbors would join more stations, some to the wrong hub.
 - **May a network name alone make a link?** Here it may, if just one hub in range has the name and nothing speaks against it. The link is marked as a guess.
 - **Which dump is right when they disagree on a hub's network name?** If a station hears an access point under its own name, and that access point's dump has another name or none, the program trusts neither. The hub is listed as a candidate, and the station stays unconnected (`hub_name_differs`).
 

@@ -34,7 +34,17 @@ pub spec fn has_best_lead(net: Network, at: Int, other: Int) -> Bool {
       and every rival in 0..net.ports.size { lead(net, at, rival) != :heard })
 }
 
-// A station hears this radio under its own network name, which no access point's dump confirms.
+spec fn is_nameless(ssid: Text?) -> Bool { not (ssid is some(name) and not name.is_blank()) }
+
+// No dump has this MAC address, or an access point does that has no network name.
+spec fn may_be_any_hub(net: Network, mac: Mac) -> Bool {
+  (every port in net.ports { port.settings.mac != mac }) or any port in net.ports {
+    port.settings.mac == mac and port.settings.kind is :ap and is_nameless(port.settings.ssid)
+  }
+}
+
+// A station hears this radio under its own network name, or under none that rules it out, and no
+// access point's dump confirms the name.
 spec fn is_stranger(net: Network, at: Int, mac: Mac) -> Bool {
   opaque
 
@@ -47,7 +57,8 @@ spec fn is_stranger(net: Network, at: Int, mac: Mac) -> Bool {
     and station.settings.ssid is some(ssid)
     and not ssid.is_blank()
     and (any neighbor in station.settings.neighbors {
-      neighbor.mac == mac and neighbor.ssid == ssid
+      neighbor.mac == mac
+        and (neighbor.ssid == ssid or (is_nameless(neighbor.ssid) and may_be_any_hub(net, mac)))
     })
     and every port in net.ports {
       not (port.settings.kind is :ap and port.settings.mac == mac and port.settings.ssid == ssid)
@@ -141,21 +152,40 @@ fn find_best_leads(net: Network, at: Size) -> List<Size> {
   if heard.is_empty() { guessed } else { heard }
 }
 
+// Do the dumps show that a radio which was heard under no name is no hub, or which network it's on?
+fn is_identified(net: Network, mac: Mac) -> Bool {
+  claim result == not may_be_any_hub(net, mac)
+
+  var is_found = false
+  for port in net.ports {
+    if port.settings.mac != mac { continue }
+    if port.settings.kind is :ap and not leads.is_named(port.settings.ssid) { return false }
+    is_found = true
+  }
+
+  is_found
+}
+
 fn find_strangers(net: Network, at: Size) -> List<Mac> {
   claim every mac: Mac { result.has(mac) == is_stranger(net, at, mac) }
 
   station = net.ports[at]
   var strangers = List<Mac>()
-  if station.settings.kind is not :station { return strangers }
+  if station.settings.kind is not :station or not leads.is_named(station.settings.ssid) {
+    return strangers
+  }
+
   for neighbor in station.settings.neighbors {
-    if not leads.is_same_ssid(station.settings.ssid, neighbor.ssid) { continue }
+    has_name = leads.is_named(neighbor.ssid)
+    if has_name and neighbor.ssid != station.settings.ssid { continue }
     is_confirmed = net.ports.any(port => {
       port.settings.mac == neighbor.mac
         and port.settings.kind is :ap
         and leads.has_same_ssid(station, port)
     })
 
-    if not is_confirmed { strangers.push_unique(neighbor.mac) }
+    if is_confirmed or (not has_name and is_identified(net, neighbor.mac)) { continue }
+    strangers.push_unique(neighbor.mac)
   }
 
   strangers

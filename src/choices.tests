@@ -1,5 +1,5 @@
 import ./dumps { Dump }
-import ./samples { ap, device, station }
+import ./samples { ap, device, scanner, station }
 
 // What the first port of "home" decides, with the names of its candidates.
 fn decision(all_dumps: [Dump]) -> Text {
@@ -69,6 +69,10 @@ test "a repeater doesn't join itself, and stations don't join each other" {
 }
 
 test "no guess is made for a station that hears only others" {
-  expect decision([device("home", 0, [station(9, "x", [7])]), device("hub", 50, [ap(1, "x")])])
+  hub = device("hub", 50, [ap(1, "x")])
+  expect decision([device("home", 0, [scanner(9, "x", [(7, "cafe")])]), hub])
     == "hears_others [ap1]"
+
+  // Without a name, the other radio is a second candidate, which has no dump.
+  expect decision([device("home", 0, [station(9, "x", [7])]), hub]) == "several_hubs [ap1]"
 }

@@ -104,6 +104,24 @@ test "a hub that nobody dumped is still a candidate" {
   expect outline([device("a", 0, [alone])]) == ["sta1 hub_has_no_dump [02:00:00:00:00:07]"]
 }
 
+test "a radio that's heard under no name may be a hub, unless a dump says otherwise" {
+  neighbors = [2, 7].map(number => dumps.Neighbor {
+    mac: samples.numbered_mac(number),
+    ssid: if number == 7 { each(none, "", " ") } else { none },
+  })
+
+  pair = [
+    device("a", 0, [dumps.Port { ..station(1, "village"), neighbors }]),
+    device("b", 500, [ap(2, "village")]),
+  ]
+
+  expect outline(pair)[0] == "sta1 several_hubs [ap2 02:00:00:00:00:07]"
+  expect outline(pair + [device("c", 900, [ap(7, "")])])[0] == "sta1 several_hubs [ap2 ap7]"
+
+  bystander = each(ap(7, "cafe"), station(7, "cafe"), ethernet(7))
+  expect outline(pair + [device("c", 900, [bystander])])[0] == "pair ap2: sta1"
+}
+
 test "a hub whose own dump has another network name, or none, is named but not joined" {
   hub = dumps.Port { ..ap(2, ""), ssid: each(none, "", "farm") }
   expect two_ports(500, scanner(1, "village", [(2, "village")]), hub)

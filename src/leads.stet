@@ -12,10 +12,10 @@ pub fn hears(port: Port, other: Port) -> Bool {
   port.settings.neighbors.any(neighbor => neighbor.mac == other.settings.mac)
 }
 
-// A blank name is one that's unset or hidden, so it matches nothing.
-pub fn is_same_ssid(a: Str?, b: Str?) -> Bool {
-  a is some(ssid) and b == ssid and not ssid.is_blank()
-}
+// A blank name is one that's unset or hidden, so it matches nothing and rules nothing out.
+pub fn is_named(ssid: Str?) -> Bool { ssid is some(name) and not name.is_blank() }
+
+pub fn is_same_ssid(a: Str?, b: Str?) -> Bool { is_named(a) and a == b }
 
 pub fn has_same_ssid(port: Port, other: Port) -> Bool {
   is_same_ssid(port.settings.ssid, other.settings.ssid)

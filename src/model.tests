@@ -30,7 +30,9 @@ fn Village.site(self, device: Int) -> Int {
 
 fn Sketch.lists(self, other: Sketch) -> Bool { @heard.any(((mac, _)) => other.mac == mac) }
 
-fn Sketch.is_on(self, ssid: Text?) -> Bool { @ssid is some("village" | "farm") and @ssid == ssid }
+fn is_blank(ssid: Text?) -> Bool { ssid is not some("village" | "farm") }
+
+fn Sketch.is_on(self, ssid: Text?) -> Bool { not is_blank(@ssid) and @ssid == ssid }
 
 // The pairs of addresses that count as a sign that two ports are linked.
 fn Village.matches(self, port: Sketch, other: Sketch) -> List<(Host, Host)> {
@@ -63,23 +65,29 @@ fn Village.leads(self, port: Sketch) -> (List<Sketch>, Bool) {
   (near.filter(other => other.kind is :ethernet | :other and @matches(port, other).size > 0), false)
 }
 
-// The MAC addresses that a station hears under its own network name.
-fn Sketch.heard_by_name(self) -> List<Int> {
-  named = @heard.filter(((_, ssid)) => @kind is :station and @is_on(ssid))
-  Set.of(named.map(((mac, _)) => mac)).keys()
+// The MAC addresses that a station hears under its own network name, or that nothing gives a name.
+fn Village.suspects(self, port: Sketch) -> List<Int> {
+  if port.kind is not :station or is_blank(port.ssid) { return [] }
+  suspected = port.heard.filter(((mac, ssid)) => {
+    owners = @ports.filter(owner => owner.mac == mac)
+    is_open = owners.is_empty() or owners.any(owner => owner.kind is :ap and is_blank(owner.ssid))
+    port.is_on(ssid) or (is_blank(ssid) and is_open)
+  })
+
+  Set.of(suspected.map(((mac, _)) => mac)).keys()
 }
 
 fn Village.misnamed_hubs(self, port: Sketch) -> List<Sketch> {
   hubs = @ports.filter(hub => hub.kind is :ap and hub.device != port.device)
   hubs.filter(hub => {
-    port.heard_by_name().any(mac => hub.mac == mac)
+    @suspects(port).any(mac => hub.mac == mac)
       and not hubs.any(twin => twin.mac == hub.mac and twin.ssid == port.ssid)
   })
 }
 
 fn Village.unknown_hubs(self, port: Sketch) -> List<Int> {
   known = @ports.filter(other => other.kind is :ap or other.ssid == port.ssid)
-  port.heard_by_name().filter(mac => not known.any(other => other.mac == mac))
+  @suspects(port).filter(mac => not known.any(other => other.mac == mac))
 }
 
 fn Village.pick(self, port: Sketch) -> Int? {
