@@ -225,6 +225,14 @@ test "two radios on a router's bridge aren't cabled to each other" {
   ]) == ["eth1 several_ports [eth2 br3]", "eth2 several_ports [eth1 br3]", "br3 no_candidate []"]
 }
 
+test "nor are they cabled when they hear each other through that bridge" {
+  expect outline([
+    device("a", 0, [ethernet(1, heard: [2, 3])]),
+    device("b", 0, [ethernet(2, heard: [1, 3])]),
+    device("router", 0, [bridge(3, "")]),
+  ]) == ["eth1 several_ports [eth2 br3]", "eth2 several_ports [eth1 br3]", "br3 no_candidate []"]
+}
+
 test "a bridge that has its port's MAC address doesn't hide the cable" {
   expect outline([
     device("a", 0, [ethernet(1, heard: [2])]),
