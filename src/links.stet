@@ -1,6 +1,7 @@
 // Turns each port's choice into links.
 import ./choices { Decision, Doubt, is_rising }
 import ./dumps { Neighbor }
+import ./geo
 import ./leads
 import ./mac { Mac }
 import ./network { Network }
@@ -87,6 +88,22 @@ pub spec fn joins(net: Network, at: Int, anchor: Int) -> Bool {
   choices.is_settled(net, at, anchor)
     and (net.ports[at].settings.kind is :station
       or (anchor < at and choices.is_settled(net, anchor, at)))
+}
+
+// A cable has two ends, so neither end hears a third device that a cable could reach.
+pub proof fn no_third_device_is_overlooked(net: Network, at: Size, anchor: Size, third: Size) {
+  require joins(net, at, anchor), net.ports[at].settings.kind is :ethernet
+  require third < net.ports.size, net.ports[third].settings.kind is :ethernet | :other
+  claim if is_heard_nearby(net, at, third) or is_heard_nearby(net, anchor, third) {
+    net.ports[third].device == net.ports[at].device
+      or net.ports[third].device == net.ports[anchor].device
+  }
+}
+
+spec fn is_heard_nearby(net: Network, at: Size, other: Size) -> Bool {
+  leads.is_heard(net.ports[at].settings, net.ports[other].settings)
+    and geo.meters_between(net.ports[at].place, net.ports[other].place) is some(meters)
+    and meters <= F64(net.reach.cable)
 }
 
 // The port whose link the one at `at` is a member of. An access point takes every station that's
