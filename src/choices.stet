@@ -84,8 +84,20 @@ pub spec fn is_unknown_hub(net: Network, at: Int, mac: Mac) -> Bool {
   }
 }
 
+// An Ethernet port hears this bridge, and none of its best leads is to the bridge's device.
+spec fn is_rival_bridge(net: Network, at: Int, other: Int) -> Bool {
+  net.ports.get(at) is some(port)
+    and net.ports.get(other) is some(bridge)
+    and leads.hears_bridge(port, bridge, net.reach)
+    and every led in 0..net.ports.size {
+      if has_best_lead(net, at, led) { net.ports[led].device != bridge.device }
+    }
+}
+
 pub spec fn is_candidate(net: Network, at: Int, other: Int) -> Bool {
-  has_best_lead(net, at, other) or is_misnamed_hub(net, at, other)
+  has_best_lead(net, at, other)
+    or is_misnamed_hub(net, at, other)
+    or is_rival_bridge(net, at, other)
 }
 
 // The port has no candidate but `other`, and either that was heard or nothing speaks against a
@@ -212,6 +224,29 @@ fn find_misnamed_hubs(net: Network, at: Size, strangers: [Mac]) -> List<Size> {
   hubs
 }
 
+fn find_rival_bridges(net: Network, at: Size, best: [Size]) -> List<Size> {
+  require at < net.ports.size
+  proved require every other in best { has_best_lead(net, at, other) }
+  proved require every other in 0..net.ports.size {
+    if has_best_lead(net, at, other) { best.has(other) }
+  }
+
+  claim is_rising(result)
+  claim every other in result { is_rival_bridge(net, at, other) }
+  claim every other in 0..net.ports.size {
+    if is_rival_bridge(net, at, other) { result.has(other) }
+  }
+
+  var bridges = List<Size>()
+  if net.ports[at].settings.kind is not :ethernet { return bridges }
+  for other, port in net.ports {
+    if not leads.hears_bridge(net.ports[at], port, net.reach) { continue }
+    if best.all(led => net.ports[led].device != port.device) { bridges.push(other) }
+  }
+
+  bridges
+}
+
 // Does a dump say what a stranger is? It may be an access point, or a fellow station.
 fn is_dumped(net: Network, at: Size, stranger: Mac) -> Bool {
   net.ports.any(port => {
@@ -229,8 +264,10 @@ fn choose(net: Network, at: Size, candidates: [Size], unknown_hubs: [Mac]) -> Ch
   if not unknown_hubs.is_empty() { return :unsure(:hub_has_no_dump) }
   only = candidates.first() else return :unsure(:no_candidate)
 
-  // Only a misnamed hub is a candidate without a lead. One of the two dumps must be out of date.
-  basis = leads.between(port, net.ports[only], net.reach) else return :unsure(:hub_name_differs)
+  // A candidate without a lead is a misnamed hub or a rival bridge, and neither is ever joined.
+  basis = leads.between(port, net.ports[only], net.reach) else return :unsure(
+    if port.settings.kind is :station { :hub_name_differs } else { :not_mutual }
+  )
 
   // A port that hears others, but not its one candidate, is probably linked to one of those.
   if basis is :guessed and not port.settings.neighbors.is_empty() { return :unsure(:hears_others) }
@@ -245,7 +282,8 @@ pub fn decide(net: Network, at: Size) -> Decision {
   }
 
   strangers = find_strangers(net, at)
-  candidates = find_best_leads(net, at) + find_misnamed_hubs(net, at, strangers)
+  best = find_best_leads(net, at)
+  candidates = best + find_misnamed_hubs(net, at, strangers) + find_rival_bridges(net, at, best)
   unknown_hubs = strangers.filter(stranger => not is_dumped(net, at, stranger))
   prove every other in candidates { other < net.ports.size and is_candidate(net, at, other) }
   prove if candidates.size > 1 {

@@ -240,6 +240,19 @@ test "a bridge that has its port's MAC address doesn't hide the cable" {
   ]) == ["cable eth1: eth2", "br2 no_candidate []"]
 }
 
+test "a bridge is no rival if it's at the cable's other end, or out of reach" {
+  expect outline([
+    device("a", 0, [ethernet(1, heard: [2, 3, 4])]),
+    device("far", 101, [bridge(4, "")]),
+    device("router", 0, [bridge(3, ""), ethernet(2)]),
+  ])[0] == "cable eth1: eth2"
+}
+
+test "a port that hears just a bridge lists it" {
+  expect two_ports(0, ethernet(1, heard: [2]), bridge(2, ""))
+    == ["eth1 not_mutual [br2]", "br2 no_candidate []"]
+}
+
 test "a private subnet neither makes a radio link nor settles a tie" {
   hub = device("a", 0, [with_addresses(ap(1, "village"), "10.0.0.1/24")])
   other_hub = device("b", 900, [ap(2, "village")])

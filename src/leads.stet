@@ -138,8 +138,7 @@ fn radio_lead(station: Port, hub: Port, reach: Reach) -> Lead? {
 // takes a known, short distance to believe in a cable, even within a site, which may be a whole
 // street of close houses.
 fn cable_lead(port: Port, other: Port, reach: Reach) -> Lead? {
-  meters = try geo.meters_between(port.place, other.place)
-  if meters > F64(reach.cable) { return none }
+  if not is_in_cable_reach(port, other, reach) { return none }
   if other.settings.kind is :ethernet and (hears(port, other) or hears(other, port)) {
     return :heard
   }
@@ -147,4 +146,22 @@ fn cable_lead(port: Port, other: Port, reach: Reach) -> Lead? {
   // A bridge is never linked, but it's a rival. Otherwise two radios that are plugged into one
   // router would seem to be alone on its subnet, and so cabled to each other.
   if shares_subnet(port, other) { :guessed } else { none }
+}
+
+// A bridge that's heard within a cable's reach has no lead, but the cable may end at its device.
+pub fn hears_bridge(port: Port, other: Port, reach: Reach) -> Bool {
+  claim result
+    == (port.settings.kind is :ethernet
+      and other.settings.kind is :other
+      and could_be_cabled(port, other, reach)
+      and is_heard(port.settings, other.settings))
+
+  (port.settings.kind, other.settings.kind) is (:ethernet, :other)
+    and port.device != other.device
+    and is_in_cable_reach(port, other, reach)
+    and (hears(port, other) or hears(other, port))
+}
+
+fn is_in_cable_reach(port: Port, other: Port, reach: Reach) -> Bool {
+  geo.meters_between(port.place, other.place) is some(meters) and not (meters > F64(reach.cable))
 }

@@ -90,9 +90,20 @@ fn Village.unknown_hubs(self, port: Sketch) -> List<Int> {
   @suspects(port).filter(mac => not known.any(other => other.mac == mac))
 }
 
+fn Village.rival_bridges(self, port: Sketch) -> List<Sketch> {
+  if port.kind is not :ethernet { return [] }
+  explained = @leads(port).0.map(other => other.device) + [port.device]
+  @ports.filter(bridge => {
+    bridge.kind is :other
+      and (port.lists(bridge) or bridge.lists(port))
+      and @is_within(port.device, bridge.device, @reach.cable)
+      and not explained.has(bridge.device)
+  })
+}
+
 fn Village.pick(self, port: Sketch) -> Int? {
   ([only], was_heard) = @leads(port) else return none
-  has_rival = @misnamed_hubs(port).size + @unknown_hubs(port).size > 0
+  has_rival = @candidates(port).size + @unknown_hubs(port).size > 1
   if not has_rival and (was_heard or port.heard.is_empty()) { only.number } else { none }
 }
 
@@ -112,7 +123,9 @@ fn Village.link_name(self, port: Sketch) -> Text? {
   "link-{at + 1}"
 }
 
-fn Village.candidates(self, port: Sketch) -> List<Sketch> { @leads(port).0 + @misnamed_hubs(port) }
+fn Village.candidates(self, port: Sketch) -> List<Sketch> {
+  @leads(port).0 + @misnamed_hubs(port) + @rival_bridges(port)
+}
 
 fn Village.undecided(self, hub: Sketch) -> List<Sketch> {
   @ports.filter(
@@ -124,11 +137,13 @@ fn Village.undecided(self, hub: Sketch) -> List<Sketch> {
 fn Village.reason(self, port: Sketch) -> Doubt {
   if @undecided(port).size > 0 { return :no_sure_station }
   (matched, was_heard) = @leads(port)
-  match (matched.size, @misnamed_hubs(port).size, @unknown_hubs(port).size) {
-    (0, 0, 0) => :no_candidate
-    (0, 0, 1) => :hub_has_no_dump
-    (0, 1, 0) => :hub_name_differs
-    (1, 0, 0) => if was_heard or port.heard.is_empty() { :not_mutual } else { :hears_others }
+  bridges = @rival_bridges(port).size
+  match (matched.size, @misnamed_hubs(port).size, @unknown_hubs(port).size, bridges) {
+    (0, 0, 0, 0) => :no_candidate
+    (0, 0, 0, 1) => :not_mutual
+    (0, 0, 1, 0) => :hub_has_no_dump
+    (0, 1, 0, 0) => :hub_name_differs
+    (1, 0, 0, 0) => if was_heard or port.heard.is_empty() { :not_mutual } else { :hears_others }
     else => if port.kind is :station { :several_hubs } else { :several_ports }
   }
 }
