@@ -29,3 +29,7 @@ test "every vendor's spelling is the same address" {
 test "an address has twelve hex digits" {
   expect parse(each("", "02:0a:5e:10:00", "02:0a:5e:10:00:ff:01", "02:0a:5e:10:00:fg")) is none
 }
+
+test "an IP address that has twelve digits isn't a MAC address" {
+  expect parse(each("192.168.100.101", "fe80::1234:5678")) is none
+}
