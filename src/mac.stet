@@ -33,3 +33,23 @@ test "an address has twelve hex digits" {
 test "an IP address that has twelve digits isn't a MAC address" {
   expect parse(each("192.168.100.101", "fe80::1234:5678")) is none
 }
+
+test "only whole bytes, in groups of one size and with one separator, are an address" {
+  separator = each(":", "-", ".")
+  spellings = ["02 0a 5e 10 00 ff", "020a 5e10 00ff", "020a5e 1000ff", "020a5e1000ff"].map(
+    spelling => spelling.replace(" ", separator)
+  )
+
+  // Each bit of `gaps` puts the separator at one of the 13 places around the digits.
+  for gaps in 0..(1 << 13) {
+    var text = ""
+    for at in 0..=12 {
+      if (gaps >> at) % 2 == 1 { text.add(separator) }
+      text.add("020a5e1000ff"[at..min(at + 1, 12)])
+    }
+
+    expect (parse(text) is not none) == spellings.has(text)
+  }
+
+  expect parse("02:0a:5e-10-00-ff") is none
+}
