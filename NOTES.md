@@ -21,6 +21,7 @@
 ## Other rules
 - In a folder, the dumps are the files that end in .json, in any case. Hidden files and subfolders aren't searched.
 - `--out` doesn't replace a file that begins with `{`, unless it's a whole inventory, since it may be a dump that needs mending.
+- A MAC address is twelve hex digits, whole or in equal groups of 2, 4 or 6, with one kind of separator: `:`, `-` or `.`.
 - Ports of one device may share a MAC address.
 - Device names, port names and network names are compared exactly, so case matters.
 - A site is named after the first of its devices in the order of their names, and has that device's coordinates.

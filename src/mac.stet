@@ -16,8 +16,13 @@ pub Mac is FromText {
 
 // Vendors spell the same address as aa:bb:cc:dd:ee:ff, AA-BB-CC-DD-EE-FF or aabb.ccdd.eeff.
 pub fn parse(text: Str) -> Mac? {
-  digits = text.replace(":", "").replace("-", "").replace(".", "")
-  if digits.size != 12 { return none }
+  separator = [":", "-"].first_where(mark => text.contains(mark)) else "."
+  groups = text.split_text(separator).list()
+  digits = groups.join("")
+
+  // The groups are whole bytes and all of one size, unlike those of 192.168.100.101.
+  is_regular = groups.all(group => group.size % 2 == 0 and group.size == groups[0].size)
+  if digits.size != 12 or not is_regular { return none }
   Mac { bits: try u64.of(try digits.parse_digits(16)) }
 }
 
