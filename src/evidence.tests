@@ -29,3 +29,8 @@ test "between sites, a public subnet is evidence and a private one isn't" {
     "same_subnet: 8.8.4.1 and 8.8.4.2 are on 8.8.4.0/30",
   ]
 }
+
+test "an address that a port lists twice is evidence once" {
+  expect details(3, ethernet(1, "10.0.0.1/24 10.0.0.1/24"), ethernet(2, "10.0.0.2/24"))
+    == ["same_subnet: 10.0.0.1 and 10.0.0.2 are on 10.0.0.0/24", "same_site: both are at site-hill"]
+}
