@@ -294,6 +294,14 @@ test "each connection has more evidence than being near" (seed: u64) {
   }
 }
 
+test "no connection gives the same evidence twice" {
+  for seed in 0..1000 {
+    for end in inventory_of(villages.draw(u64(seed))).links.flat_map(link => link.to) {
+      expect Set.of(end.evidence.map(each => each.detail)).size == end.evidence.size
+    }
+  }
+}
+
 test "the order of the dumps doesn't matter" (seed: u64) {
   village = villages.draw(seed)
   var shuffled = village.to_dumps(), rng = random.new(seed)
