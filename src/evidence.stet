@@ -54,7 +54,7 @@ fn shared_subnets(first: network.Port, second: network.Port) -> List<Evidence> {
   for own in first.settings.addresses {
     for theirs in second.settings.addresses {
       if leads.is_telling(first, own, second, theirs) {
-        found.push(Evidence {
+        found.push_unique(Evidence {
           kind: :same_subnet,
           detail: "{own.host} and {theirs.host} are on {own.subnet}",
         })

@@ -180,7 +180,7 @@ fn Village.facts(self, anchor: Sketch, port: Sketch) -> List<Evidence> {
 
   for (own, theirs) in @matches(anchor, port) {
     detail = "{own.text()} and {theirs.text()} are on {own.subnet()}"
-    facts.push(Evidence { kind: :same_subnet, detail })
+    facts.push_unique(Evidence { kind: :same_subnet, detail })
   }
 
   if @site(anchor.device) == @site(port.device) {
