@@ -26,8 +26,10 @@ Options is cli.Cli { dumps as "DUMP", out as "-o --out" }
 const bad_input: u8 = 1
 const not_written: u8 = 3
 
-// A file is only written once every dump has loaded, and never among them or over another.
+// Apart from --help, there's no output until every dump has loaded, and no file is written among
+// them or over another.
 claim never uses files except [files.read, io.save_or_print]
+claim never uses Stdout except [io.save_or_print, cli.read, cli.report]
 
 claim before io.save_or_print(out, _) {
   any loading.load(paths) returned _ {
