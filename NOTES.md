@@ -4,10 +4,15 @@
 - **What does a dump look like?** SPEC.md names no vendor and gives no sample. The program reads one JSON file for each radio, so a vendor's own export has to be converted first.
 - **What does the inventory system import?** SPEC.md doesn't say. The program writes one JSON document of sites, devices, ports and links.
 - **How near is "nearby"?** The guesses are 25 m for a site, 100 m for a cable and 30 km for a radio link. Each is an option.
-- **Does "heard" mean joined?** A dump may list a scan or the current peers, and SPEC.md doesn't say which. The program assumes a scan, so a station that hears two hubs of its network stays unconnected.
+- **Does "heard" mean joined?** A dump may list a scan or the current peers, and SPEC.md doesn't say which. The program assumes a scan, so a station that hears two hubs of its network stays unconnected. But a station that only one hub overhears is joined to that hub, even if a nearer one lists no neighbors at all.
 - **May a neighbor with no network name be a hub?** Here it may, unless a dump shows otherwise, so a station that hears one stays unconnected. The price is that a stranger's hidden network has the same effect, until its entry is given a name or removed. Ignoring such neighbors would join more stations, some to the wrong hub.
-- **May a network name alone make a link?** Here it may, if just one hub in range has the name and nothing speaks against it. The link is marked as a guess.
-- **Which dump is right when they disagree on a hub's network name?** If a station hears an access point under its own name, and that access point's dump has another name or none, the program trusts neither. The hub is listed as a candidate, and the station stays unconnected (`hub_name_differs`).
+- **May a network name alone make a link?** Here it may, if just one hub in range has the name and nothing speaks against it. The link is marked as a guess. It's made even if that hub lists only other stations, or if the house next door hears a second hub that has no dump. Two repeaters whose hub has no dump are each guessed to join the other.
+- **Which dump is right when they disagree on a hub's network name?** If a station hears an access point under its own name, and that access point's dump has another name or none, the program trusts neither. The hub is listed as a candidate, and the station stays unconnected (`hub_name_differs`). The other way around, when the dump has the station's name and the scan has another, the station is joined, since one MAC address may serve several networks.
+- **When is an access point a hub?** Here, when two dumped stations have joined it, even two on one house. With one it's a pair, even if it hears more stations that have no dump. Counting homes, or the stations that it hears, would change some links' types.
+- **Is being heard enough for a short cable?** Radios that bridge their ports hear each other's Ethernet ports over the air. So two that are linked by radio, and within `--cable-meters`, get a cable as well. Refusing that cable would lose a real one that has a radio as its spare.
+- **May a device with no coordinates be a rival for a cable?** Here it isn't, since it may be across the valley. So two radios on a router that has no coordinates, or no dump, are cabled to each other. The alternative is to make no cable for a port that hears such a device.
+- **May two dumps share a placeholder MAC address?** Here they can't, not even a loopback port's 00:00:00:00:00:00, which has to be left out.
+- **Should a link in a folder of dumps be followed out of it?** Here it's refused with "access is denied", after a hint that's meant for programmers. Following it means letting the program read any file. Naming the link itself, as `dumps/*.json` does, works.
 
 ## Rules that must always hold
 1. Every port in the dumps is in the inventory exactly once.
@@ -19,7 +24,7 @@
 7. A dump is never skipped or overwritten. If one can't be used, no inventory is written.
 
 ## Other rules
-- In a folder, the dumps are the files that end in .json, in any case. Hidden files and subfolders aren't searched.
+- In a folder, the dumps are the files that end in .json, in any case. Hidden files and subfolders aren't searched, and a subfolder whose own name ends in .json is refused.
 - `--out` doesn't replace a file that begins with `{`, unless it's a whole inventory, since it may be a dump that needs mending.
 - A MAC address is twelve hex digits, whole or in equal groups of 2, 4 or 6, with one kind of separator: `:`, `-` or `.`.
 - Ports of one device may share a MAC address.

@@ -101,4 +101,4 @@ The whole inventory is compared with a plain model on 5,000 generated villages. 
 
 The proofs are about runs that finish. Indexes, and that each linked port has a basis, are checked as the program runs, and a failure there would stop it without an inventory.
 
-Every pair of ports is compared, so 5,000 devices take under a second, and 20,000 about 12 seconds.
+Every pair of ports is compared, so 5,000 devices take about a second, and 20,000 about 16 seconds. Every candidate is listed, so 1,000 devices on one subnet at one spot make an inventory of over 100 MB.
