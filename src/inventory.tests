@@ -196,6 +196,51 @@ test "routers that hear each other across a radio bridge are cabled to their own
   ]) == ["cable eth1: eth2", "pair ap3: sta4", "cable eth5: eth6"]
 }
 
+test "a house and a barn that hear each other through their radios get no cable" {
+  expect outline([
+    device("barn", 60, [ethernet(1, heard: [3]), station(2, "farm", [4])]),
+    device("house", 0, [ethernet(3, heard: [1]), ap(4, "farm", [2])]),
+  ]) == ["pair ap4: sta2", "eth1 may_be_radio [eth3]", "eth3 may_be_radio [eth1]"]
+}
+
+test "nor do two homes on one hub that share a public subnet" {
+  expect outline([
+    device("farm", 0, [ethernet(1, "85.1.2.10/24"), station(2, "village", [5])]),
+    device("mill", 70, [ethernet(3, "85.1.2.11/24"), station(4, "village", [5])]),
+    device("sector", 1500, [ap(5, "village")]),
+  ]) == ["hub ap5: sta2 sta4", "eth1 may_be_radio [eth3]", "eth3 may_be_radio [eth1]"]
+}
+
+test "radios are still cabled within a site, or if their network names differ" {
+  expect outline([
+    device("dish", 60, [ethernet(1, heard: [6]), station(2, "backbone")]),
+    device("east", 0, [ethernet(3, heard: [5]), ap(4, "village")]),
+    device("west", 3, [ethernet(5, heard: [3]), ethernet(6, heard: [1]), ap(7, "village")]),
+  ])[..2] == ["cable eth1: eth6", "cable eth3: eth5"]
+}
+
+test "a blank network name, or one on a port that's no radio, doesn't stop a cable" {
+  (first, second) = each(
+    (ap(3, ""), ap(4, "")),
+    (ap(3, " "), station(4, " ")),
+    (ap(3, "farm"), station(4, "Farm")),
+    (ap(3, "farm"), dumps.Port { ..bridge(4, ""), ssid: "farm" }),
+    (dumps.Port { ..ethernet(3), ssid: "farm" }, station(4, "farm")),
+  )
+
+  expect outline([
+    device("a", 0, [ethernet(1, heard: [2]), first]),
+    device("b", 60, [ethernet(2), second]),
+  ])[0] == "cable eth1: eth2"
+}
+
+test "radios of one network don't change the reason where there would be no cable anyway" {
+  expect outline([
+    device("a", 0, [ethernet(1, "8.8.4.1/30"), ap(3, "farm")]),
+    device("b", 60, [ethernet(2, "8.8.4.2/30", [7]), station(4, "farm")]),
+  ]) == ["pair ap3: sta4", "eth1 not_mutual [eth2]", "eth2 hears_others [eth1]"]
+}
+
 test "three ports on a switch have no cable between them" {
   expect outline([
     device("a", 0, [ethernet(1, heard: [2, 3])]),

@@ -21,6 +21,19 @@ test "the summary counts what was found, and lists each doubt" {
     ]
 }
 
+test "each end of a cable that may be a radio link has its line" {
+  expect summarize([
+    device("barn", 60, [ethernet(1, heard: [3]), station(2, "farm", [4])]),
+    device("house", 0, [ethernet(3, heard: [1]), ap(4, "farm", [2])]),
+  ])
+    == [
+      "sites: 2, devices: 2, ports: 4 (2 unconnected)",
+      "cables: 0, pairs: 1, hubs: 0, guessed connections: 0",
+      "barn eth1 is unconnected (may_be_radio): house eth3",
+      "house eth3 is unconnected (may_be_radio): barn eth1",
+    ]
+}
+
 test "a site that grew by a chain of neighbors is pointed out" {
   expect summarize([device("a", 0), device("b", 20)]).size == 2
   expect summarize([device("a", 0), device("b", 20), device("c", 40)]).last()
