@@ -106,6 +106,27 @@ spec fn is_heard_nearby(net: Network, at: Size, other: Size) -> Bool {
     and meters <= F64(net.reach.cable)
 }
 
+// No cable joins two sites through devices whose radios share a network name. `own` and `theirs`
+// are any ports of the devices at its two ends.
+pub proof fn no_cable_doubles_a_radio_link(
+  net: Network,
+  at: Size,
+  anchor: Size,
+  own: network.Port,
+  theirs: network.Port,
+) {
+  require joins(net, at, anchor), net.ports[at].settings.kind is :ethernet
+  require net.ports.has(own), own.device == net.ports[at].device
+  require net.ports.has(theirs), theirs.device == net.ports[anchor].device
+  claim if own.settings.kind is :ap | :station
+      and theirs.settings.kind is :ap | :station
+      and own.settings.ssid is some(name)
+      and not name.is_blank()
+      and theirs.settings.ssid == name {
+    own.site == theirs.site
+  }
+}
+
 // The port whose link the one at `at` is a member of. An access point takes every station that's
 // sure of it, but a cable's ends have to choose each other.
 fn anchor_of(net: Network, decisions: [Decision], at: Size) -> Size? {
