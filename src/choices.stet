@@ -12,6 +12,7 @@ pub type Doubt =
   | hub_has_no_dump
   | hub_name_differs
   | not_mutual
+  | may_be_radio
   | no_sure_station
 
 pub type Choice = sure(Size) | unsure(Doubt)

@@ -162,6 +162,23 @@ pub fn hears_bridge(port: Port, other: Port, reach: Reach) -> Bool {
     and (hears(port, other) or hears(other, port))
 }
 
+// Does each of two devices have a radio with the same network name?
+pub fn share_radio_network(dump: dumps.Dump, other: dumps.Dump) -> Bool {
+  claim result == any own in dump.ports {
+    own.kind is :ap | :station
+      and own.ssid is some(name)
+      and not name.is_blank()
+      and any theirs in other.ports { theirs.kind is :ap | :station and theirs.ssid == name }
+  }
+
+  dump.ports.any(own => {
+    is_radio(own)
+      and other.ports.any(theirs => is_radio(theirs) and is_same_ssid(own.ssid, theirs.ssid))
+  })
+}
+
+fn is_radio(port: dumps.Port) -> Bool { port.kind is :ap | :station }
+
 fn is_in_cable_reach(port: Port, other: Port, reach: Reach) -> Bool {
   geo.meters_between(port.place, other.place) is some(meters) and not (meters > F64(reach.cable))
 }

@@ -83,11 +83,21 @@ pub proof fn no_rival_hub_is_overlooked(net: Network, at: Size, hub: Size, neigh
 }
 
 // A station joins the hub that it's settled on, and of two Ethernet ports that are settled on each
-// other, the later joins the earlier.
+// other, the later joins the earlier, unless what's between them may be a radio link.
 pub spec fn joins(net: Network, at: Int, anchor: Int) -> Bool {
   choices.is_settled(net, at, anchor)
     and (net.ports[at].settings.kind is :station
-      or (anchor < at and choices.is_settled(net, anchor, at)))
+      or (anchor < at
+        and choices.is_settled(net, anchor, at)
+        and not is_radio_hop(net, at, anchor)))
+}
+
+// The ports are at different sites, on devices whose radios share a network name.
+spec fn is_radio_hop(net: Network, at: Int, other: Int) -> Bool {
+  net.ports.get(at) is some(near)
+    and net.ports.get(other) is some(far)
+    and near.site != far.site
+    and leads.share_radio_network(net.devices[near.device].dump, net.devices[far.device].dump)
 }
 
 // A cable has two ends, so neither end hears a third device that a cable could reach.
@@ -127,12 +137,20 @@ pub proof fn no_cable_doubles_a_radio_link(
   }
 }
 
+// Radios bridge their ports, so over the air two Ethernet ports look just as they do over a cable.
+fn may_be_radio(net: Network, at: Size, other: Size) -> Bool {
+  (near, far) = (net.ports[at], net.ports[other])
+  near.site != far.site
+    and leads.share_radio_network(net.devices[near.device].dump, net.devices[far.device].dump)
+}
+
 // The port whose link the one at `at` is a member of. An access point takes every station that's
 // sure of it, but a cable's ends have to choose each other.
 fn anchor_of(net: Network, decisions: [Decision], at: Size) -> Size? {
   :sure(other) = decisions[at].choice else return none
   if net.ports[at].settings.kind is :station { return other }
-  if other < at and decisions[other].choice == :sure(at) { other } else { none }
+  is_mutual = decisions[other].choice == :sure(at)
+  if other < at and is_mutual and not may_be_radio(net, at, other) { other } else { none }
 }
 
 // Makes a link of each anchor and the ports that have joined it.
@@ -297,6 +315,9 @@ pub fn Wiring.explain(self, net: Network, at: Size) -> (Doubt, List<Size>) {
   decision = @decisions[at]
   match decision.choice {
     :unsure(doubt) => (doubt, decision.candidates)
+
+    // Ports that are sure of each other are only kept apart by their devices' radios.
+    :sure(other) if @decisions[other].choice == :sure(at) => (:may_be_radio, decision.candidates)
     :sure(_) => (:not_mutual, decision.candidates)
   }
 }

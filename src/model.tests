@@ -107,9 +107,24 @@ fn Village.pick(self, port: Sketch) -> Int? {
   if not has_rival and (was_heard or port.heard.is_empty()) { only.number } else { none }
 }
 
+fn Village.would_cable(self, port: Sketch, other: Sketch) -> Bool {
+  @pick(port) == other.number and @pick(other) == port.number
+}
+
+// The network names of a device's radios.
+fn Village.networks(self, device: Int) -> List<Text?> {
+  radios = @ports.filter(port => port.device == device and port.kind is :ap | :station)
+  radios.map(radio => radio.ssid).filter(ssid => not is_blank(ssid))
+}
+
+fn Village.may_be_radio(self, port: Sketch, other: Sketch) -> Bool {
+  @site(port.device) != @site(other.device)
+    and @networks(port.device).any(ssid => @networks(other.device).has(ssid))
+}
+
 fn Village.joins(self, port: Sketch, anchor: Sketch) -> Bool {
-  @pick(port) == anchor.number
-    and (anchor.kind is :ap or (@pick(anchor) == port.number and anchor.number < port.number))
+  if anchor.kind is :ap { return @pick(port) == anchor.number }
+  anchor.number < port.number and @would_cable(port, anchor) and not @may_be_radio(port, anchor)
 }
 
 fn Village.members(self, anchor: Sketch) -> List<Sketch> {
@@ -137,6 +152,10 @@ fn Village.undecided(self, hub: Sketch) -> List<Sketch> {
 fn Village.reason(self, port: Sketch) -> Doubt {
   if @undecided(port).size > 0 { return :no_sure_station }
   (matched, was_heard) = @leads(port)
+  if matched.any(other => @would_cable(port, other) and @may_be_radio(port, other)) {
+    return :may_be_radio
+  }
+
   bridges = @rival_bridges(port).size
   match (matched.size, @misnamed_hubs(port).size, @unknown_hubs(port).size, bridges) {
     (0, 0, 0, 0) => :no_candidate
