@@ -298,6 +298,33 @@ test "a port that hears just a bridge lists it" {
     == ["eth1 not_mutual [br2]", "br2 no_candidate []"]
 }
 
+test "two radios aren't cabled to each other through a router that has no coordinates" {
+  expect outline([
+    device("dish", 0, [ethernet(1, heard: [2, 3])]),
+    device("router", none, [ethernet(3)]),
+    device("sector", 3, [ethernet(2, heard: [1, 3])]),
+  ]) == ["eth1 several_ports [eth2 eth3]", "eth3 no_candidate []", "eth2 several_ports [eth1 eth3]"]
+}
+
+test "a port without coordinates is listed but never joined, and one without a dump is no rival" {
+  neighbors = [dumps.Neighbor { mac: samples.numbered_mac(3) }]
+  expect outline([
+    device("dish", 0, [ethernet(1, heard: [2, 9])]),
+    device("farm", 900, [ethernet(3)]),
+    device("router", none, [dumps.Port { ..bridge(4, ""), neighbors }]),
+    device("sector", 3, [ethernet(2, heard: [1])]),
+  ]) == ["cable eth1: eth2", "eth3 not_mutual [br4]", "br4 no_candidate []"]
+}
+
+test "ports without coordinates come last, and displace neither a guess nor a bridge" {
+  expect outline([
+    device("a", none, [bridge(1, ""), ethernet(2), ap(3, "village")]),
+    device("b", 0, [bridge(4, "")]),
+    device("c", 0, [ethernet(5, "10.0.0.5/24")]),
+    device("home", 0, [ethernet(6, "10.0.0.6/24", [4, 3, 2, 1])]),
+  ]).last() == "eth6 several_ports [eth5 br4 br1 eth2]"
+}
+
 test "a private subnet neither makes a radio link nor settles a tie" {
   hub = device("a", 0, [with_addresses(ap(1, "village"), "10.0.0.1/24")])
   other_hub = device("b", 900, [ap(2, "village")])
