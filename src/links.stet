@@ -100,20 +100,21 @@ spec fn is_radio_hop(net: Network, at: Int, other: Int) -> Bool {
     and leads.share_radio_network(net.devices[near.device].dump, net.devices[far.device].dump)
 }
 
-// A cable has two ends, so neither end hears a third device that a cable could reach.
+// A cable has two ends, so neither end hears a third device, unless that's known to be too far.
 pub proof fn no_third_device_is_overlooked(net: Network, at: Size, anchor: Size, third: Size) {
   require joins(net, at, anchor), net.ports[at].settings.kind is :ethernet
   require third < net.ports.size, net.ports[third].settings.kind is :ethernet | :other
-  claim if is_heard_nearby(net, at, third) or is_heard_nearby(net, anchor, third) {
+  claim if is_heard_and_may_be_near(net, at, third)
+      or is_heard_and_may_be_near(net, anchor, third) {
     net.ports[third].device == net.ports[at].device
       or net.ports[third].device == net.ports[anchor].device
   }
 }
 
-spec fn is_heard_nearby(net: Network, at: Size, other: Size) -> Bool {
+spec fn is_heard_and_may_be_near(net: Network, at: Size, other: Size) -> Bool {
   leads.is_heard(net.ports[at].settings, net.ports[other].settings)
-    and geo.meters_between(net.ports[at].place, net.ports[other].place) is some(meters)
-    and meters <= F64(net.reach.cable)
+    and not (geo.meters_between(net.ports[at].place, net.ports[other].place) is some(meters)
+      and meters > F64(net.reach.cable))
 }
 
 // No cable joins two sites through devices whose radios share a network name. `own` and `theirs`
