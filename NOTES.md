@@ -9,7 +9,6 @@
 - **May a network name alone make a link?** Here it may, if just one hub in range has the name and nothing speaks against it. The link is marked as a guess. It's made even if that hub lists only other stations, or if the house next door hears a second hub that has no dump. Two repeaters whose hub has no dump are each guessed to join the other.
 - **Which dump is right when they disagree on a hub's network name?** If a station hears an access point under its own name, and that access point's dump has another name or none, the program trusts neither. The hub is listed as a candidate, and the station stays unconnected (`hub_name_differs`). The other way around, when the dump has the station's name and the scan has another, the station is joined, since one MAC address may serve several networks.
 - **When is an access point a hub?** Here, when two dumped stations have joined it, even two on one house. With one it's a pair, even if it hears more stations that have no dump. Counting homes, or the stations that it hears, would change some links' types.
-- **May a device with no coordinates be a rival for a cable?** Here it isn't, since it may be across the valley. So two radios on a router that has no coordinates, or no dump, are cabled to each other. The alternative is to make no cable for a port that hears such a device.
 - **May two dumps share a placeholder MAC address?** Here they can't, not even a loopback port's 00:00:00:00:00:00, which has to be left out.
 - **Should a link in a folder of dumps be followed out of it?** Here it's refused with "access is denied", after a hint that's meant for programmers. Following it means letting the program read any file. Naming the link itself, as `dumps/*.json` does, works.
 
@@ -22,6 +21,7 @@
 6. The same dumps give the same inventory, in whatever order they're named.
 7. A dump is never skipped or overwritten. If one can't be used, no inventory is written.
 8. No cable joins two sites through devices whose radios share a network name.
+9. Neither end of a cable hears an Ethernet or `other` port of a third dumped device, unless that device is known to be beyond a cable's reach.
 
 ## Other rules
 - In a folder, the dumps are the files that end in .json, in any case. Hidden files and subfolders aren't searched, and a subfolder whose own name ends in .json is refused.

@@ -49,7 +49,7 @@ A port is *heard* if either it or the other port lists the other's MAC address a
 
 **Radio links.** A station's candidates are the access points with its network name that are heard. If none is, they're those with that name that aren't known to be beyond `--radio-meters`. A neighbor that it hears under that name is a candidate too, even if nobody dumped it or its dump has another name. So is one that it hears under no name, if nobody dumped it or it's an access point whose dump has no name either. The station joins its candidate if it has just one, and both dumps have the name. Neither addresses nor being nearer settle a tie. An access point with one station is a `pair`, and with more it's a `hub`.
 
-**Cables.** An Ethernet port's candidates are the Ethernet ports within `--cable-meters` that are heard. If none is, they're the Ethernet and `other` ports within that distance that have another address on one of its subnets. Between sites, only public addresses count, and link-local ones never do. An `other` port within that distance that's heard is a candidate too, unless one of the above is on its device. Two ports are cabled if each is the other's only candidate.
+**Cables.** An Ethernet port's candidates are the Ethernet ports within `--cable-meters` that are heard. If none is, they're the Ethernet and `other` ports within that distance that have another address on one of its subnets. Between sites, only public addresses count, and link-local ones never do. An `other` port within that distance that's heard is a candidate too, unless one of the above is on its device. Last come the Ethernet and `other` ports that are heard on devices without coordinates, which are never joined. A port whose own device has none has no candidates. Two ports are cabled if each is the other's only candidate. A MAC address that no dump has is no rival, so a cable may run through a switch or router that has no dump.
 
 Ethernet ports also hear each other through a radio link. So no cable is made between sites if both devices have an `ap` or `station` port with the same network name. A real cable between such devices is missed.
 
@@ -82,7 +82,7 @@ Proved, for any dumps once they've been read, and any distances in the options:
 - **Sites.** Two devices share a site just when a chain of near devices joins them. Each device is listed by the site that it names, and by none of another name.
 - **Private addresses.** A link between two of the inventory's sites rests on more than private addresses: a neighbor that was heard, a network name or a public subnet. So does a link between two devices that no chain of near devices joins.
 - **Two hubs.** A station that has two hubs as candidates is in no link, and both are listed on its port, even if one or both have no dump. If both have one, each lists the station too, as a candidate or under `undecided`. A station is only joined if every other radio that it lists is ruled out, by a network name or by a dump.
-- **Links.** Every link that "How it decides" gives is made, and no other, and it has the right type. Neither end of a cable hears an Ethernet or `other` port of a third device that's known to be within a cable's reach. No cable joins two sites through devices whose radios share a network name.
+- **Links.** Every link that "How it decides" gives is made, and no other, and it has the right type. Neither end of a cable hears an Ethernet or `other` port of a third dumped device, unless that device is known to be beyond a cable's reach. No cable joins two sites through devices whose radios share a network name.
 - **Evidence.** A connection has each kind of evidence that's true of its two ports, and no other kind. That includes the one that its `basis` needs, so it's never just `same_site`.
 - **Order.** The inventory is built from the same data, in whatever order the dumps were read.
 

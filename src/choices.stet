@@ -95,10 +95,18 @@ spec fn is_rival_bridge(net: Network, at: Int, other: Int) -> Bool {
     }
 }
 
+// An Ethernet port hears this one, whose device has no coordinates.
+spec fn is_unplaced_rival(net: Network, at: Int, other: Int) -> Bool {
+  net.ports.get(at) is some(port)
+    and net.ports.get(other) is some(rival)
+    and leads.hears_unplaced(port, rival)
+}
+
 pub spec fn is_candidate(net: Network, at: Int, other: Int) -> Bool {
   has_best_lead(net, at, other)
     or is_misnamed_hub(net, at, other)
     or is_rival_bridge(net, at, other)
+    or is_unplaced_rival(net, at, other)
 }
 
 // The port has no candidate but `other`, and either that was heard or nothing speaks against a
@@ -225,27 +233,34 @@ fn find_misnamed_hubs(net: Network, at: Size, strangers: [Mac]) -> List<Size> {
   hubs
 }
 
-fn find_rival_bridges(net: Network, at: Size, best: [Size]) -> List<Size> {
+// An Ethernet port's candidates that it has no lead to. One pass finds both kinds, for speed.
+data CableRivals { bridges: List<Size> = [], unplaced: List<Size> = [] }
+
+fn find_cable_rivals(net: Network, at: Size, best: [Size]) -> CableRivals {
   require at < net.ports.size
   proved require every other in best { has_best_lead(net, at, other) }
   proved require every other in 0..net.ports.size {
     if has_best_lead(net, at, other) { best.has(other) }
   }
 
-  claim is_rising(result)
-  claim every other in result { is_rival_bridge(net, at, other) }
+  claim is_rising(result.bridges) and is_rising(result.unplaced)
+  claim every other in result.bridges { is_rival_bridge(net, at, other) }
+  claim every other in result.unplaced { is_unplaced_rival(net, at, other) }
   claim every other in 0..net.ports.size {
-    if is_rival_bridge(net, at, other) { result.has(other) }
+    (if is_rival_bridge(net, at, other) { result.bridges.has(other) })
+      and (if is_unplaced_rival(net, at, other) { result.unplaced.has(other) })
   }
 
-  var bridges = List<Size>()
-  if net.ports[at].settings.kind is not :ethernet { return bridges }
+  var rivals = CableRivals {}
+  own = net.ports[at]
+  if own.settings.kind is not :ethernet or own.place is none { return rivals }
   for other, port in net.ports {
-    if not leads.hears_bridge(net.ports[at], port, net.reach) { continue }
-    if best.all(led => net.ports[led].device != port.device) { bridges.push(other) }
+    if leads.hears_unplaced(own, port) { rivals.unplaced.push(other) }
+    if not leads.hears_bridge(own, port, net.reach) { continue }
+    if best.all(led => net.ports[led].device != port.device) { rivals.bridges.push(other) }
   }
 
-  bridges
+  rivals
 }
 
 // Does a dump say what a stranger is? It may be an access point, or a fellow station.
@@ -265,7 +280,7 @@ fn choose(net: Network, at: Size, candidates: [Size], unknown_hubs: [Mac]) -> Ch
   if not unknown_hubs.is_empty() { return :unsure(:hub_has_no_dump) }
   only = candidates.first() else return :unsure(:no_candidate)
 
-  // A candidate without a lead is a misnamed hub or a rival bridge, and neither is ever joined.
+  // A candidate without a lead is a misnamed hub or a cable's rival, and neither is ever joined.
   basis = leads.between(port, net.ports[only], net.reach) else return :unsure(
     if port.settings.kind is :station { :hub_name_differs } else { :not_mutual }
   )
@@ -284,7 +299,8 @@ pub fn decide(net: Network, at: Size) -> Decision {
 
   strangers = find_strangers(net, at)
   best = find_best_leads(net, at)
-  candidates = best + find_misnamed_hubs(net, at, strangers) + find_rival_bridges(net, at, best)
+  rivals = find_cable_rivals(net, at, best)
+  candidates = best + find_misnamed_hubs(net, at, strangers) + rivals.bridges + rivals.unplaced
   unknown_hubs = strangers.filter(stranger => not is_dumped(net, at, stranger))
   prove every other in candidates { other < net.ports.size and is_candidate(net, at, other) }
   prove if candidates.size > 1 {

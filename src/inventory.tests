@@ -169,7 +169,10 @@ test "a public subnet or a neighbor makes a cable between sites, if one could re
 
   expect two_ports(99, first, second) == cabled
   expect two_ports(101, first, second) == strangers
-  expect two_ports(none, first, second) == strangers
+
+  is_heard = first.neighbors.size + second.neighbors.size > 0
+  expect two_ports(none, first, second)
+    == if is_heard { ["eth1 not_mutual [eth2]", "eth2 no_candidate []"] } else { strangers }
 }
 
 test "any address of one port may match any address of the other" {

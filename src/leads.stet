@@ -162,6 +162,21 @@ pub fn hears_bridge(port: Port, other: Port, reach: Reach) -> Bool {
     and (hears(port, other) or hears(other, port))
 }
 
+// A device without coordinates gets no cable, but it may be in the next room.
+pub fn hears_unplaced(port: Port, other: Port) -> Bool {
+  claim result
+    == (port.settings.kind is :ethernet
+      and other.settings.kind is :ethernet | :other
+      and port.place is not none
+      and other.place is none
+      and is_heard(port.settings, other.settings))
+
+  (port.settings.kind, other.settings.kind) is (:ethernet, :ethernet | :other)
+    and port.place is not none
+    and other.place is none
+    and (hears(port, other) or hears(other, port))
+}
+
 // Does each of two devices have a radio with the same network name?
 pub fn share_radio_network(dump: dumps.Dump, other: dumps.Dump) -> Bool {
   claim result == any own in dump.ports {

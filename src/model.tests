@@ -101,6 +101,15 @@ fn Village.rival_bridges(self, port: Sketch) -> List<Sketch> {
   })
 }
 
+fn Village.unplaced_rivals(self, port: Sketch) -> List<Sketch> {
+  if port.kind is not :ethernet or @spots[port.device] is none { return [] }
+  @ports.filter(other => {
+    other.kind is :ethernet | :other
+      and @spots[other.device] is none
+      and (port.lists(other) or other.lists(port))
+  })
+}
+
 fn Village.pick(self, port: Sketch) -> Int? {
   ([only], was_heard) = @leads(port) else return none
   has_rival = @candidates(port).size + @unknown_hubs(port).size > 1
@@ -139,7 +148,7 @@ fn Village.link_name(self, port: Sketch) -> Text? {
 }
 
 fn Village.candidates(self, port: Sketch) -> List<Sketch> {
-  @leads(port).0 + @misnamed_hubs(port) + @rival_bridges(port)
+  @leads(port).0 + @misnamed_hubs(port) + @rival_bridges(port) + @unplaced_rivals(port)
 }
 
 fn Village.undecided(self, hub: Sketch) -> List<Sketch> {
@@ -156,8 +165,8 @@ fn Village.reason(self, port: Sketch) -> Doubt {
     return :may_be_radio
   }
 
-  bridges = @rival_bridges(port).size
-  match (matched.size, @misnamed_hubs(port).size, @unknown_hubs(port).size, bridges) {
+  rivals = @rival_bridges(port).size + @unplaced_rivals(port).size
+  match (matched.size, @misnamed_hubs(port).size, @unknown_hubs(port).size, rivals) {
     (0, 0, 0, 0) => :no_candidate
     (0, 0, 0, 1) => :not_mutual
     (0, 0, 1, 0) => :hub_has_no_dump
