@@ -22,6 +22,7 @@
 7. A dump is never skipped or overwritten. If one can't be used, no inventory is written.
 8. No cable joins two sites through devices whose radios share a network name.
 9. Neither end of a cable hears an Ethernet or `other` port of a third dumped device, unless that device is known to be beyond a cable's reach.
+10. The rules on cables change no radio link.
 
 ## Other rules
 - In a folder, the dumps are the files that end in .json, in any case. Hidden files and subfolders aren't searched, and a subfolder whose own name ends in .json is refused.

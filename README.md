@@ -98,6 +98,7 @@ The proofs stop at these, which are only tested:
 - Handing the dumps and the options to the proved code, and writing its result as JSON, all or nothing.
 - Which reason an unconnected port gets, the candidates that are listed in cases other than those above, and that no others are.
 - The words of the evidence, whether a connection that was heard says so in its `basis`, its `meters`, and a link's `ssid`.
+- That the radio links are the same with and without Ethernet ports to cable.
 - That a site is listed just once, its coordinates, and the summary.
 
 The whole inventory is compared with a plain model on 5,000 generated villages. They have several IPv4 and IPv6 addresses on a port, shared MAC addresses, blank network names and varied options.

@@ -330,6 +330,25 @@ test "no connection gives the same evidence twice" {
   }
 }
 
+// The radio links, without the numbers that they share with cables, and what's said of each radio.
+fn radio_side(found: Inventory) -> (List<Link>, List<Unconnected?>) {
+  radio_links = found.links.filter(link => link.shape is not :cable)
+  radios = found.ports.filter(port => port.kind is :ap | :station)
+  (radio_links.map(link => Link { ..link, name: "" }), radios.map(port => port.unconnected))
+}
+
+test "the rules on cables change no radio link" {
+  for seed in 0..2000 {
+    village = villages.draw(u64(seed))
+    var uncabled = copy village
+    for edit port in uncabled.ports {
+      if port.kind is :ethernet { port.kind = :other }
+    }
+
+    expect radio_side(inventory_of(village)) == radio_side(inventory_of(uncabled))
+  }
+}
+
 test "the order of the dumps doesn't matter" (seed: u64) {
   village = villages.draw(seed)
   var shuffled = village.to_dumps(), rng = random.new(seed)
