@@ -152,6 +152,35 @@ test "a dump that's named twice is refused" with scenarios {
   })
 }
 
+// Writes two dumps that each have one port of this type, with the MAC address of all zeros.
+fn write_zero_macs(kind: Str) {
+  for (name, zeros) in [("farm", "00:00:00:00:00:00"), ("mill", "00-00-00-00-00-00")] {
+    port = `{"name": "lo", "type": "KIND", "mac": "MAC", "addresses": ["127.0.0.1/8"]}`
+    ports = port.replace("KIND", kind).replace("MAC", zeros)
+    write_file("{name}.json", "\{\"name\": \"{name}\", \"ports\": [{ports}]}")
+  }
+}
+
+test "two dumps may list their loopback ports, which are exported without a MAC address"
+    with scenarios {
+  with_tool(() => {
+    write_zero_macs("other")
+    result = run_command("farm.json mill.json")
+    expect result.exit_code == 0
+    ports = json.decode<inventory.Inventory>(result.stdout).ports
+    expect ports.map(port => (port.device, port.name, port.mac))
+      == [("farm", "lo", none), ("mill", "lo", none)]
+  })
+}
+
+test "on any other type of port, a MAC address of all zeros still clashes" with scenarios {
+  with_tool(() => {
+    write_zero_macs(each("ethernet", "ap", "station"))
+    expect run_command("farm.json mill.json")
+      == refusal(["mill.json: the MAC address 00:00:00:00:00:00 is also in farm.json"])
+  })
+}
+
 test "the inventory can't be written among the dumps" with scenarios {
   with_tool(() => {
     arguments =
