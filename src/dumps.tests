@@ -1,4 +1,6 @@
 import tasks
+import ./samples { numbered_mac }
+import ./villages { Village }
 
 const full_dump = """
   \{"name": "hill", "model": "Rocket M5", "latitude": 46.5, "longitude": -7, "ports": [
@@ -33,6 +35,36 @@ test "a mistake is refused with its place" {
   expect complaint("-0A", "").starts_with(`"ports[0].mac": must be a MAC address`)
   expect complaint("/24", "").starts_with(`"ports[0].addresses[0]": must be an address`)
   expect complaint("neighbors", "neighbours").ends_with("Did you mean neighbors?")
+}
+
+// The JSON of a village's dumps, with `spelling` wherever MAC address number 0 is given or heard.
+fn respelled(village: Village, spelling: Str) -> List<Text> {
+  village.to_dumps().map(dump => json.encode(dump).replace("{numbered_mac(0)}", spelling))
+}
+
+fn read_back(village: Village, spelling: Str) -> List<Text> {
+  respelled(village, spelling).map(text => json.encode(parse(text)))
+}
+
+test "a MAC address is read as not given just when it's all zeros, on a port of type other" {
+  zeros = each(
+    "00:00:00:00:00:00",
+    "00-00-00-00-00-00",
+    "0000.0000.0000",
+    "000000-000000",
+    "000000000000",
+  )
+  near_miss = each("00:00:00:00:00:01", "80:00:00:00:00:00")
+  for seed in 0..100 {
+    village = villages.draw(u64(seed))
+    var without = copy village
+    for edit port in without.ports {
+      if port.kind is :other and port.mac == 0 { port.mac = none }
+    }
+
+    expect read_back(village, zeros) == respelled(without, "00:00:00:00:00:00")
+    expect read_back(village, near_miss) == respelled(village, near_miss)
+  }
 }
 
 test "damaged input doesn't hang or crash the reader" (position: u16, new_byte: u8?) {
