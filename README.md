@@ -39,7 +39,7 @@ Each device has one JSON file. There are more in example/.
 
 - A device needs `name` and `ports`. A port needs `name`, `type` and, unless its type is `other`, `mac`. A neighbor needs `mac`. The rest is optional, and an unknown field is refused.
 - A port's type is `ethernet`, `ap` (access point), `station` or `other`. Use `other` for a bridge, a VLAN or a mesh radio, which is listed but never linked.
-- Coordinates of 0, 0 count as unset.
+- Coordinates of 0, 0 count as unset. So does the MAC address 00:00:00:00:00:00 on an `other` port, such as a loopback port. On other types of port, and for a neighbor, it's an address like any other.
 - Two dumps can't have the same device name or MAC address, and a device can't have two ports of one name.
 
 ## How it decides
@@ -92,7 +92,7 @@ Proved of the command:
 - A file is only written once its path has passed the checks that it isn't among the dumps, and doesn't hold one.
 
 The proofs stop at these, which are only tested:
-- Finding the dumps in a folder, and reading their JSON, addresses and MAC addresses. Which addresses are public is the standard library's answer.
+- Finding the dumps in a folder, and reading their JSON, addresses and MAC addresses, which includes dropping an `other` port's MAC address of all zeros. Which addresses are public is the standard library's answer.
 - The distance in meters between two coordinates. The proofs use the program's own formula, which is tested against a second one.
 - That good dumps are accepted, and that the checks of `--out` are right.
 - Handing the dumps and the options to the proved code, and writing its result as JSON, all or nothing.

@@ -39,7 +39,16 @@ pub Port is Json { kind as "type" }
 pub Dump is Json
 
 // An unknown field is refused, since a misspelled "neighbors" would silently change the links.
-pub fn parse(source: [u8]) -> Dump { json.decode_strict<Dump>(source) }
+pub fn parse(source: [u8]) -> Dump {
+  var dump = json.decode_strict<Dump>(source)
+
+  // Every device's loopback port has this placeholder, so it names no port.
+  for edit port in dump.ports {
+    if port.kind is :other and port.mac is some(mac) and mac.is_all_zeros() { port.mac = none }
+  }
+
+  dump
+}
 
 // These are the dump's own coordinates, or none if it has none or both are 0.
 pub spec fn Dump.is_at(self, latitude: F64?, longitude: F64?) -> Bool {

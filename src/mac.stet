@@ -14,6 +14,8 @@ pub Mac is FromText {
   fn read(text: Str) -> Mac? { parse(text) }
 }
 
+pub fn Mac.is_all_zeros(self) -> Bool { @bits == 0 }
+
 // Vendors spell the same address as aa:bb:cc:dd:ee:ff, AA-BB-CC-DD-EE-FF or aabb.ccdd.eeff.
 pub fn parse(text: Str) -> Mac? {
   separator = [":", "-"].first_where(mark => text.contains(mark)) else "."
