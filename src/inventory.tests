@@ -181,6 +181,16 @@ test "any address of one port may match any address of the other" {
   expect two_ports(0, ethernet(1, first), ethernet(2, second)) == cabled
 }
 
+test "a cable has no network name, though its port's entry keeps one" {
+  found = build(Network([
+    device("dish", 0, [dumps.Port { ..ethernet(1, heard: [2]), ssid: "village" }]),
+    device("sector", 3, [ethernet(2, heard: [1])]),
+  ]))
+
+  expect found.links.map(link => (link.shape, link.ssid)) == [(:cable, none)]
+  expect found.ports.map(port => port.ssid) == ["village", none]
+}
+
 test "a reused address makes no cable" {
   expect two_ports(0, ethernet(1, "192.168.1.20/24"), ethernet(2, "192.168.1.20/24")) == strangers
 }
