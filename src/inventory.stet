@@ -123,6 +123,8 @@ spec fn is_export_of(net: Network, exported: Link, link: links.Link) -> Bool {
   names(net, link.anchor, exported.from.device, exported.from.port)
     and (exported.shape is :cable) == (net.ports[link.anchor].settings.kind is :ethernet)
     and (exported.shape is :cable or (exported.shape is :pair) == (exported.to.size == 1))
+    and exported.ssid
+      == (if exported.shape is :cable { none } else { net.ports[link.anchor].settings.ssid })
     and exported.to.size == link.members.size
     and every i in 0..link.members.size {
       names(net, link.members[i], exported.to[i].device, exported.to[i].port)
