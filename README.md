@@ -61,7 +61,7 @@ It's one JSON object with four lists.
 - `sites`: `name`, coordinates and `devices`.
 - `devices`: `name`, `site`, `model` and coordinates.
 - `ports`: `device`, `name`, the port's settings, and either `link` or `unconnected`, which has a `reason` and `candidates`.
-- `links`: `name`, `type` (`cable`, `pair` or `hub`), `ssid`, `from` (the access point, or one end of the cable) and `to`. Each port in `to` has its `basis` (`heard` or `guessed`), `meters` and `evidence`. `undecided` lists the unconnected stations that may belong to the link too.
+- `links`: `name`, `type` (`cable`, `pair` or `hub`), `ssid` (never on a cable), `from` (the access point, or one end of the cable) and `to`. Each port in `to` has its `basis` (`heard` or `guessed`), `meters` and `evidence`. `undecided` lists the unconnected stations that may belong to the link too.
 
 | Reason | Meaning |
 |-|-|
@@ -82,7 +82,7 @@ Proved, for any dumps once they've been read, and any distances in the options:
 - **Sites.** Two devices share a site just when a chain of near devices joins them. Each device is listed by the site that it names, and by none of another name.
 - **Private addresses.** A link between two of the inventory's sites rests on more than private addresses: a neighbor that was heard, a network name or a public subnet. So does a link between two devices that no chain of near devices joins.
 - **Two hubs.** A station that has two hubs as candidates is in no link, and both are listed on its port, even if one or both have no dump. If both have one, each lists the station too, as a candidate or under `undecided`. A station is only joined if every other radio that it lists is ruled out, by a network name or by a dump.
-- **Links.** Every link that "How it decides" gives is made, and no other, and it has the right type. Neither end of a cable hears an Ethernet or `other` port of a third dumped device, unless that device is known to be beyond a cable's reach. No cable joins two sites through devices whose radios share a network name.
+- **Links.** Every link that "How it decides" gives is made, and no other, and it has the right type. A radio link has its access point's network name, and a cable has none. Neither end of a cable hears an Ethernet or `other` port of a third dumped device, unless that device is known to be beyond a cable's reach. No cable joins two sites through devices whose radios share a network name.
 - **Evidence.** A connection has each kind of evidence that's true of its two ports, and no other kind. That includes the one that its `basis` needs, so it's never just `same_site`.
 - **Order.** The inventory is built from the same data, in whatever order the dumps were read.
 
@@ -97,7 +97,7 @@ The proofs stop at these, which are only tested:
 - That good dumps are accepted, and that the checks of `--out` are right.
 - Handing the dumps and the options to the proved code, and writing its result as JSON, all or nothing.
 - Which reason an unconnected port gets, the candidates that are listed in cases other than those above, and that no others are.
-- The words of the evidence, whether a connection that was heard says so in its `basis`, its `meters`, and a link's `ssid`.
+- The words of the evidence, whether a connection that was heard says so in its `basis`, and its `meters`.
 - That the radio links are the same with and without Ethernet ports to cable.
 - That a site is listed just once, its coordinates, and the summary.
 

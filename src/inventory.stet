@@ -314,10 +314,11 @@ fn export_link(net: Network, wiring: Wiring, at: Size) -> Link {
   }
 
   link = wiring.links[at]
+  shape = link.shape(net)
   Link {
     name: link_name(at),
-    shape: link.shape(net),
-    ssid: net.ports[link.anchor].settings.ssid,
+    shape,
+    ssid: if shape is :cable { none } else { net.ports[link.anchor].settings.ssid },
     from: port_name(net, link.anchor),
     to: link.members.map(member => export_connection(net, link.anchor, member)),
     undecided: wiring.undecided_stations(net, link.anchor).map(station => port_name(net, station)),

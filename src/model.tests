@@ -223,7 +223,7 @@ fn Village.link(self, anchor: Sketch) -> Link {
   Link {
     name: @link_name(anchor) else panic("it's an anchor"),
     shape: if anchor.kind is :ethernet { :cable } else if members.size > 1 { :hub } else { :pair },
-    ssid: anchor.ssid,
+    ssid: if anchor.kind is :ap { anchor.ssid } else { none },
     from: anchor.name(),
     to: members.map(port => Connection {
       device: port.name().device,
