@@ -45,6 +45,16 @@ cat dumps/hill.json | expect_exit 0 "$PROGRAM" /dev/fd/5 --out piped.json 5<&0 <
 cmp piped.json inventory.json
 expect_exit 0 "$PROGRAM" dumps --out /dev/fd/5 5>&1 > /dev/null | cmp - inventory.json
 
+# A link that leads out of a folder of dumps is refused in one line, whose advice works.
+mkdir linked
+ln -s ../dumps/hill.json linked/hill.json
+expect_exit 1 "$PROGRAM" linked --out refused.json
+echo 'radio-inventory: linked/hill.json: this link leads out of the folder, so name it directly' |
+  diff - err
+[ ! -e refused.json ]
+expect_exit 0 "$PROGRAM" linked/hill.json
+cmp out inventory.json
+
 expect_exit 1 "$PROGRAM" missing
 expect_text err 'no such file or folder'
 
