@@ -9,7 +9,6 @@
 - **May a network name alone make a link?** Here it may, if just one hub in range has the name and nothing speaks against it. The link is marked as a guess. It's made even if that hub lists only other stations, or if the house next door hears a second hub that has no dump. Two repeaters whose hub has no dump are each guessed to join the other.
 - **Which dump is right when they disagree on a hub's network name?** If a station hears an access point under its own name, and that access point's dump has another name or none, the program trusts neither. The hub is listed as a candidate, and the station stays unconnected (`hub_name_differs`). The other way around, when the dump has the station's name and the scan has another, the station is joined, since one MAC address may serve several networks.
 - **When is an access point a hub?** Here, when two dumped stations have joined it, even two on one house. With one it's a pair, even if it hears more stations that have no dump. Counting homes, or the stations that it hears, would change some links' types.
-- **Should a link in a folder of dumps be followed out of it?** Here it's refused with "access is denied", after a hint that's meant for programmers. Following it means letting the program read any file. Naming the link itself, as `dumps/*.json` does, works.
 
 ## Rules that must always hold
 1. Every port in the dumps is in the inventory exactly once.
@@ -25,6 +24,7 @@
 
 ## Other rules
 - In a folder, the dumps are the files that end in .json, in any case. Hidden files and subfolders aren't searched, and a subfolder whose own name ends in .json is refused.
+- A symbolic link leads out of its folder if any step of its way does, as in `../dumps/a.json`. A full path stays inside if it begins with the folder's real path, or with the path that the command line gives.
 - `--out` doesn't replace a file that begins with `{`, unless it's a whole inventory, since it may be a dump that needs mending.
 - A MAC address is twelve hex digits, whole or in equal groups of 2, 4 or 6, with one kind of separator: `:`, `-` or `.`.
 - Ports of one device may share a MAC address.

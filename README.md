@@ -11,7 +11,7 @@ That writes the inventory, and prints a summary on standard error:
     cables: 1, pairs: 1, hubs: 1, guessed connections: 0
     bakery wlan0 is unconnected (several_hubs): hill-sector wlan0, school wlan1
 
-Name any number of dumps, or folders of them.
+Name any number of dumps, or folders of them. A symbolic link that leads out of such a folder is refused, so name it directly, as `dumps/*.json` does. In one case a hint for programmers comes before that refusal: the link holds a full path that repeats the folder's relative one, and that's more than a plain name, as with `data/dumps` and `/backup/data/dumps/a.json`, or is itself a link.
 
 | Option | Meaning | Default |
 |-|-|-|
@@ -92,7 +92,7 @@ Proved of the command:
 - A file is only written once its path has passed the checks that it isn't among the dumps, and doesn't hold one.
 
 The proofs stop at these, which are only tested:
-- Finding the dumps in a folder, and reading their JSON, addresses and MAC addresses, which includes dropping an `other` port's MAC address of all zeros. Which addresses are public is the standard library's answer.
+- Finding the dumps in a folder, telling which symbolic links lead out of it, and reading their JSON, addresses and MAC addresses, which includes dropping an `other` port's MAC address of all zeros. Which addresses are public is the standard library's answer.
 - The distance in meters between two coordinates. The proofs use the program's own formula, which is tested against a second one.
 - That good dumps are accepted, and that the checks of `--out` are right.
 - Handing the dumps and the options to the proved code, and writing its result as JSON, all or nothing.

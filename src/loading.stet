@@ -2,6 +2,7 @@
 import io
 import ./clashes
 import ./dumps { Dump, Source }
+import ./symlinks
 
 // Holds a line for each problem, so that all of them can be mended before the next run.
 pub data BadDumps { problems: List<Text> }
@@ -40,7 +41,15 @@ fn Loader.add_file_or_folder(edit self, path: Path) {
     @problems.push("{path}: there are no .json files in this folder")
   }
 
-  for name in names { @add_file("{path}/{name}") }
+  for name in names {
+    // If the way to a file can't be looked at, reading it fails too, and says why.
+    leads_out = symlinks.leads_out(path, name) catch _ { false }
+    if leads_out {
+      @problems.push("{path}/{name}: this link leads out of the folder, so name it directly")
+    } else {
+      @add_file("{path}/{name}")
+    }
+  }
 }
 
 // Each path is a dump, or a folder of dumps.

@@ -1,4 +1,5 @@
 // These tests run the real main on a simulated machine.
+import file_details
 import json
 import server/scenarios {
   CommandResult, check_all_or_nothing, read_file, run_command, start_command, write_file,
@@ -142,6 +143,32 @@ test "every unusable dump is named, and nothing is written" with scenarios {
       "gone.json: no such file or folder",
     ])
     expect read_file("out.json") is none
+  })
+}
+
+test "each link that leads out is named, and one that's only unreadable isn't said to"
+    with scenarios {
+  with_tool(() => {
+    write_file("dumps/locked/a", "")
+    file_details.make_symlink("../etc/a", "dumps/3.json")
+    file_details.make_symlink("locked/a", "dumps/4.json")
+    file_details.make_symlink("../gone", "dumps/5.json")
+    file_details.chmod("dumps/locked", 0)
+    expect run_command("dumps") == refusal([
+      "dumps/3.json: this link leads out of the folder, so name it directly",
+      "dumps/4.json: access is denied",
+      "dumps/5.json: this link leads out of the folder, so name it directly",
+    ])
+  })
+}
+
+test "a link out is refused even if its full path looks like that of a linked folder"
+    with scenarios {
+  with_tool(() => {
+    file_details.make_symlink("dumps", "alias")
+    file_details.make_symlink("/backup/alias/1.json", "dumps/3.json")
+    expect run_command("alias")
+      == refusal(["alias/3.json: this link leads out of the folder, so name it directly"])
   })
 }
 

@@ -33,6 +33,7 @@ TARGETS = {
     "/dev/null": LEADS_OUT,
     f"{TOP}/hill": LEADS_OUT,
     f"{TOP}/dumps-old/hill": LEADS_OUT,
+    f"{TOP}/backup/dumps/hill": LEADS_OUT,
     f"{TOP}/dumps/../hill": LEADS_OUT,
 }
 
@@ -77,5 +78,5 @@ for folder, route, (target, problem) in itertools.product(FOLDERS, ROUTES, TARGE
     check(folder, route(target), problem)
 
 # A full path may also spell the folder as the command line does.
-for folder in ["alias", f"{TOP}/alias"]:
-    check(folder, {"link.json": f"{TOP}/alias/sub/hill"}, None)
+for folder in ["alias", "alias/", "alias/.", f"{TOP}/alias", "dumps-old/../dumps"]:
+    check(folder, {"link.json": os.path.join(TOP, folder, "sub/hill")}, None)
