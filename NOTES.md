@@ -1,14 +1,7 @@
 # Notes
 
 ## Open questions
-- **What does a dump look like?** SPEC.md names no vendor and gives no sample. The program reads one JSON file for each radio, so a vendor's own export has to be converted first.
-- **What does the inventory system import?** SPEC.md doesn't say. The program writes one JSON document of sites, devices, ports and links.
-- **How near is "nearby"?** The guesses are 25 m for a site, 100 m for a cable and 30 km for a radio link. Each is an option.
-- **Does "heard" mean joined?** A dump may list a scan or the current peers, and SPEC.md doesn't say which. The program assumes a scan, so a station that hears two hubs of its network stays unconnected. But a station that only one hub overhears is joined to that hub, even if a nearer one lists no neighbors at all.
-- **May a neighbor with no network name be a hub?** Here it may, unless a dump shows otherwise, so a station that hears one stays unconnected. The price is that a stranger's hidden network has the same effect, until its entry is given a name or removed. Ignoring such neighbors would join more stations, some to the wrong hub.
-- **May a network name alone make a link?** Here it may, if just one hub in range has the name and nothing speaks against it. The link is marked as a guess. It's made even if that hub lists only other stations, or if the house next door hears a second hub that has no dump. Two repeaters whose hub has no dump are each guessed to join the other.
-- **Which dump is right when they disagree on a hub's network name?** If a station hears an access point under its own name, and that access point's dump has another name or none, the program trusts neither. The hub is listed as a candidate, and the station stays unconnected (`hub_name_differs`). The other way around, when the dump has the station's name and the scan has another, the station is joined, since one MAC address may serve several networks.
-- **When is an access point a hub?** Here, when two dumped stations have joined it, even two on one house. With one it's a pair, even if it hears more stations that have no dump. Counting homes, or the stations that it hears, would change some links' types.
+None.
 
 ## Rules that must always hold
 1. Every port in the dumps is in the inventory exactly once.
@@ -31,6 +24,11 @@
 - Device names, port names and network names are compared exactly, so case matters.
 - A site is named after the first of its devices in the order of their names, and has that device's coordinates.
 - A network name that's empty or only whitespace matches nothing.
+- A port's neighbors are a scan, and not its current peers. So a station that only one hub overhears is joined to that hub, even if a nearer one lists no neighbors at all.
+- A neighbor with no network name may be a hub. So a stranger's hidden network leaves a station unconnected, until its entry is given a name or removed.
+- A network name alone makes a guess even if the hub lists only other stations, or if the house next door hears a second hub that has no dump. Two repeaters whose hub has no dump are each guessed to join the other.
+- If a hub's dump has a station's network name and the station's scan gives it another, the station is joined, since one MAC address may serve several networks.
+- A hub is an access point that two or more dumped stations have joined, even on one house. With one it's a pair, even if it hears more stations that have no dump.
 - A neighbor is no candidate for a station if the dumps show that it's the station's own access point, or a port of that network name that isn't an access point.
 - Addresses for carrier-grade NAT and for documentation count as private. Loopback, multicast and all-zero addresses match nothing, like link-local ones.
 - Links are numbered afresh on each run, so adding a dump may change their names.

@@ -23,7 +23,7 @@ Name any number of dumps, or folders of them. A symbolic link that leads out of 
 It exits with 1 if a dump can't be used, 2 for a wrong command line, and 3 if the inventory couldn't be written.
 
 ## A dump
-Each device has one JSON file. There are more in example/.
+Each device has one JSON file, so a vendor's own export has to be converted first. There are more in example/.
 
 ```json
 {
