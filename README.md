@@ -11,7 +11,7 @@ That writes the inventory, and prints a summary on standard error:
     cables: 1, pairs: 1, hubs: 1, guessed connections: 0
     bakery wlan0 is unconnected (several_hubs): hill-sector wlan0, school wlan1
 
-Name any number of dumps, or folders of them. A symbolic link that leads out of such a folder is refused, so name it directly, as `dumps/*.json` does. In one case a hint for programmers comes before that refusal: the link holds a full path that repeats the folder's relative one, and that's more than a plain name, as with `data/dumps` and `/backup/data/dumps/a.json`, or is itself a link.
+Name any number of dumps, or folders of them. A symbolic link that leads out of such a folder is refused, so name it directly, as `dumps/*.json` does. A hint for programmers may come before that refusal if the link's full path repeats the folder's relative one, as `/backup/data/dumps/a.json` repeats `data/dumps`. That never happens for a real folder that's given by a single name or by its full path.
 
 | Option | Meaning | Default |
 |-|-|-|
@@ -49,7 +49,7 @@ A port is *heard* if either it or the other port lists the other's MAC address a
 
 **Radio links.** A station's candidates are the access points with its network name that are heard. If none is, they're those with that name that aren't known to be beyond `--radio-meters`. A neighbor that it hears under that name is a candidate too, even if nobody dumped it or its dump has another name. So is one that it hears under no name, if nobody dumped it or it's an access point whose dump has no name either. The station joins its candidate if it has just one, and both dumps have the name. Neither addresses nor being nearer settle a tie. An access point with one station is a `pair`, and with more it's a `hub`.
 
-**Cables.** An Ethernet port's candidates are the Ethernet ports within `--cable-meters` that are heard. If none is, they're the Ethernet and `other` ports within that distance that have another address on one of its subnets. Between sites, only public addresses count, and link-local ones never do. An `other` port within that distance that's heard is a candidate too, unless one of the above is on its device. Last come the Ethernet and `other` ports that are heard on devices without coordinates, which are never joined. A port whose own device has none has no candidates. Two ports are cabled if each is the other's only candidate. A MAC address that no dump has is no rival, so a cable may run through a switch or router that has no dump.
+**Cables.** An Ethernet port's candidates are the Ethernet ports within `--cable-meters` that are heard. If none is, they're the Ethernet and `other` ports within that distance that have another address on one of its subnets. Between sites, only public addresses count, and link-local ones never do. An `other` port within that distance that's heard is a candidate too, unless one of the above is on its device. Last come the Ethernet and `other` ports that are heard on devices without coordinates, which are never joined. An Ethernet port on such a device has no candidates itself. Two ports are cabled if each is the other's only candidate. A MAC address that no dump has is no rival, so a cable may run through a switch or router that has no dump.
 
 Ethernet ports also hear each other through a radio link. So no cable is made between sites if both devices have an `ap` or `station` port with the same network name. A real cable between such devices is missed.
 
