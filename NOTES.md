@@ -1,28 +1,33 @@
 # Notes
 
 ## Open questions
-None.
+- Should a survey be allowed in a folder of dumps? The ticket doesn't say, so a .json file there is still taken for a dump, and refused, even if `--survey` names it.
+- A station may hear a MAC address under its network name that the dumps give only to ports that aren't access points. That's listed as a hub with no dump. Should `not_links` be able to strike it? For now it can, by striking every port that has the address.
 
 ## Rules that must always hold
 1. Every port in the dumps is in the inventory exactly once.
-2. No port belongs to more than one link.
+2. No port belongs to more than one link, whatever the survey says.
 3. Matching private addresses alone never connect two sites.
 4. A radio that could belong to either of two hubs stays unconnected, with both listed.
 5. Every connection says what its evidence is.
-6. The same dumps give the same inventory, in whatever order they're named.
-7. A dump is never skipped or overwritten. If one can't be used, no inventory is written.
+6. The same dumps and survey give the same inventory, in whatever order the dumps are named or the survey is written.
+7. A dump or a survey is never skipped or overwritten. If one can't be used, no inventory is written.
 8. No cable joins two sites through devices whose radios share a network name.
 9. Neither end of a cable hears an Ethernet or `other` port of a third dumped device, unless that device is known to be beyond a cable's reach.
 10. The rules on cables change no radio link.
+11. An inventory has every site and confirmed link of the survey, and no struck pair is linked.
+12. Only confirmed connections say `surveyed`.
+
+Rules 3, 4, 8 and 9 are read with the survey's sites, and give way only for the pairs that it names.
 
 ## Other rules
 - In a folder, the dumps are the files that end in .json, in any case. Hidden files and subfolders aren't searched, and a subfolder whose own name ends in .json is refused.
 - A symbolic link leads out of its folder if any step of its way does, as in `../dumps/a.json`. A full path stays inside if it begins with the folder's real path, or with the path that the command line gives.
-- `--out` doesn't replace a file that begins with `{`, unless it's a whole inventory, since it may be a dump that needs mending.
+- `--out` doesn't replace a file that begins with `{`, unless it's a whole inventory, with all four lists, since it may be a dump or a survey that needs mending.
 - A MAC address is twelve hex digits, whole or in equal groups of 2, 4 or 6, with one kind of separator: `:`, `-` or `.`.
 - Ports of one device may share a MAC address.
-- Device names, port names and network names are compared exactly, so case matters.
-- A site is named after the first of its devices in the order of their names, and has that device's coordinates.
+- Device names, port names, site names and network names are compared exactly, so case matters.
+- A site's devices are in the order of their names. It has the coordinates of the first that has any, and unless it's surveyed, it's named after the first.
 - A network name that's empty or only whitespace matches nothing.
 - A port's neighbors are a scan, and not its current peers. So a station that only one hub overhears is joined to that hub, even if a nearer one lists no neighbors at all.
 - A neighbor with no network name may be a hub. So a stranger's hidden network leaves a station unconnected, until its entry is given a name or removed.
@@ -32,3 +37,7 @@ None.
 - A neighbor is no candidate for a station if the dumps show that it's the station's own access point, or a port of that network name that isn't an access point.
 - Addresses for carrier-grade NAT and for documentation count as private. Loopback, multicast and all-zero addresses match nothing, like link-local ones.
 - Links are numbered afresh on each run, so adding a dump may change their names.
+- A survey is only read once the dumps are good, and `--out` is checked after both.
+- Striking a hub doesn't make a candidate of another access point that has its MAC address under another network name, or none. But striking an Ethernet port does make a rival of a bridge that's heard on its device.
+- A confirmed radio link has its access point's network name, even if that's blank or the station has another.
+- If a device has no coordinates, no surveyed site and a confirmed cable, the summary says that it has "only confirmed cables", in place of "no cables".
