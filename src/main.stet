@@ -34,7 +34,7 @@ claim never uses Stdout except [io.save_or_print, cli.read, cli.report]
 claim before io.save_or_print(out, _) {
   any loading.load(paths) returned _ {
     if out is some(path) {
-      is_among_dumps(path, paths) returned false and may_hold_dump(path) returned false
+      is_among_dumps(path, paths) returned false and may_hold_input(path) returned false
     }
   }
 }
@@ -57,14 +57,16 @@ fn is_among_dumps(out: Path, dumps: [Path]) -> Bool {
   dumps.any(path => not is_stream(path) and io.is_within(target, path))
 }
 
-// Any JSON object but an inventory may be a dump that wasn't named, even one that doesn't parse.
-fn may_hold_dump(out: Path) -> Bool {
+// Any JSON object but an inventory may be a dump or a survey, even one that doesn't parse.
+fn may_hold_input(out: Path) -> Bool {
   if not (io.stat(out) is some(stat) and stat.kind is :file and stat.size > 0) { return false }
 
   contents = io.read(out)
   if not contents.utf8_lossy().trim_prefix("\u{feff}").trim().starts_with("\{") { return false }
   document = json.parse(contents) catch _ { return true }
-  not document.at("sites").has_value()
+
+  // A survey has `sites` and `links` too.
+  not ["sites", "devices", "ports", "links"].all(list => document.at(list).has_value())
 }
 
 fn refuse(message: LogLine) -> u8 { cli.report(cli.invalid("radio-inventory", message)) }
@@ -79,8 +81,8 @@ fn run(options: Options) -> u8 {
 
   if out is some(path) {
     if is_among_dumps(path, paths) { return refuse("--out can't be among the dumps") }
-    if may_hold_dump(path) {
-      return refuse("--out may be a dump, so it won't be replaced")
+    if may_hold_input(path) {
+      return refuse("--out may be a dump or a survey, so it won't be replaced")
     }
   }
 

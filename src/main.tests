@@ -244,6 +244,24 @@ test "no dump is replaced, wherever it is, and even if it needs mending" (
   })
 }
 
+test "a survey that isn't named is never replaced, even if it needs mending" with scenarios {
+  text = each(
+    `{}`,
+    `{"sites": []}`,
+    `{"sites": [], "links": [], "not_links": []}`,
+    `{"sites": [{"name": "Barn", "devices": ["barn"]}], "links": []}`,
+    `{"sites": [{"name": "Barn"}], "devices": ["barn"], "links": []}`,
+    `{"sites": [{"name": "Barn", "devices": ["barn"]},]}`,
+  )
+
+  with_tool(() => {
+    write_file("survey.json", text)
+    result = run_command("dumps --out survey.json")
+    expect result.exit_code == 2 and result.stderr.contains("--out may be a dump or a survey")
+    expect result.stdout == "" and read_file("survey.json") == text
+  })
+}
+
 test "an earlier inventory is replaced, and so is a file that's no dump" with scenarios {
   with_tool(() => {
     write_file("out.json", each("", "old", tower_and_home, run_command("dumps/1.json").stdout))
