@@ -171,9 +171,10 @@ pub fn build(net: Network) -> Inventory {
     }
   }
 
-  // Nor do they cross a gap between the dumps' coordinates, whatever the sites are taken to be.
+  // Nor do they cross a gap that neither coordinates nor the survey close, whatever the sites are
+  // taken to be.
   claim every sides: List<Bool> {
-    if sites.is_gap(net.devices.map(device => device.place), net.reach.site, sides) {
+    if sites.is_gap(net.devices.map(device => device.spot()), net.reach.site, sides) {
       every link in links.connect(net).links {
         every member in link.members {
           (near, far) = (net.ports[member], net.ports[link.anchor])
@@ -227,7 +228,7 @@ pub fn build(net: Network) -> Inventory {
 pub fn Inventory.to_json(self) -> Text { json.pretty(json.encode(self)) + "\n" }
 
 fn export_site(net: Network, site: Size, devices: [Size]) -> Site {
-  coordinates = net.devices[site].dump.coordinates()
+  coordinates = devices.filter_map(device => net.devices[device].dump.coordinates()).first()
   Site {
     name: net.site_name(site),
     latitude: coordinates?.0,

@@ -1,11 +1,13 @@
-// Finds and reads the dumps that the command line names.
+// Finds and reads the dumps and the survey that the command line names.
 import io
 import ./clashes
 import ./dumps { Dump, Source }
+import ./network { Network, Reach }
+import ./surveys
 import ./symlinks
 
 // Holds a line for each problem, so that all of them can be mended before the next run.
-pub data BadDumps { problems: List<Text> }
+pub data BadInput { problems: List<Text> }
 
 // Hidden files are left out, since a Mac puts a ._x.json beside each x.json on a memory stick.
 fn is_dump_name(name: Str) -> Bool {
@@ -76,6 +78,21 @@ pub fn load(paths: [Path]) -> List<Dump> {
   }
 
   problems = loader.problems + clashes.find(loader.sources)
-  if not problems.is_empty() { fail BadDumps { problems } }
+  if not problems.is_empty() { fail BadInput { problems } }
   loader.sources.map(source => source.dump)
+}
+
+// Puts the dumps side by side, along with what the survey says of them, if there is one.
+pub fn load_network(paths: [Path], survey_path: Path?, reach: Reach) -> Network {
+  all_dumps = load(paths)
+  path = survey_path else return Network(all_dumps, reach) catch _ { panic("it has no survey") }
+  Network(all_dumps, reach, surveys.parse(io.read(path))) catch e {
+    problems: List<Text> = match e {
+      io.Error(unreadable) => [unreadable.unquoted()]
+      surveys.BadSurvey(bad) => bad.problems.map(problem => "{path}: {problem}")
+      else => ["{path}: {e}"]
+    }
+
+    fail BadInput { problems }
+  }
 }

@@ -7,13 +7,14 @@ import printf
 import system
 import ./inventory
 import ./loading
-import ./network { Network, Reach }
+import ./network { Reach }
 import ./summary
 
 // Turns radios' settings dumps into an inventory of sites, devices and links.
 data Options {
   dumps: Dumps,                         // a dump, or a folder of .json dumps
   out: cli.File?,                       // write the inventory here, and not to standard output
+  survey: cli.File?,                    // what volunteers know: sites, links and not_links
   site_meters: Size = Reach {}.site,    // devices this near each other share a site
   cable_meters: Size = Reach {}.cable,  // the longest cable
   radio_meters: Size = Reach {}.radio,  // the longest radio link to guess from a network name
@@ -26,13 +27,13 @@ Options is cli.Cli { dumps as "DUMP", out as "-o --out" }
 const bad_input: u8 = 1
 const not_written: u8 = 3
 
-// Apart from --help, there's no output until every dump has loaded, and no file is written among
-// them or over another.
+// Apart from --help, there's no output until the dumps and any survey have loaded, and no file is
+// written among the dumps, or over a dump or a survey.
 claim never uses files except [files.read, io.save_or_print]
 claim never uses Stdout except [io.save_or_print, cli.read, cli.report]
 
 claim before io.save_or_print(out, _) {
-  any loading.load(paths) returned _ {
+  any loading.load_network(paths, _, _) returned _ {
     if out is some(path) {
       is_among_dumps(path, paths) returned false and may_hold_input(path) returned false
     }
@@ -74,7 +75,13 @@ fn refuse(message: LogLine) -> u8 { cli.report(cli.invalid("radio-inventory", me
 fn run(options: Options) -> u8 {
   paths = options.dumps.map(file => file.path())
   out = options.out?.path()
-  all_dumps = loading.load(paths) catch e {
+  reach = Reach {
+    site: options.site_meters,
+    cable: options.cable_meters,
+    radio: options.radio_meters,
+  }
+
+  net = loading.load_network(paths, options.survey?.path(), reach) catch e {
     for problem in e.problems { _ = report(bad_input, problem) }
     return bad_input
   }
@@ -86,13 +93,6 @@ fn run(options: Options) -> u8 {
     }
   }
 
-  reach = Reach {
-    site: options.site_meters,
-    cable: options.cable_meters,
-    radio: options.radio_meters,
-  }
-
-  net = Network(all_dumps, reach)
   found = inventory.build(net)
   io.save_or_print(out, add => add(found.to_json()))
   for line in summary.lines(net, found) { io.print_error(printf.replace_control_chars(line)) }

@@ -126,6 +126,38 @@ test "the bakery is still between two hubs when the school's dump is missing" wi
   })
 }
 
+test "an empty survey changes nothing in the inventory" with scenarios {
+  scenarios.run(main, autostart: false, files: example, () => {
+    write_file("survey", each(`{}`, "\u{feff}\{\"sites\": []}"))
+    result = run_command(". --survey survey")
+    expect result.exit_code == 0 and result.stdout == run_command(".").stdout
+  })
+}
+
+test "a survey that can't be used is refused, with its name on each line" with scenarios {
+  with_tool(() => {
+    command = "dumps --survey s.json -o out.json"
+    expect run_command(command) == refusal(["s.json: no such file or folder"])
+
+    write_file("s.json", `{"site": []}`)
+    expect run_command(command)
+      == refusal(["s.json: line 1: site isn't allowed here. Did you mean sites?"])
+
+    write_file("s.json", `{"sites": [{"name": "A"}, {"name": "B", "devices": ["mill"]}]}`)
+    expect run_command(command)
+      == refusal([`s.json: the site "A" has no devices`, "s.json: no dump has the device mill"])
+    expect read_file("out.json") is none
+  })
+}
+
+test "the survey that's named isn't replaced" with scenarios {
+  with_tool(() => {
+    write_file("s.json", `{"sites": []}`)
+    expect run_command("dumps --survey s.json -o ./s.json").exit_code == 2
+    expect read_file("s.json") == `{"sites": []}`
+  })
+}
+
 test "a folder's subfolders and other files aren't read" with scenarios {
   with_tool(() => {
     before = run_command("dumps")

@@ -16,9 +16,15 @@ fn Village.is_within(self, a: Int, b: Int, limit: Int) -> Bool {
 }
 
 fn Village.site(self, device: Int) -> Int {
+  if @surveyed.get(device) is some(name) {
+    return @surveyed.keys().filter(other => @surveyed[other] == name).min()
+      else panic("it's listed")
+  }
+
   var members: List<Int> = [device]
   for _ in @spots {
     for other in 0..@spots.size {
+      if @surveyed.has(other) { continue }
       if members.any(member => @is_within(member, other, @reach.site)) {
         members.push_unique(other)
       }
@@ -26,6 +32,10 @@ fn Village.site(self, device: Int) -> Int {
   }
 
   members.min() else panic("it has the device")
+}
+
+fn Village.site_name(self, device: Int) -> Text {
+  @surveyed.get(device) else "site-d{@site(device)}"
 }
 
 fn Sketch.lists(self, other: Sketch) -> Bool { @heard.any(((mac, _)) => other.mac == mac) }
@@ -212,7 +222,7 @@ fn Village.facts(self, anchor: Sketch, port: Sketch) -> List<Evidence> {
   }
 
   if @site(anchor.device) == @site(port.device) {
-    facts.push(Evidence { kind: :same_site, detail: "both are at site-d{@site(port.device)}" })
+    facts.push(Evidence { kind: :same_site, detail: "both are at {@site_name(port.device)}" })
   }
 
   facts
@@ -237,7 +247,7 @@ fn Village.link(self, anchor: Sketch) -> Link {
 }
 
 fn inventory_of(village: Village) -> Inventory {
-  inventory.build(Network(village.to_dumps(), village.reach))
+  inventory.build(Network(village.to_dumps(), village.reach, village.to_survey()))
 }
 
 fn expect_sites(village: Village, found: Inventory) {
@@ -245,17 +255,21 @@ fn expect_sites(village: Village, found: Inventory) {
   numbers = List.filled_by(all_dumps.size, device => device)
   expect found.devices == numbers.map(device => Device {
     name: "d{device}",
-    site: "site-d{village.site(device)}",
+    site: village.site_name(device),
     model: none,
     latitude: all_dumps[device].latitude,
     longitude: all_dumps[device].longitude,
   })
 
-  expect found.sites == numbers.filter(device => village.site(device) == device).map(first => Site {
-    name: "site-d{first}",
-    latitude: all_dumps[first].latitude,
-    longitude: all_dumps[first].longitude,
-    devices: numbers.filter(device => village.site(device) == first).map(device => "d{device}"),
+  expect found.sites == numbers.filter(device => village.site(device) == device).map(first => {
+    members = numbers.filter(device => village.site(device) == first)
+    placed = members.first_where(device => village.spots[device] is not none) else first
+    Site {
+      name: village.site_name(first),
+      latitude: all_dumps[placed].latitude,
+      longitude: all_dumps[placed].longitude,
+      devices: members.map(device => "d{device}"),
+    }
   })
 }
 
@@ -279,11 +293,11 @@ fn outcomes(found: Inventory) -> List<Text> {
   connections + found.ports.filter_map(port => port.unconnected.map(loose => "{loose.reason.name}"))
 }
 
-test "the whole inventory is the model's" {
-  set_time_limit(120s)
+// Returns how often each outcome came up.
+fn compare_villages(draw: fn(u64) -> Village) -> Map<Text, Int> {
   var counts = Map<Text, Int>()
   for seed in 0..5000 {
-    village = villages.draw(u64(seed))
+    village = draw(u64(seed))
     found = inventory_of(village)
     expect_sites(village, found)
     expect_ports(village, found)
@@ -291,7 +305,21 @@ test "the whole inventory is the model's" {
     for outcome in outcomes(found) { counts.increment(outcome) }
   }
 
+  counts
+}
+
+test "the whole inventory is the model's" {
+  set_time_limit(120s)
+  counts = compare_villages(villages.draw)
+
   // The villages often reach each shape with each basis, each kind of evidence and each reason.
+  expect counts.size == 3 * 2 + 4 + Doubt.all.size
+  expect counts.filter((_, count) => count < 20).is_empty()
+}
+
+test "the whole inventory of a surveyed village is the model's" {
+  set_time_limit(120s)
+  counts = compare_villages(villages.draw_surveyed)
   expect counts.size == 3 * 2 + 4 + Doubt.all.size
   expect counts.filter((_, count) => count < 20).is_empty()
 }

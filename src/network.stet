@@ -3,12 +3,16 @@
 import ./clashes
 import ./dumps { Dump }
 import ./geo { Place }
-import ./sites
+import ./sites { Spot }
+import ./surveys { BadSurvey, Survey }
 
 // How far apart things can be, in meters.
 pub data Reach { site: Size = 25, cable: Size = 100, radio: Size = 30_000 }
 
-pub data Device { dump: Dump, site: Size, place: Place? }
+// `surveyed` is the name of the device's site, if the survey gives it one.
+pub data Device { dump: Dump, site: Size, place: Place?, surveyed: Text? }
+
+pub spec fn Device.spot(self) -> Spot { Spot { place: @place, surveyed: @surveyed } }
 
 // A port has its device's site and place, so that two ports can be compared by themselves.
 pub data Port { device: Size, site: Size, place: Place?, settings: dumps.Port }
@@ -18,10 +22,10 @@ pub type Network {
   pub readonly ports: List<Port>,
   pub readonly reach: Reach,
 }
-  // The sites follow from the dumps' coordinates.
+  // The sites follow from the dumps' coordinates and the survey.
   claim every device in @devices { identical(device.place, device.dump.place()) }
   claim sites.is_grouping(
-    @devices.map(device => device.place),
+    @devices.map(device => device.spot()),
     @reach.site,
     @devices.map(device => device.site),
   )
@@ -52,21 +56,30 @@ proof fn one_more_device(ports: [Port], added: [Port], device: Int, other: Int) 
   claim identical(settings_of(ports + added, device), added.map(port => port.settings))
 }
 
-pub fn Network.new(all_dumps: [Dump], reach: Reach = Reach {}) -> Network {
+pub fn Network.new(
+  all_dumps: [Dump],
+  reach: Reach = Reach {},
+  survey: Survey = Survey {},
+) -> Network {
   // No dump and no port is lost or repeated.
-  claim is_permutation(result.devices.map(device => device.dump), all_dumps)
-  claim result.ports.map(port => port.settings)
-    == result.devices.flat_map(device => device.dump.ports)
+  claim if succeeds {
+    is_permutation(result.devices.map(device => device.dump), all_dumps)
+  }
 
-  claim result.reach == reach
+  claim if succeeds {
+    result.ports.map(port => port.settings) == result.devices.flat_map(device => device.dump.ports)
+  }
 
-  from_sorted(by_name(all_dumps), reach)
+  claim if succeeds { result.reach == reach }
+
+  from_sorted(by_name(all_dumps), reach, survey)
 }
 
 // The network, and so the inventory, is the same in whatever order the dumps were read.
-pub proof fn order_is_ignored(first: [Dump], second: [Dump], reach: Reach) {
+pub proof fn order_is_ignored(first: [Dump], second: [Dump], reach: Reach, survey: Survey) {
   require is_permutation(first, second), clashes.are_distinct(first)
-  claim if Network(first, reach) returns one and Network(second, reach) returns other {
+  claim if Network(first, reach, survey) returns one
+      and Network(second, reach, survey) returns other {
     identical(one, other)
   }
 
@@ -91,20 +104,28 @@ fn by_name(all_dumps: [Dump]) -> List<Dump> {
   all_dumps.sorted_by(dump => dump.name[..])
 }
 
-fn from_sorted(sorted: [Dump], reach: Reach) -> Network {
-  claim identical(result.devices.map(device => device.dump), sorted) and result.reach == reach
-  claim result.ports.map(port => port.settings)
-    == result.devices.flat_map(device => device.dump.ports)
+fn from_sorted(sorted: [Dump], reach: Reach, survey: Survey) -> Network {
+  claim if succeeds {
+    identical(result.devices.map(device => device.dump), sorted) and result.reach == reach
+  }
 
-  places = sorted.map(dump => dump.place())
-  site_of = sites.group(places, reach.site)
+  claim if succeeds {
+    result.ports.map(port => port.settings) == result.devices.flat_map(device => device.dump.ports)
+  }
+
+  var problems = List<Text>()
+  site_names = survey.site_names(sorted, edit problems)
+  spots =
+    List.filled_by(sorted.size, at => Spot { place: sorted[at].place(), surveyed: site_names[at] })
+  site_of = sites.group(spots, reach.site)
   devices = List.filled_by(sorted.size, at => Device {
     dump: sorted[at],
     site: site_of[at],
-    place: places[at],
+    place: spots[at].place,
+    surveyed: spots[at].surveyed,
   })
 
-  prove identical(devices.map(device => device.place), places)
+  prove identical(devices.map(device => device.spot()), spots)
 
   var ports = List<Port>()
   for at, device in devices {
@@ -124,12 +145,15 @@ fn from_sorted(sorted: [Dump], reach: Reach) -> Network {
     ports.append(own)
   }
 
+  if not problems.is_empty() { fail BadSurvey { problems: Set.of(problems).keys() } }
   Network { devices, ports, reach }
 }
 
 pub fn Network.device_name(self, device: Size) -> Str { @devices[device].dump.name }
 
-pub fn Network.site_name(self, site: Size) -> Text { "site-{@device_name(site)}" }
+pub fn Network.site_name(self, site: Size) -> Text {
+  @devices[site].surveyed else "site-{@device_name(site)}"
+}
 
 pub proof fn site_names_differ(net: Network, site: Size, other: Size) {
   claim if net.site_name(site) returns name and net.site_name(other) returns other_name {

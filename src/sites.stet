@@ -1,34 +1,40 @@
-// Groups nearby devices into sites.
+// Groups devices into sites.
 import graph
 import ./geo { Place }
 
-pub spec fn are_near(a: Place?, b: Place?, meters: Size) -> Bool {
-  geo.meters_between(a, b) is some(apart) and apart <= F64(meters)
+// Where a device is: by its own coordinates, and by the name of the site that the survey gives it.
+pub data Spot { place: Place?, surveyed: Text? }
+
+// The survey says which devices are near those that it lists, and coordinates say so for the rest.
+pub spec fn are_near(a: Spot, b: Spot, meters: Size) -> Bool {
+  a.surveyed == b.surveyed
+    and (a.surveyed is not none
+      or (geo.meters_between(a.place, b.place) is some(apart) and apart <= F64(meters)))
 }
 
 // `sides` puts each device on one side or the other of a gap, which no two near devices are across.
-pub spec fn is_gap(places: [Place?], meters: Size, sides: [Bool]) -> Bool {
+pub spec fn is_gap(spots: [Spot], meters: Size, sides: [Bool]) -> Bool {
   opaque
-  sides.size == places.size and every a in 0..places.size {
+  sides.size == spots.size and every a in 0..spots.size {
     every b in 0..a {
-      if are_near(places[a], places[b], meters) { sides[a] == sides[b] }
+      if are_near(spots[a], spots[b], meters) { sides[a] == sides[b] }
     }
   }
 }
 
 // Near devices share a site, and no site is on both sides of a gap. With each site known by its
 // first device, just one grouping does both.
-pub spec fn is_grouping(places: [Place?], meters: Size, site_of: [Size]) -> Bool {
+pub spec fn is_grouping(spots: [Spot], meters: Size, site_of: [Size]) -> Bool {
   opaque
-  site_of.size == places.size
+  site_of.size == spots.size
     and (every device, site in site_of { site <= device and site_of[site] == site })
-    and (every a in 0..places.size {
+    and (every a in 0..spots.size {
       every b in 0..a {
-        if are_near(places[a], places[b], meters) { site_of[a] == site_of[b] }
+        if are_near(spots[a], spots[b], meters) { site_of[a] == site_of[b] }
       }
     })
     and every sides: List<Bool> {
-      if is_gap(places, meters, sides) {
+      if is_gap(spots, meters, sides) {
         every device, site in site_of { sides[device] == sides[site] }
       }
     }
@@ -36,45 +42,52 @@ pub spec fn is_grouping(places: [Place?], meters: Size, site_of: [Size]) -> Bool
 
 // Returns each device's site, which is known by the position of its first device. Devices within
 // `meters` of each other share a site, and so do their neighbors in turn. One whose place is
-// unknown is alone.
-pub fn group(places: [Place?], meters: Size) -> List<Size> {
-  claim is_grouping(places, meters, result)
+// unknown is alone. A surveyed site has just its own devices, wherever they are.
+pub fn group(spots: [Spot], meters: Size) -> List<Size> {
+  claim is_grouping(spots, meters, result)
 
   var sites = graph.UnionFind.new()
-  for device, place in places {
+  for device, spot in spots {
     for earlier in 0..device {
-      invariant has_true_roots(places, meters, sites)
+      invariant has_true_roots(spots, meters, sites)
       invariant every a in 0..device {
         every b in 0..a {
-          if are_near(places[a], places[b], meters) {
+          if are_near(spots[a], spots[b], meters) {
             sites.smallest_in_set(a) == sites.smallest_in_set(b)
           }
         }
       }
 
-      if geo.meters_between(place, places[earlier]) is some(apart) and apart <= F64(meters) {
-        _ = sites.union(device, earlier)
-      }
+      if belong_together(spot, spots[earlier], meters) { _ = sites.union(device, earlier) }
     }
   }
 
-  sites.labels(places.size)
+  sites.labels(spots.size)
 }
 
-spec fn has_true_roots(places: [Place?], meters: Size, sites: graph.UnionFind) -> Bool {
-  (every device in 0..places.size {
+fn belong_together(a: Spot, b: Spot, meters: Size) -> Bool {
+  if a.surveyed is not none or b.surveyed is not none { return a.surveyed == b.surveyed }
+  geo.meters_between(a.place, b.place) is some(apart) and apart <= F64(meters)
+}
+
+spec fn has_true_roots(spots: [Spot], meters: Size, sites: graph.UnionFind) -> Bool {
+  (every device in 0..spots.size {
     root = sites.smallest_in_set(device)
     0 <= root <= device and sites.smallest_in_set(root) == root
   })
     and every sides: List<Bool> {
-      if is_gap(places, meters, sides) {
-        every device in 0..places.size { sides[device] == sides[sites.smallest_in_set(device)] }
+      if is_gap(spots, meters, sides) {
+        every device in 0..spots.size { sides[device] == sides[sites.smallest_in_set(device)] }
       }
     }
 }
 
+fn on_a_road(meters_north: Int?, surveyed: Text? = none) -> Spot {
+  Spot { place: meters_north.map(north => Place(46.0 + F64(north) / 111_195.0, 7.0)), surveyed }
+}
+
 fn group_on_a_road(meters_north: [Int?], meters: Size) -> List<Size> {
-  group(meters_north.map(at => at.map(north => Place(46.0 + F64(north) / 111_195.0, 7.0))), meters)
+  group(meters_north.map(north => on_a_road(north)), meters)
 }
 
 test "near devices share a site, and far ones don't" {
@@ -89,4 +102,9 @@ test "a device between two others joins them" {
 
 test "devices without a place are never grouped" {
   expect group_on_a_road([none, none, 0], 25) == [0, 1, 2]
+}
+
+test "a surveyed site has just its own devices, and doesn't join those on either side" {
+  spots = [on_a_road(0), on_a_road(none, "Mill"), on_a_road(40), on_a_road(20, "Mill")]
+  expect group(spots + [on_a_road(20, "Inn"), on_a_road(900, "Mill")], 25) == [0, 1, 2, 1, 4, 1]
 }

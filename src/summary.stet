@@ -33,6 +33,7 @@ fn totals(found: Inventory) -> List<Text> {
 }
 
 fn site_warning(net: Network, site: Size, devices: [Size]) -> Text? {
+  if net.devices[site].surveyed is not none { return none }
   if net.devices[site].place is none {
     return "{net.device_name(site)} has no coordinates, so it has a site of its own and no cables"
   }

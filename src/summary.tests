@@ -1,8 +1,9 @@
 import ./dumps { Dump, Neighbor }
 import ./samples { ap, device, ethernet, numbered_mac, station }
+import ./surveys { Site, Survey }
 
-fn summarize(all_dumps: [Dump]) -> List<Text> {
-  net = Network(all_dumps)
+fn summarize(all_dumps: [Dump], survey: Survey = Survey {}) -> List<Text> {
+  net = Network(all_dumps, survey: survey)
   lines(net, inventory.build(net))
 }
 
@@ -38,4 +39,9 @@ test "a site that grew by a chain of neighbors is pointed out" {
   expect summarize([device("a", 0), device("b", 20)]).size == 2
   expect summarize([device("a", 0), device("b", 20), device("c", 40)]).last()
     == "site-a is 40 m across, and may be several homes (see --site-meters)"
+}
+
+test "there's no warning about a surveyed site, however wide it is, or if it has no coordinates" {
+  sites = [Site { name: "Farm", devices: ["a", "b"] }, Site { name: "Inn", devices: ["c"] }]
+  expect summarize([device("a", 0), device("b", 90), device("c", none)], Survey { sites }).size == 2
 }

@@ -3,6 +3,7 @@ import random { Rng }
 import ./dumps { Dump, Kind, Neighbor }
 import ./network { Reach }
 import ./samples { numbered_mac }
+import ./surveys { Survey }
 
 pub type Scope = public | private | link_local
 
@@ -38,8 +39,14 @@ pub data Sketch {
   heard: List<(Int, Text?)>,
 }
 
-// `spots` has each device's place along a road, in meters.
-pub data Village { spots: List<Int?>, ports: List<Sketch>, reach: Reach }
+// `spots` has each device's place along a road, in meters, and `surveyed` the names of the sites
+// that a survey gives some of them.
+pub data Village {
+  spots: List<Int?>,
+  ports: List<Sketch>,
+  reach: Reach,
+  surveyed: Map<Int, Text> = Map(),
+}
 
 const spots: List<Int?> = [0, 0, 0, 20, 40, 90, 130, 5000, 40_000, none]
 const kinds: List<Kind> = [:ethernet, :ethernet, :ethernet, :ap, :ap, :station, :station, :other]
@@ -89,6 +96,18 @@ pub fn draw(seed: u64) -> Village {
   Village { spots: places, ports, reach }
 }
 
+// The same village, with a survey that the program has to accept.
+pub fn draw_surveyed(seed: u64) -> Village {
+  var village = draw(seed), rng = random.new(~seed)
+  for device in 0..village.spots.size {
+    if rng.below(3) == 0 {
+      village.surveyed[device] = one_of(edit rng, ["Mast", "mast", "d0"])
+    }
+  }
+
+  village
+}
+
 fn Sketch.to_port(self) -> dumps.Port {
   port = dumps.Port {
     name: "{@number}",
@@ -106,4 +125,15 @@ pub fn Village.to_dumps(self) -> List<Dump> {
     ports = @ports.filter(port => port.device == device).map(port => port.to_port())
     samples.device("d{device}", @spots[device], ports)
   })
+}
+
+pub fn Village.to_survey(self) -> Survey {
+  sites = Set.of(@surveyed.values()).keys().map(name => surveys.Site {
+    name,
+    devices: @surveyed.keys()
+      .filter(device => @surveyed[device] == name)
+      .map(device => "d{device}"),
+  })
+
+  Survey { sites }
 }
