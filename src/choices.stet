@@ -20,8 +20,13 @@ pub type Choice = sure(Size) | unsure(Doubt)
 // `unknown_hubs` are candidates too, but there's no port to name them by.
 pub data Decision { candidates: List<Size>, unknown_hubs: List<Mac>, choice: Choice }
 
+// The survey says that these two ports aren't linked.
+pub spec fn is_struck(net: Network, at: Int, other: Int) -> Bool {
+  0 <= at < net.ports.size and 0 <= other < net.ports.size and net.pairs.strikes(at, other)
+}
+
 pub spec fn lead(net: Network, at: Int, other: Int) -> Lead? {
-  if 0 <= at < net.ports.size and 0 <= other < net.ports.size {
+  if 0 <= at < net.ports.size and 0 <= other < net.ports.size and not is_struck(net, at, other) {
     leads.between(net.ports[at], net.ports[other], net.reach)
   } else {
     none
@@ -74,15 +79,26 @@ pub spec fn is_misnamed_hub(net: Network, at: Int, other: Int) -> Bool {
     and hub.device != station.device
     and hub.settings.mac is some(mac)
     and is_stranger(net, at, mac)
+    and not is_struck(net, at, other)
+}
+
+// Some ports have this MAC address, and the survey strikes them all.
+spec fn is_struck_mac(net: Network, at: Int, mac: Mac) -> Bool {
+  (any port in net.ports { port.settings.mac == mac }) and every other, port in net.ports {
+    if port.settings.mac == mac { is_struck(net, at, other) }
+  }
 }
 
 // No dump says what the stranger is, so it may be a hub.
 pub spec fn is_unknown_hub(net: Network, at: Int, mac: Mac) -> Bool {
-  net.ports.get(at) is some(station) and is_stranger(net, at, mac) and every port in net.ports {
-    if port.settings.mac == mac {
-      port.settings.kind is not :ap and port.settings.ssid != station.settings.ssid
+  net.ports.get(at) is some(station)
+    and is_stranger(net, at, mac)
+    and not is_struck_mac(net, at, mac)
+    and every port in net.ports {
+      if port.settings.mac == mac {
+        port.settings.kind is not :ap and port.settings.ssid != station.settings.ssid
+      }
     }
-  }
 }
 
 // An Ethernet port hears this bridge, and none of its best leads is to the bridge's device.
@@ -90,6 +106,7 @@ spec fn is_rival_bridge(net: Network, at: Int, other: Int) -> Bool {
   net.ports.get(at) is some(port)
     and net.ports.get(other) is some(bridge)
     and leads.hears_bridge(port, bridge, net.reach)
+    and not is_struck(net, at, other)
     and every led in 0..net.ports.size {
       if has_best_lead(net, at, led) { net.ports[led].device != bridge.device }
     }
@@ -100,6 +117,7 @@ spec fn is_unplaced_rival(net: Network, at: Int, other: Int) -> Bool {
   net.ports.get(at) is some(port)
     and net.ports.get(other) is some(rival)
     and leads.hears_unplaced(port, rival)
+    and not is_struck(net, at, other)
 }
 
 pub spec fn is_candidate(net: Network, at: Int, other: Int) -> Bool {
@@ -163,10 +181,11 @@ fn find_best_leads(net: Network, at: Size) -> List<Size> {
         and (if lead(net, at, done) == :guessed { guessed.has(done) })
     }
 
-    match leads.between(net.ports[at], port, net.reach) {
-      some(:heard) => heard.push(other)
-      some(:guessed) => guessed.push(other)
-      none => {}
+    basis = leads.between(net.ports[at], port, net.reach) else continue
+    if net.pairs.strikes(at, other) { continue }
+    match basis {
+      :heard => heard.push(other)
+      :guessed => guessed.push(other)
     }
   }
 
@@ -227,7 +246,12 @@ fn find_misnamed_hubs(net: Network, at: Size, strangers: [Mac]) -> List<Size> {
   if strangers.is_empty() { return hubs }
   for other, port in net.ports {
     is_hub = port.settings.kind is :ap and port.device != net.ports[at].device
-    if is_hub and port.settings.mac is some(mac) and strangers.has(mac) { hubs.push(other) }
+    if is_hub
+        and port.settings.mac is some(mac)
+        and strangers.has(mac)
+        and not net.pairs.strikes(at, other) {
+      hubs.push(other)
+    }
   }
 
   hubs
@@ -255,8 +279,11 @@ fn find_cable_rivals(net: Network, at: Size, best: [Size]) -> CableRivals {
   own = net.ports[at]
   if own.settings.kind is not :ethernet or own.place is none { return rivals }
   for other, port in net.ports {
-    if leads.hears_unplaced(own, port) { rivals.unplaced.push(other) }
-    if not leads.hears_bridge(own, port, net.reach) { continue }
+    if leads.hears_unplaced(own, port) and not net.pairs.strikes(at, other) {
+      rivals.unplaced.push(other)
+    }
+
+    if not leads.hears_bridge(own, port, net.reach) or net.pairs.strikes(at, other) { continue }
     if best.all(led => net.ports[led].device != port.device) { rivals.bridges.push(other) }
   }
 
@@ -269,6 +296,18 @@ fn is_dumped(net: Network, at: Size, stranger: Mac) -> Bool {
     port.settings.mac == stranger
       and (port.settings.kind is :ap or leads.has_same_ssid(net.ports[at], port))
   })
+}
+
+// A stranger may be a port of another type, such as a mesh radio, which a survey can strike too.
+fn is_struck_off(net: Network, at: Size, stranger: Mac) -> Bool {
+  var is_found = false
+  for other, port in net.ports {
+    if port.settings.mac != stranger { continue }
+    if not net.pairs.strikes(at, other) { return false }
+    is_found = true
+  }
+
+  is_found
 }
 
 fn choose(net: Network, at: Size, candidates: [Size], unknown_hubs: [Mac]) -> Choice {
@@ -301,7 +340,9 @@ pub fn decide(net: Network, at: Size) -> Decision {
   best = find_best_leads(net, at)
   rivals = find_cable_rivals(net, at, best)
   candidates = best + find_misnamed_hubs(net, at, strangers) + rivals.bridges + rivals.unplaced
-  unknown_hubs = strangers.filter(stranger => not is_dumped(net, at, stranger))
+  unknown_hubs = strangers.filter(
+    stranger => not is_dumped(net, at, stranger) and not is_struck_off(net, at, stranger)
+  )
   prove every other in candidates { other < net.ports.size and is_candidate(net, at, other) }
   prove if candidates.size > 1 {
     candidates[0] != candidates[1]

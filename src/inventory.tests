@@ -1,8 +1,9 @@
 import ./samples { ap, bridge, device, ethernet, scanner, station, with_addresses }
+import ./surveys { Survey }
 
 // A line for each link, and then for each unconnected port.
-fn outline(all_dumps: [dumps.Dump]) -> List<Text> {
-  found = build(Network(all_dumps))
+fn outline(all_dumps: [dumps.Dump], survey: Survey = Survey {}) -> List<Text> {
+  found = build(Network(all_dumps, survey: survey))
   linked = found.links.map(link => {
     "{link.shape.name} {link.from.port}: {link.to.map(end => end.port).join(" ")}"
   })
@@ -351,4 +352,69 @@ test "a street that has become one site gets no cable from end to end" {
   street[0].ports.push(ethernet(1, "10.0.0.1/24", [2]))
   street[8].ports.push(ethernet(2, "10.0.0.2/24"))
   expect build(Network(street)).sites.size == 1 and outline(street) == strangers
+}
+
+fn striking(pairs: [Str]) -> Survey {
+  Survey { not_links: pairs.map(names => samples.pair(names)) }
+}
+
+test "a station joins its other hub, whichever kind of hub is struck" {
+  struck = each(ap(3, "village"), ap(3, "farm"), ap(3, ""), bridge(3, ""), station(3, "farm"))
+  all_dumps = [
+    device("a", 0, [scanner(1, "village", [(2, "village"), (3, "village")])]),
+    device("b", 500, [ap(2, "village")]),
+    device("c", 900, [struck]),
+  ]
+
+  expect outline(all_dumps)[0].starts_with("sta1 several_hubs")
+  expect outline(all_dumps, striking(["c {struck.name} a sta1"]))
+    == ["pair ap2: sta1", "{struck.name} no_candidate []"]
+}
+
+test "a struck hub's other networks don't take its place" {
+  expect outline(
+    [
+      device("a", 0, [scanner(1, "village", [(2, "village"), (3, "village")])]),
+      device("b", 500, [ap(2, "village")]),
+      device("c", 900, [
+        ap(3, "village"),
+        dumps.Port { ..ap(3, each("guest", "")), name: "guest" },
+      ]),
+    ],
+    striking(["a sta1 c ap3"]),
+  )[0] == "pair ap2: sta1"
+}
+
+test "a MAC address stays a candidate while a port that has it isn't struck" {
+  expect outline(
+    [
+      device("a", 0, [scanner(1, "village", [(3, "village")])]),
+      device("c", 900, [bridge(3, ""), ethernet(3)]),
+    ],
+    striking(["a sta1 c br3"]),
+  )[0] == "sta1 hub_has_no_dump [02:00:00:00:00:03]"
+}
+
+test "striking a bridge or a port without coordinates takes one rival from one port" {
+  all_dumps = [
+    device("a", 0, [ethernet(1, heard: [2, 3])]),
+    device("b", 0, [ethernet(2, heard: [1, 3])]),
+    device("router", each(0, none), [bridge(3, "")]),
+  ]
+
+  expect outline(all_dumps, striking(["a eth1 router br3"]))[..2]
+    == ["eth1 not_mutual [eth2]", "eth2 several_ports [eth1 br3]"]
+  expect outline(all_dumps, striking(["a eth1 router br3", "b eth2 router br3"]))[0]
+    == "cable eth1: eth2"
+}
+
+test "a bridge that's heard becomes a rival when its device's Ethernet port is struck" {
+  expect outline(
+    [
+      device("a", 0, [ethernet(1, heard: [2, 3])]),
+      device("b", 0, [ethernet(2)]),
+      device("router", 0, [bridge(3, ""), ethernet(3)]),
+    ],
+    striking(["a eth1 router eth3"]),
+  )[0] == "eth1 several_ports [eth2 br3]"
 }

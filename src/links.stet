@@ -73,11 +73,19 @@ spec fn may_be_its_hub(net: Network, station: network.Port, neighbor: Neighbor) 
     })
 }
 
+// The survey says that the station isn't linked to an access point that has this MAC address.
+spec fn is_struck_hub(net: Network, at: Int, mac: Mac) -> Bool {
+  any hub, port in net.ports {
+    port.settings.kind is :ap and port.settings.mac == mac and choices.is_struck(net, at, hub)
+  }
+}
+
 // A station is only ever joined to a hub if all the other radios that it hears are ruled out.
 pub proof fn no_rival_hub_is_overlooked(net: Network, at: Size, hub: Size, neighbor: Neighbor) {
   require joins(net, at, hub), net.ports[at].settings.kind is :station
   require net.ports[at].settings.neighbors.has(neighbor)
-  claim if may_be_its_hub(net, net.ports[at], neighbor) {
+  claim if may_be_its_hub(net, net.ports[at], neighbor)
+      and not is_struck_hub(net, at, neighbor.mac) {
     net.ports[hub].settings.mac == neighbor.mac
   }
 }
@@ -100,7 +108,8 @@ spec fn is_radio_hop(net: Network, at: Int, other: Int) -> Bool {
     and leads.share_radio_network(net.devices[near.device].dump, net.devices[far.device].dump)
 }
 
-// A cable has two ends, so neither end hears a third device, unless that's known to be too far.
+// A cable has two ends, so neither end hears a third device, unless that's known to be too far,
+// or the survey strikes the port that's heard.
 pub proof fn no_third_device_is_overlooked(net: Network, at: Size, anchor: Size, third: Size) {
   require joins(net, at, anchor), net.ports[at].settings.kind is :ethernet
   require third < net.ports.size, net.ports[third].settings.kind is :ethernet | :other
@@ -113,6 +122,7 @@ pub proof fn no_third_device_is_overlooked(net: Network, at: Size, anchor: Size,
 
 spec fn is_heard_and_may_be_near(net: Network, at: Size, other: Size) -> Bool {
   leads.is_heard(net.ports[at].settings, net.ports[other].settings)
+    and not choices.is_struck(net, at, other)
     and not (geo.meters_between(net.ports[at].place, net.ports[other].place) is some(meters)
       and meters > F64(net.reach.cable))
 }

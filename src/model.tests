@@ -58,9 +58,18 @@ fn Village.matches(self, port: Sketch, other: Sketch) -> List<(Host, Host)> {
   })
 }
 
+fn Village.is_struck(self, port: Sketch, other: Sketch) -> Bool {
+  @struck.has((port.number, other.number)) or @struck.has((other.number, port.number))
+}
+
+// The ports that the survey doesn't strike for this one.
+fn Village.left(self, port: Sketch) -> List<Sketch> {
+  @ports.filter(other => not @is_struck(port, other))
+}
+
 // The ports that a port has its best leads to, and whether they were heard.
 fn Village.leads(self, port: Sketch) -> (List<Sketch>, Bool) {
-  others = @ports.filter(other => other.device != port.device)
+  others = @left(port).filter(other => other.device != port.device)
   if port.kind is :station {
     hubs = others.filter(hub => hub.kind is :ap and port.is_on(hub.ssid))
     heard = hubs.filter(hub => port.lists(hub) or hub.lists(port))
@@ -91,19 +100,24 @@ fn Village.misnamed_hubs(self, port: Sketch) -> List<Sketch> {
   hubs = @ports.filter(hub => hub.kind is :ap and hub.device != port.device)
   hubs.filter(hub => {
     @suspects(port).any(mac => hub.mac == mac)
+      and not @is_struck(port, hub)
       and not hubs.any(twin => twin.mac == hub.mac and twin.ssid == port.ssid)
   })
 }
 
 fn Village.unknown_hubs(self, port: Sketch) -> List<Int> {
   known = @ports.filter(other => other.kind is :ap or other.ssid == port.ssid)
-  @suspects(port).filter(mac => not known.any(other => other.mac == mac))
+  @suspects(port).filter(mac => {
+    is_struck =
+      @ports.any(other => other.mac == mac) and not @left(port).any(other => other.mac == mac)
+    not is_struck and not known.any(other => other.mac == mac)
+  })
 }
 
 fn Village.rival_bridges(self, port: Sketch) -> List<Sketch> {
   if port.kind is not :ethernet { return [] }
   explained = @leads(port).0.map(other => other.device) + [port.device]
-  @ports.filter(bridge => {
+  @left(port).filter(bridge => {
     bridge.kind is :other
       and (port.lists(bridge) or bridge.lists(port))
       and @is_within(port.device, bridge.device, @reach.cable)
@@ -113,7 +127,7 @@ fn Village.rival_bridges(self, port: Sketch) -> List<Sketch> {
 
 fn Village.unplaced_rivals(self, port: Sketch) -> List<Sketch> {
   if port.kind is not :ethernet or @spots[port.device] is none { return [] }
-  @ports.filter(other => {
+  @left(port).filter(other => {
     other.kind is :ethernet | :other
       and @spots[other.device] is none
       and (port.lists(other) or other.lists(port))

@@ -3,6 +3,7 @@
 import ./clashes
 import ./dumps { Dump }
 import ./geo { Place }
+import ./pairs { Pairs }
 import ./sites { Spot }
 import ./surveys { BadSurvey, Survey }
 
@@ -21,6 +22,7 @@ pub type Network {
   pub readonly devices: List<Device>,
   pub readonly ports: List<Port>,
   pub readonly reach: Reach,
+  pub readonly pairs: Pairs,
 }
   // The sites follow from the dumps' coordinates and the survey.
   claim every device in @devices { identical(device.place, device.dump.place()) }
@@ -145,8 +147,9 @@ fn from_sorted(sorted: [Dump], reach: Reach, survey: Survey) -> Network {
     ports.append(own)
   }
 
+  surveyed = Pairs(survey, devices, ports, edit problems)
   if not problems.is_empty() { fail BadSurvey { problems: Set.of(problems).keys() } }
-  Network { devices, ports, reach }
+  Network { devices, ports, reach, pairs: surveyed }
 }
 
 pub fn Network.device_name(self, device: Size) -> Str { @devices[device].dump.name }

@@ -2,6 +2,7 @@
 import ./address
 import ./dumps { Dump, Port }
 import ./mac { Mac }
+import ./surveys { End, Pair }
 
 // A device that many meters along a road that runs north, or with no coordinates.
 pub fn device(name: Text, meters: Int?, ports: [Port] = []) -> Dump {
@@ -51,4 +52,10 @@ pub fn with_addresses(plain: Port, addresses: Str) -> Port {
     ..plain,
     addresses: addresses.words().map(word => address.parse(word) else panic("a typo")),
   }
+}
+
+// Two ports for a survey, written as "hill ap1 home sta2".
+pub fn pair(names: Str, note: Text? = none) -> Pair {
+  [a, a_port, b, b_port] = names.words().list() else panic("a typo")
+  Pair { from: End { device: a, port: a_port }, to: End { device: b, port: b_port }, note }
 }

@@ -5,9 +5,18 @@ import ./dumps { Dump }
 // Names aren't checked as they're read, so that every problem can be listed in one run.
 pub data Site { name: Text, devices: List<Text> = [] }
 
-pub data Survey { sites: List<Site> = [] }
+pub data End { device: Text, port: Text }
+
+// It makes no difference which end is which.
+pub data Pair { from: End, to: End, note: Text? = none }
+
+pub data Survey { sites: List<Site> = [], not_links: List<Pair> = [] }
 
 pub Survey is Json
+
+pub fn End.label(self) -> Text { "{@device} {@port}" }
+
+pub fn Pair.label(self) -> Text { "{@from.label()} and {@to.label()}" }
 
 // Holds a line for each way in which a survey contradicts itself or the dumps.
 pub data BadSurvey { problems: List<Text> }

@@ -21,13 +21,15 @@ fn of_sites(sites: [(Str, Str)]) -> Survey {
 }
 
 test "each list is optional, and an unknown field is refused at any depth" {
-  expect parse(each(`{}`, `{"sites": []}`)) == Survey {}
+  expect parse(each(`{}`, `{"sites": [], "not_links": []}`)) == Survey {}
   expect parse(
     each(
       "",
       "[]",
       `{"site": []}`,
       `{"sites": [{"devices": ["barn"]}]}`,
+      `{"not_links": [{"from": {"device": "a", "port": "b"}}]}`,
+      `{"not_links": [{"from": {"device": "a", "port": "b", "mac": ""}, "to": {"device": "c", "port": "d"}}]}`,
       `{"sites": [{"name": "Barn", "devices": ["barn"], "note": "red"}]}`,
     )
   ) fails json.Error { .. }

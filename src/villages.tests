@@ -3,7 +3,7 @@ import random { Rng }
 import ./dumps { Dump, Kind, Neighbor }
 import ./network { Reach }
 import ./samples { numbered_mac }
-import ./surveys { Survey }
+import ./surveys { End, Pair, Survey }
 
 pub type Scope = public | private | link_local
 
@@ -40,12 +40,13 @@ pub data Sketch {
 }
 
 // `spots` has each device's place along a road, in meters, and `surveyed` the names of the sites
-// that a survey gives some of them.
+// that a survey gives some of them. `struck` has pairs of ports' numbers.
 pub data Village {
   spots: List<Int?>,
   ports: List<Sketch>,
   reach: Reach,
   surveyed: Map<Int, Text> = Map(),
+  struck: List<(Int, Int)> = [],
 }
 
 const spots: List<Int?> = [0, 0, 0, 20, 40, 90, 130, 5000, 40_000, none]
@@ -105,6 +106,14 @@ pub fn draw_surveyed(seed: u64) -> Village {
     }
   }
 
+  for port in village.ports {
+    for earlier in village.ports[..port.number] {
+      if port.device == earlier.device { continue }
+      ends = one_of(edit rng, [(port.number, earlier.number), (earlier.number, port.number)])
+      if rng.below(5) == 0 { village.struck.push(ends) }
+    }
+  }
+
   village
 }
 
@@ -127,6 +136,10 @@ pub fn Village.to_dumps(self) -> List<Dump> {
   })
 }
 
+fn Village.end(self, number: Int) -> End {
+  End { device: "d{@ports[number].device}", port: "{number}" }
+}
+
 pub fn Village.to_survey(self) -> Survey {
   sites = Set.of(@surveyed.values()).keys().map(name => surveys.Site {
     name,
@@ -135,5 +148,5 @@ pub fn Village.to_survey(self) -> Survey {
       .map(device => "d{device}"),
   })
 
-  Survey { sites }
+  Survey { sites, not_links: @struck.map(((a, b)) => Pair { from: @end(a), to: @end(b) }) }
 }

@@ -1,0 +1,70 @@
+// The pairs of ports that a survey names, checked against the dumps.
+import ./network { Device, Port }
+import ./surveys { End, Pair, Survey }
+
+// Ports are known by their positions in the network, and the earlier of a pair comes first.
+pub type Pairs { struck: Set<(Size, Size)> }
+
+pub fn Pairs.strikes(self, a: Size, b: Size) -> Bool { @struck.has(in_order(a, b)) }
+
+fn in_order(a: Size, b: Size) -> (Size, Size) {
+  if a < b { (a, b) } else { (b, a) }
+}
+
+// Finds ports by the names that a survey gives them.
+type Directory { devices: Set<Text>, positions: Map<End, Size> }
+
+fn name_of(devices: [Device], port: Port) -> End {
+  End { device: devices[port.device].dump.name, port: port.settings.name }
+}
+
+fn Directory.new(devices: [Device], ports: [Port]) -> Directory {
+  var positions = Map<End, Size>()
+  for at, port in ports { positions[name_of(devices, port)] = at }
+  Directory { devices: Set.of(devices.map(device => copy device.dump.name)), positions }
+}
+
+fn Directory.find(self, end: End, edit problems: List<Text>) -> Size? {
+  if @positions.get(end) is some(at) { return at }
+  problems.push(
+    if @devices.has(end.device) {
+      "the device {end.device} has no port {end.port}"
+    } else {
+      surveys.unknown_device(end.device)
+    }
+  )
+
+  none
+}
+
+// `given` has the pairs that have been located so far, from either list.
+fn Directory.locate(
+  self,
+  pair: Pair,
+  edit given: Set<(Size, Size)>,
+  edit problems: List<Text>,
+) -> (Size, Size)? {
+  if pair.from.device == pair.to.device { problems.push("{pair.label()} are on one device") }
+  from = @find(pair.from, edit problems)
+  to = @find(pair.to, edit problems)
+  ends = in_order(try from, try to)
+  if given.has(ends) { problems.push("{pair.label()} are given twice as a pair") }
+  given.add(ends)
+  ends
+}
+
+// Adds a line to `problems` for each mistake, and then the result is of no use.
+pub fn Pairs.new(
+  survey: Survey,
+  devices: [Device],
+  ports: [Port],
+  edit problems: List<Text>,
+) -> Pairs {
+  directory = Directory(devices, ports)
+  var given = Set<(Size, Size)>(), struck = Set<(Size, Size)>()
+  for pair in survey.not_links {
+    if directory.locate(pair, edit given, edit problems) is some(ends) { struck.add(ends) }
+  }
+
+  Pairs { struck }
+}
