@@ -25,6 +25,15 @@ pub spec fn is_struck(net: Network, at: Int, other: Int) -> Bool {
   0 <= at < net.ports.size and 0 <= other < net.ports.size and net.pairs.strikes(at, other)
 }
 
+// The survey has confirmed a link for this station or Ethernet port.
+pub spec fn is_surveyed(net: Network, at: Int) -> Bool {
+  0 <= at < net.ports.size and net.pairs.partner(at) is not none
+}
+
+pub spec fn is_confirmed(net: Network, at: Int, other: Int) -> Bool {
+  0 <= at < net.ports.size and net.pairs.partner(at) is some(partner) and partner == other
+}
+
 pub spec fn lead(net: Network, at: Int, other: Int) -> Lead? {
   if 0 <= at < net.ports.size and 0 <= other < net.ports.size and not is_struck(net, at, other) {
     leads.between(net.ports[at], net.ports[other], net.reach)
@@ -334,6 +343,11 @@ pub fn decide(net: Network, at: Size) -> Decision {
   claim is_sound(net, at, result)
   claim every other in 0..net.ports.size {
     (result.choice == :sure(other)) == is_settled(net, at, other)
+  }
+
+  // Other ports aren't told, so an end of a confirmed cable is still their candidate.
+  if net.pairs.partner(at) is some(partner) {
+    return Decision { candidates: [partner], unknown_hubs: [], choice: :sure(partner) }
   }
 
   strangers = find_strangers(net, at)

@@ -2,7 +2,7 @@
 import ./leads
 import ./network { Network }
 
-pub type Kind = heard | same_ssid | same_subnet | same_site
+pub type Kind = surveyed | heard | same_ssid | same_subnet | same_site
 
 pub data Evidence { kind: Kind, detail: Text }
 
@@ -23,6 +23,7 @@ pub fn collect(net: Network, anchor: Size, member: Size) -> List<Evidence> {
 
   (first, second) = (net.ports[anchor], net.ports[member])
   var found = List<Evidence>()
+  if net.pairs.partner(member) == anchor { found.push(confirmation(net.pairs.note(member))) }
   if leads.hears(first, second) { found.push(hearing(net, anchor, member)) }
   if leads.hears(second, first) { found.push(hearing(net, member, anchor)) }
 
@@ -40,6 +41,16 @@ pub fn collect(net: Network, anchor: Size, member: Size) -> List<Evidence> {
   }
 
   found
+}
+
+fn confirmation(note: Text?) -> Evidence {
+  detail: Text = if note is some(text) and not text.is_blank() {
+    text
+  } else {
+    "confirmed by the survey"
+  }
+
+  Evidence { kind: :surveyed, detail }
 }
 
 fn hearing(net: Network, listener: Size, speaker: Size) -> Evidence {

@@ -5,7 +5,7 @@ import ./choices { Doubt }
 import ./dumps
 import ./evidence { Evidence }
 import ./geo
-import ./leads { Lead }
+import ./leads
 import ./links { Wiring }
 import ./mac { Mac }
 import ./network { Network }
@@ -51,10 +51,12 @@ pub data Link {
   undecided: List<PortName>,
 }
 
+pub type Basis = heard | guessed | surveyed
+
 pub data Connection {
   device: Text,
   port: Text,
-  basis: Lead,
+  basis: Basis,
   meters: Int?,
   evidence: List<Evidence>,
 }
@@ -111,6 +113,7 @@ spec fn is_explained(net: Network, end: Connection, anchor: Int, member: Int) ->
     and net.ports.get(member) is some(near)
     and evidence.is_truthful(end.evidence, far, near)
     and match end.basis {
+      :surveyed => evidence.mentions(end.evidence, :surveyed)
       :heard => evidence.mentions(end.evidence, :heard)
       :guessed => evidence.mentions(
         end.evidence,
@@ -335,8 +338,17 @@ fn export_connection(net: Network, anchor: Size, member: Size) -> Connection {
   Connection {
     device: name.device,
     port: name.port,
-    basis: leads.between(near, far, net.reach) else panic("only a candidate is linked"),
+    basis: basis_of(net, anchor, member),
     meters: apart.map(meters => meters.round().to_int() else panic("both are on the Earth")),
     evidence: evidence.collect(net, anchor, member),
+  }
+}
+
+fn basis_of(net: Network, anchor: Size, member: Size) -> Basis {
+  if net.pairs.partner(member) == anchor { return :surveyed }
+  match leads.between(net.ports[member], net.ports[anchor], net.reach) {
+    some(:heard) => :heard
+    some(:guessed) => :guessed
+    none => panic("only a candidate is linked")
   }
 }

@@ -418,3 +418,27 @@ test "a bridge that's heard becomes a rival when its device's Ethernet port is s
     striking(["a eth1 router eth3"]),
   )[0] == "eth1 several_ports [eth2 br3]"
 }
+
+fn confirming(pairs: [Str]) -> Survey { Survey { links: pairs.map(names => samples.pair(names)) } }
+
+test "a confirmed station is joined, even beside a hub that has no dump" {
+  expect outline(
+    [
+      device("a", 0, [scanner(1, "village", [(2, "village"), (7, "village")])]),
+      device("b", 500, [ap(2, "village")]),
+      device("c", 90_000, [ap(3, "farm")]),
+    ],
+    confirming([each("a sta1 c ap3", "c ap3 a sta1")]),
+  ) == ["pair ap3: sta1", "ap2 no_candidate []"]
+}
+
+test "a confirmed cable isn't taken for a radio link, and a port that's sure of one end is left" {
+  expect outline(
+    [
+      device("a", 0, [ethernet(1, heard: [3]), ap(2, "farm")]),
+      device("b", 60, [ethernet(3), station(4, "farm")]),
+      device("c", 900, [ethernet(5), station(6, "farm")]),
+    ],
+    confirming(["c eth5 a eth1"]),
+  ) == ["cable eth1: eth5", "hub ap2: sta4 sta6", "eth3 not_mutual [eth1]"]
+}

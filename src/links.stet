@@ -161,7 +161,8 @@ fn anchor_of(net: Network, decisions: [Decision], at: Size) -> Size? {
   :sure(other) = decisions[at].choice else return none
   if net.ports[at].settings.kind is :station { return other }
   is_mutual = decisions[other].choice == :sure(at)
-  if other < at and is_mutual and not may_be_radio(net, at, other) { other } else { none }
+  is_cable = is_mutual and (net.pairs.partner(at) == other or not may_be_radio(net, at, other))
+  if other < at and is_cable { other } else { none }
 }
 
 // Makes a link of each anchor and the ports that have joined it.

@@ -134,7 +134,13 @@ fn Village.unplaced_rivals(self, port: Sketch) -> List<Sketch> {
   })
 }
 
+fn Village.confirms(self, port: Sketch, other: Sketch) -> Bool {
+  @confirmed.has((port.number, other.number)) or @confirmed.has((other.number, port.number))
+}
+
+// What the dumps make a port sure of. An end of a confirmed link joins nothing else.
 fn Village.pick(self, port: Sketch) -> Int? {
+  if @is_confirmed(port) { return none }
   ([only], was_heard) = @leads(port) else return none
   has_rival = @candidates(port).size + @unknown_hubs(port).size > 1
   if not has_rival and (was_heard or port.heard.is_empty()) { only.number } else { none }
@@ -156,6 +162,10 @@ fn Village.may_be_radio(self, port: Sketch, other: Sketch) -> Bool {
 }
 
 fn Village.joins(self, port: Sketch, anchor: Sketch) -> Bool {
+  if @confirms(port, anchor) {
+    return anchor.kind is :ap or (anchor.kind is :ethernet and anchor.number < port.number)
+  }
+
   if anchor.kind is :ap { return @pick(port) == anchor.number }
   anchor.number < port.number and @would_cable(port, anchor) and not @may_be_radio(port, anchor)
 }
@@ -177,7 +187,10 @@ fn Village.candidates(self, port: Sketch) -> List<Sketch> {
 
 fn Village.undecided(self, hub: Sketch) -> List<Sketch> {
   @ports.filter(
-    port => port.kind is :station and @pick(port) is none and @candidates(port).has(hub)
+    port => port.kind is :station
+      and not @is_confirmed(port)
+      and @pick(port) is none
+      and @candidates(port).has(hub)
   )
 }
 
@@ -220,13 +233,24 @@ fn Village.unconnected(self, port: Sketch) -> Unconnected {
 // All that's true of two linked ports, and counts as evidence.
 fn Village.facts(self, anchor: Sketch, port: Sketch) -> List<Evidence> {
   var facts = List<Evidence>()
+  for ends, note in @confirmed {
+    if ends != (port.number, anchor.number) and ends != (anchor.number, port.number) { continue }
+    detail: Text = if note is some(text) and text.trim() != "" {
+      text
+    } else {
+      "confirmed by the survey"
+    }
+
+    facts.push(Evidence { kind: :surveyed, detail })
+  }
+
   for (listener, speaker) in [(anchor, port), (port, anchor)] {
     if listener.lists(speaker) {
       facts.push(Evidence { kind: :heard, detail: "{listener.label()} hears {speaker.label()}" })
     }
   }
 
-  if port.kind is :station and port.ssid is some(ssid) and anchor.ssid == ssid {
+  if port.kind is :station and port.ssid is some(ssid) and anchor.is_on(ssid) {
     facts.push(Evidence { kind: :same_ssid, detail: "both are on the network {ssid}" })
   }
 
@@ -252,7 +276,13 @@ fn Village.link(self, anchor: Sketch) -> Link {
     to: members.map(port => Connection {
       device: port.name().device,
       port: port.name().port,
-      basis: if port.lists(anchor) or anchor.lists(port) { :heard } else { :guessed },
+      basis: if @confirms(port, anchor) {
+        :surveyed
+      } else if port.lists(anchor) or anchor.lists(port) {
+        :heard
+      } else {
+        :guessed
+      },
       meters: @apart(port.device, anchor.device),
       evidence: @facts(anchor, port),
     }),
@@ -308,9 +338,9 @@ fn outcomes(found: Inventory) -> List<Text> {
 }
 
 // Returns how often each outcome came up.
-fn compare_villages(draw: fn(u64) -> Village) -> Map<Text, Int> {
+fn compare_villages(count: Int, draw: fn(u64) -> Village) -> Map<Text, Int> {
   var counts = Map<Text, Int>()
-  for seed in 0..5000 {
+  for seed in 0..count {
     village = draw(u64(seed))
     found = inventory_of(village)
     expect_sites(village, found)
@@ -324,7 +354,7 @@ fn compare_villages(draw: fn(u64) -> Village) -> Map<Text, Int> {
 
 test "the whole inventory is the model's" {
   set_time_limit(120s)
-  counts = compare_villages(villages.draw)
+  counts = compare_villages(5000, villages.draw)
 
   // The villages often reach each shape with each basis, each kind of evidence and each reason.
   expect counts.size == 3 * 2 + 4 + Doubt.all.size
@@ -333,8 +363,8 @@ test "the whole inventory is the model's" {
 
 test "the whole inventory of a surveyed village is the model's" {
   set_time_limit(120s)
-  counts = compare_villages(villages.draw_surveyed)
-  expect counts.size == 3 * 2 + 4 + Doubt.all.size
+  counts = compare_villages(8000, villages.draw_surveyed)
+  expect counts.size == 3 * 3 + 5 + Doubt.all.size
   expect counts.filter((_, count) => count < 20).is_empty()
 }
 

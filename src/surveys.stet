@@ -10,7 +10,7 @@ pub data End { device: Text, port: Text }
 // It makes no difference which end is which.
 pub data Pair { from: End, to: End, note: Text? = none }
 
-pub data Survey { sites: List<Site> = [], not_links: List<Pair> = [] }
+pub data Survey { sites: List<Site> = [], links: List<Pair> = [], not_links: List<Pair> = [] }
 
 pub Survey is Json
 

@@ -21,7 +21,7 @@ fn of_sites(sites: [(Str, Str)]) -> Survey {
 }
 
 test "each list is optional, and an unknown field is refused at any depth" {
-  expect parse(each(`{}`, `{"sites": [], "not_links": []}`)) == Survey {}
+  expect parse(each(`{}`, `{"sites": [], "links": [], "not_links": []}`)) == Survey {}
   expect parse(
     each(
       "",

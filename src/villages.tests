@@ -40,17 +40,20 @@ pub data Sketch {
 }
 
 // `spots` has each device's place along a road, in meters, and `surveyed` the names of the sites
-// that a survey gives some of them. `struck` has pairs of ports' numbers.
+// that a survey gives some of them. `confirmed` and `struck` have pairs of ports' numbers, and
+// `confirmed` their notes too.
 pub data Village {
   spots: List<Int?>,
   ports: List<Sketch>,
   reach: Reach,
   surveyed: Map<Int, Text> = Map(),
+  confirmed: Map<(Int, Int), Text?> = Map(),
   struck: List<(Int, Int)> = [],
 }
 
 const spots: List<Int?> = [0, 0, 0, 20, 40, 90, 130, 5000, 40_000, none]
 const kinds: List<Kind> = [:ethernet, :ethernet, :ethernet, :ap, :ap, :station, :station, :other]
+const notes: List<Text?> = ["seen", " dug up ", "", " ", none]
 const ssids: List<Text?> = ["village", "village", "village", "village", "farm", "", " ", none]
 
 fn one_of<T: Copy + Owned>(edit rng: Rng, choices: [T]) -> T {
@@ -97,6 +100,15 @@ pub fn draw(seed: u64) -> Village {
   Village { spots: places, ports, reach }
 }
 
+pub fn Village.is_confirmed(self, port: Sketch) -> Bool {
+  @confirmed.any((ends, _) => ends.0 == port.number or ends.1 == port.number)
+}
+
+fn Village.can_confirm(self, port: Sketch, other: Sketch) -> Bool {
+  (port.kind, other.kind) is (:station, :ap) | (:ap, :station) | (:ethernet, :ethernet)
+    and [port, other].all(end => end.kind is :ap or not @is_confirmed(end))
+}
+
 // The same village, with a survey that the program has to accept.
 pub fn draw_surveyed(seed: u64) -> Village {
   var village = draw(seed), rng = random.new(~seed)
@@ -110,7 +122,11 @@ pub fn draw_surveyed(seed: u64) -> Village {
     for earlier in village.ports[..port.number] {
       if port.device == earlier.device { continue }
       ends = one_of(edit rng, [(port.number, earlier.number), (earlier.number, port.number)])
-      if rng.below(5) == 0 { village.struck.push(ends) }
+      if rng.below(5) == 0 {
+        village.struck.push(ends)
+      } else if village.can_confirm(port, earlier) and rng.below(4) == 0 {
+        village.confirmed[ends] = one_of(edit rng, notes)
+      }
     }
   }
 
@@ -148,5 +164,9 @@ pub fn Village.to_survey(self) -> Survey {
       .map(device => "d{device}"),
   })
 
-  Survey { sites, not_links: @struck.map(((a, b)) => Pair { from: @end(a), to: @end(b) }) }
+  Survey {
+    sites,
+    links: @confirmed.map(((a, b), note) => Pair { from: @end(a), to: @end(b), note }),
+    not_links: @struck.map(((a, b)) => Pair { from: @end(a), to: @end(b) }),
+  }
 }
