@@ -95,7 +95,10 @@ fn run(options: Options) -> u8 {
 
   found = inventory.build(net)
   io.save_or_print(out, add => add(found.to_json()))
-  for line in summary.lines(net, found) { io.print_error(printf.replace_control_chars(line)) }
+  for line in summary.lines(net, found, has_survey: options.survey is not none) {
+    io.print_error(printf.replace_control_chars(line))
+  }
+
   0
 }
 

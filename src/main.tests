@@ -131,6 +131,26 @@ test "an empty survey changes nothing in the inventory" with scenarios {
     write_file("survey", each(`{}`, "\u{feff}\{\"sites\": []}"))
     result = run_command(". --survey survey")
     expect result.exit_code == 0 and result.stdout == run_command(".").stdout
+    expect result.stderr.lines()[2] == "surveyed connections: 0"
+  })
+}
+
+// This is README.md's survey.
+const bakery_survey = `
+  {"sites": [{"name": "Hill mast", "devices": ["hill-dish", "hill-sector"]}],
+   "links": [{"from": {"device": "bakery", "port": "wlan0"},
+              "to": {"device": "school", "port": "wlan1"}, "note": "seen from the roof"}],
+   "not_links": []}
+  `
+
+test "a survey settles the example's bakery" with scenarios {
+  scenarios.run(main, autostart: false, files: example, () => {
+    write_file("survey", bakery_survey)
+    expect run_command(". --survey survey").stderr.lines() == [
+      "sites: 5, devices: 6, ports: 11 (2 unconnected)",
+      "cables: 1, pairs: 2, hubs: 1, guessed connections: 0",
+      "surveyed connections: 1",
+    ]
   })
 }
 

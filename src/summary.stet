@@ -1,12 +1,17 @@
 // Tells the person at the terminal what was found, and what needs a second look.
 import ./geo
-import ./inventory { Candidate, Inventory }
+import ./inventory { Basis, Candidate, Inventory }
 import ./network { Network }
 
-pub fn lines(net: Network, found: Inventory) -> List<Text> {
+pub fn lines(net: Network, found: Inventory, has_survey: Bool = false) -> List<Text> {
   var report = totals(found)
+  if has_survey {
+    report.push("surveyed connections: {connections(found, :surveyed)}")
+  }
+
+  cabled = devices_with_confirmed_cables(net)
   for site, devices in net.sites() {
-    if site_warning(net, site, devices) is some(warning) { report.push(warning) }
+    if site_warning(net, site, devices, cabled) is some(warning) { report.push(warning) }
   }
 
   for port in found.ports {
@@ -20,11 +25,15 @@ pub fn lines(net: Network, found: Inventory) -> List<Text> {
   report
 }
 
+fn connections(found: Inventory, basis: Basis) -> Int {
+  found.links.sum(link => link.to.count(end => end.basis == basis))
+}
+
 fn totals(found: Inventory) -> List<Text> {
   cables = found.links.count(link => link.shape is :cable)
   pairs = found.links.count(link => link.shape is :pair)
   hubs = found.links.count(link => link.shape is :hub)
-  guesses = found.links.sum(link => link.to.count(end => end.basis is :guessed))
+  guesses = connections(found, :guessed)
   loose = found.ports.count(port => port.link is none)
   [
     "sites: {found.sites.size}, devices: {found.devices.size}, ports: {found.ports.size} ({loose} unconnected)",
@@ -32,10 +41,22 @@ fn totals(found: Inventory) -> List<Text> {
   ]
 }
 
-fn site_warning(net: Network, site: Size, devices: [Size]) -> Text? {
+fn devices_with_confirmed_cables(net: Network) -> Set<Size> {
+  var devices = Set<Size>()
+  for at, port in net.ports {
+    if port.settings.kind is :ethernet and net.pairs.partner(at) is not none {
+      devices.add(port.device)
+    }
+  }
+
+  devices
+}
+
+fn site_warning(net: Network, site: Size, devices: [Size], cabled: Set<Size>) -> Text? {
   if net.devices[site].surveyed is not none { return none }
   if net.devices[site].place is none {
-    return "{net.device_name(site)} has no coordinates, so it has a site of its own and no cables"
+    cables = if cabled.has(site) { "only confirmed cables" } else { "no cables" }
+    return "{net.device_name(site)} has no coordinates, so it has a site of its own and {cables}"
   }
 
   var width = 0.0
