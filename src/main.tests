@@ -4,6 +4,8 @@ import json
 import server/scenarios {
   CommandResult, check_all_or_nothing, read_file, run_command, start_command, write_file,
 }
+import ./surveys { Survey }
+import ./samples
 
 const barn = `{"name": "barn", "ports": [{"name": "br0", "type": "other"}]}`
 const hill = `{"name": "hill", "ports": [{"name": "lo", "type": "other"}]}`
@@ -151,6 +153,24 @@ test "a survey settles the example's bakery" with scenarios {
       "cables: 1, pairs: 2, hubs: 1, guessed connections: 0",
       "surveyed connections: 1",
     ]
+  })
+}
+
+test "a survey can't give the bakery two hubs, or name a port that the school lacks"
+    with scenarios {
+  confirmed = samples.pair("bakery wlan0 school wlan1")
+  links = [confirmed, samples.pair("hill-sector wlan0 bakery wlan0")]
+  scenarios.run(main, autostart: false, files: example, () => {
+    write_file("survey", json.encode(Survey { links }))
+    expect run_command(". --survey survey")
+      == refusal(["survey: bakery wlan0 is confirmed to both school wlan1 and hill-sector wlan0"])
+
+    write_file("survey", json.encode(Survey {
+      not_links: [samples.pair("bakery wlan0 school wlan9")],
+    }))
+
+    expect run_command(". --survey survey")
+      == refusal(["survey: the device school has no port wlan9"])
   })
 }
 

@@ -8,6 +8,7 @@ import ./mac { Mac }
 import ./network { Network }
 import ./samples { numbered_mac }
 import ./villages { Host, Sketch, Village }
+import ./surveys
 
 fn Village.apart(self, a: Int, b: Int) -> Int? { ((try @spots[a]) - (try @spots[b])).abs() }
 
@@ -369,7 +370,7 @@ test "the whole inventory of a surveyed village is the model's" {
 }
 
 test "each port is listed once, in the one link that it names or in none" (seed: u64) {
-  village = villages.draw(seed)
+  village = each(villages.draw(seed), villages.draw_surveyed(seed))
   found = inventory_of(village)
   expect found.ports.map(port => (port.device, port.name))
     == village.ports.map(port => ("d{port.device}", "{port.number}"))
@@ -410,9 +411,11 @@ fn radio_side(found: Inventory) -> (List<Link>, List<Unconnected?>) {
 }
 
 test "the rules on cables change no radio link" {
+  has_survey = each(false, true)
   for seed in 0..2000 {
-    village = villages.draw(u64(seed))
+    village = if has_survey { villages.draw_surveyed(u64(seed)) } else { villages.draw(u64(seed)) }
     var uncabled = copy village
+    uncabled.confirmed.retain((ends, _) => village.ports[ends.0].kind is not :ethernet)
     for edit port in uncabled.ports {
       if port.kind is :ethernet { port.kind = :other }
     }
@@ -427,4 +430,50 @@ test "the order of the dumps doesn't matter" (seed: u64) {
   rng.shuffle(edit shuffled)
   expect inventory.build(Network(shuffled, village.reach)).to_json()
     == inventory_of(village).to_json()
+}
+
+test "no order in a survey matters" (seed: u64) {
+  village = villages.draw_surveyed(seed)
+  var survey = village.to_survey(), rng = random.new(seed)
+  rng.shuffle(edit survey.sites)
+  rng.shuffle(edit survey.links)
+  rng.shuffle(edit survey.not_links)
+  for edit site in survey.sites { rng.shuffle(edit site.devices) }
+  for edit pair in survey.links { swap(edit pair.from, edit pair.to) }
+  for edit pair in survey.not_links { swap(edit pair.from, edit pair.to) }
+  expect inventory.build(Network(village.to_dumps(), village.reach, survey)).to_json()
+    == inventory_of(village).to_json()
+}
+
+test "any pairs at all are refused just when they break a rule, and otherwise obeyed" {
+  var accepted = 0
+  for seed in 0..4000 {
+    var village = villages.draw(u64(seed)), rng = random.new(~u64(seed))
+    ports = copy village.ports
+    if ports.is_empty() { continue }
+    for _ in 0..rng.below(4) {
+      ends = (rng.below(ports.size), rng.below(ports.size))
+      if rng.below(3) == 0 { village.struck.push(ends) } else { village.confirmed[ends] = none }
+    }
+
+    given = (village.confirmed.keys() + village.struck).map(((a, b)) => (min(a, b), max(a, b)))
+    is_good = Set.of(given).size == given.size
+      and given.all(((a, b)) => ports[a].device != ports[b].device)
+      and village.confirmed.all(((a, b), _) => {
+        ["{ports[a].kind.name}", "{ports[b].kind.name}"].sorted().join(" ") is "ap station"
+          | "ethernet ethernet"
+      })
+      and ports.all(
+        port => port.kind is :ap or ports.count(other => village.confirms(port, other)) <= 1
+      )
+
+    if is_good {
+      expect inventory_of(village).links == village.anchors().map(anchor => village.link(anchor))
+      if not village.confirmed.is_empty() { accepted += 1 }
+    } else {
+      expect inventory_of(village) fails surveys.BadSurvey { .. }
+    }
+  }
+
+  expect accepted > 50
 }
