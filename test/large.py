@@ -1,6 +1,7 @@
 #!/usr/bin/env python3
 # Runs the built program on a network whose links are known: a chain of towers, each a hub for
-# homes that all reuse one private subnet. The argument is the number of towers.
+# homes that all reuse one private subnet. Then a survey moves each home to the next tower.
+# The argument is the number of towers.
 import json
 import os
 import subprocess
@@ -25,8 +26,29 @@ def write_dump(name, tower, step, ports):
         json.dump({"name": name, **place, "ports": ports}, file)
 
 
+def pair(device, name, other, other_name):
+    return {"from": {"device": device, "port": name}, "to": {"device": other, "port": other_name}}
+
+
+def check(connections, *options):
+    subprocess.run([os.environ["PROGRAM"], "dumps", "--out", "inventory.json", *options], check=True)
+    with open("inventory.json") as file:
+        inventory = json.load(file)
+
+    found = [
+        (link["type"], link["from"]["device"], end["device"])
+        for link in inventory["links"]
+        for end in link["to"]
+    ]
+    assert sorted(found) == sorted(connections)
+    assert len(inventory["sites"]) == TOWERS * (HOMES + 1)
+    assert len(inventory["ports"]) == TOWERS * (HOMES + 1) * 3
+    return inventory
+
+
 os.mkdir("dumps")
-expected = set()
+expected, surveyed = set(), set()
+survey = {"sites": [], "links": [], "not_links": []}
 for tower in range(TOWERS):
     name = f"tower-{tower}"
     stations = [mac(tower, home, 1) for home in range(1, HOMES + 1)]
@@ -37,6 +59,7 @@ for tower in range(TOWERS):
     ])
     if tower > 0:
         expected.add(("pair", f"tower-{tower - 1}", name))
+        survey["not_links"].append(pair(f"tower-{tower - 1}", "east", name, "west"))
 
     for home in range(1, HOMES + 1):
         radio, router = f"radio-{tower}-{home}", f"router-{tower}-{home}"
@@ -49,15 +72,16 @@ for tower in range(TOWERS):
         ])
         expected |= {("hub", name, radio), ("cable", radio, router)}
 
-subprocess.run([os.environ["PROGRAM"], "dumps", "--out", "inventory.json"], check=True)
-with open("inventory.json") as file:
-    inventory = json.load(file)
+        next_tower = f"tower-{(tower + 1) % TOWERS}"
+        survey["sites"].append({"name": f"Home {tower}-{home}", "devices": [radio, router]})
+        survey["links"].append(pair(radio, "wlan0", next_tower, "sector"))
+        survey["not_links"].append(pair(radio, "wlan0", name, "sector"))
+        surveyed |= {("hub", next_tower, radio), ("cable", radio, router)}
 
-found = [
-    (link["type"], link["from"]["device"], end["device"])
-    for link in inventory["links"]
-    for end in link["to"]
-]
-assert sorted(found) == sorted(expected)
-assert len(inventory["sites"]) == TOWERS * (HOMES + 1)
-assert len(inventory["ports"]) == TOWERS * (HOMES + 1) * 3
+check(expected)
+
+with open("survey.json", "w") as file:
+    json.dump(survey, file)
+
+sites = check(surveyed, "--survey", "survey.json")["sites"]
+assert sum(site["name"].startswith("Home ") for site in sites) == TOWERS * HOMES

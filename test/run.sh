@@ -45,6 +45,14 @@ cat dumps/hill.json | expect_exit 0 "$PROGRAM" /dev/fd/5 --out piped.json 5<&0 <
 cmp piped.json inventory.json
 expect_exit 0 "$PROGRAM" dumps --out /dev/fd/5 5>&1 > /dev/null | cmp - inventory.json
 
+# A survey may come from a pipe too, and a link is no way to overwrite one.
+echo '{"sites": [{"name": "Mast", "devices": ["hill"]}]}' > survey.json
+cat survey.json | expect_exit 0 "$PROGRAM" dumps --survey /dev/fd/5 5<&0 < /dev/null
+expect_text out '"site": "Mast"'
+ln -s survey.json notes.json
+expect_exit 2 "$PROGRAM" dumps --survey survey.json --out notes.json
+expect_text survey.json '"devices": ["hill"]'
+
 # A link that leads out of a folder of dumps is refused in one line, whose advice works.
 mkdir linked
 ln -s ../dumps/hill.json linked/hill.json
