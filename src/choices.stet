@@ -102,6 +102,7 @@ spec fn is_struck_mac(net: Network, at: Int, mac: Mac) -> Bool {
 pub spec fn is_unknown_hub(net: Network, at: Int, mac: Mac) -> Bool {
   net.ports.get(at) is some(station)
     and is_stranger(net, at, mac)
+    and not is_surveyed(net, at)
     and not is_struck_mac(net, at, mac)
     and every port in net.ports {
       if port.settings.mac == mac {
@@ -130,20 +131,22 @@ spec fn is_unplaced_rival(net: Network, at: Int, other: Int) -> Bool {
 }
 
 pub spec fn is_candidate(net: Network, at: Int, other: Int) -> Bool {
+  if is_surveyed(net, at) { return is_confirmed(net, at, other) }
   has_best_lead(net, at, other)
     or is_misnamed_hub(net, at, other)
     or is_rival_bridge(net, at, other)
     or is_unplaced_rival(net, at, other)
 }
 
-// The port has no candidate but `other`, and either that was heard or nothing speaks against a
-// guess.
+// The port has no candidate but `other`, and either that was confirmed or heard, or nothing
+// speaks against a guess.
 pub spec fn is_settled(net: Network, at: Int, other: Int) -> Bool {
   opaque
 
   claim if result { 0 <= at < net.ports.size and 0 <= other < net.ports.size }
 
-  (lead(net, at, other) == :heard
+  (is_confirmed(net, at, other)
+      or lead(net, at, other) == :heard
       or (lead(net, at, other) == :guessed and net.ports[at].settings.neighbors.size == 0))
     and (every rival in 0..net.ports.size { is_candidate(net, at, rival) == (rival == other) })
     and every mac: Mac { not is_unknown_hub(net, at, mac) }
@@ -161,7 +164,7 @@ pub spec fn is_sound(net: Network, at: Int, decision: Decision) -> Bool {
     and if decision.choice is :sure(only) {
       decision.candidates == [only]
         and decision.unknown_hubs.is_empty()
-        and lead(net, at, only) is not none
+        and (is_confirmed(net, at, only) or lead(net, at, only) is not none)
     } else {
       true
     }
@@ -309,6 +312,9 @@ fn is_dumped(net: Network, at: Size, stranger: Mac) -> Bool {
 
 // A stranger may be a port of another type, such as a mesh radio, which a survey can strike too.
 fn is_struck_off(net: Network, at: Size, stranger: Mac) -> Bool {
+  require at < net.ports.size
+  claim result == is_struck_mac(net, at, stranger)
+
   var is_found = false
   for other, port in net.ports {
     if port.settings.mac != stranger { continue }

@@ -20,6 +20,7 @@ pub spec fn is_truthful(found: [Evidence], anchor: network.Port, member: network
 
 pub fn collect(net: Network, anchor: Size, member: Size) -> List<Evidence> {
   claim is_truthful(result, net.ports[anchor], net.ports[member])
+  claim mentions(result, :surveyed) == (net.pairs.partner(member) == anchor)
 
   (first, second) = (net.ports[anchor], net.ports[member])
   var found = List<Evidence>()

@@ -107,11 +107,14 @@ spec fn lists_undecided(net: Network, link: Link, station: Int) -> Bool {
 }
 
 // The evidence is true, says more than that the ports are near, and agrees with the basis.
+// Both say `surveyed` just when the connection is confirmed.
 spec fn is_explained(net: Network, end: Connection, anchor: Int, member: Int) -> Bool {
   opaque
   net.ports.get(anchor) is some(far)
     and net.ports.get(member) is some(near)
     and evidence.is_truthful(end.evidence, far, near)
+    and evidence.mentions(end.evidence, :surveyed) == choices.is_confirmed(net, member, anchor)
+    and (end.basis is :surveyed) == choices.is_confirmed(net, member, anchor)
     and match end.basis {
       :surveyed => evidence.mentions(end.evidence, :surveyed)
       :heard => evidence.mentions(end.evidence, :heard)
@@ -164,11 +167,12 @@ pub fn build(net: Network) -> Inventory {
   claim every at, link in result.links { link.name == link_name(at) }
   claim every at, port in result.ports { names_its_link(port, at, links.connect(net).links) }
 
-  // Private addresses alone never connect two of the inventory's sites.
+  // Private addresses alone never connect two of the inventory's sites, though a survey may.
   claim every link in links.connect(net).links {
     every member in link.members {
       (near, far) = (net.ports[member], net.ports[link.anchor])
-      if result.devices[near.device].site != result.devices[far.device].site {
+      if result.devices[near.device].site != result.devices[far.device].site
+          and not choices.is_confirmed(net, member, link.anchor) {
         leads.share_more_than_private_addresses(near.settings, far.settings)
       }
     }
@@ -181,7 +185,8 @@ pub fn build(net: Network) -> Inventory {
       every link in links.connect(net).links {
         every member in link.members {
           (near, far) = (net.ports[member], net.ports[link.anchor])
-          if sides[near.device] != sides[far.device] {
+          if sides[near.device] != sides[far.device]
+              and not choices.is_confirmed(net, member, link.anchor) {
             leads.share_more_than_private_addresses(near.settings, far.settings)
           }
         }

@@ -34,11 +34,12 @@ pub spec fn uses_each_port_once(links: [Link]) -> Bool {
     }
 }
 
-// These ports are at one site, or have more in common than private addresses.
+// These ports are at one site, are confirmed, or have more in common than private addresses.
 pub spec fn is_justified(net: Network, anchor: Int, member: Int) -> Bool {
   0 <= anchor < net.ports.size
     and 0 <= member < net.ports.size
     and (net.ports[member].site == net.ports[anchor].site
+      or choices.is_confirmed(net, member, anchor)
       or leads.share_more_than_private_addresses(
         net.ports[member].settings,
         net.ports[anchor].settings,
@@ -83,6 +84,7 @@ spec fn is_struck_hub(net: Network, at: Int, mac: Mac) -> Bool {
 // A station is only ever joined to a hub if all the other radios that it hears are ruled out.
 pub proof fn no_rival_hub_is_overlooked(net: Network, at: Size, hub: Size, neighbor: Neighbor) {
   require joins(net, at, hub), net.ports[at].settings.kind is :station
+  require not choices.is_confirmed(net, at, hub)
   require net.ports[at].settings.neighbors.has(neighbor)
   claim if may_be_its_hub(net, net.ports[at], neighbor)
       and not is_struck_hub(net, at, neighbor.mac) {
@@ -91,13 +93,14 @@ pub proof fn no_rival_hub_is_overlooked(net: Network, at: Size, hub: Size, neigh
 }
 
 // A station joins the hub that it's settled on, and of two Ethernet ports that are settled on each
-// other, the later joins the earlier, unless what's between them may be a radio link.
+// other, the later joins the earlier, unless what's between them may be a radio link and
+// isn't confirmed.
 pub spec fn joins(net: Network, at: Int, anchor: Int) -> Bool {
   choices.is_settled(net, at, anchor)
     and (net.ports[at].settings.kind is :station
       or (anchor < at
         and choices.is_settled(net, anchor, at)
-        and not is_radio_hop(net, at, anchor)))
+        and (choices.is_confirmed(net, at, anchor) or not is_radio_hop(net, at, anchor))))
 }
 
 // The ports are at different sites, on devices whose radios share a network name.
@@ -112,6 +115,7 @@ spec fn is_radio_hop(net: Network, at: Int, other: Int) -> Bool {
 // or the survey strikes the port that's heard.
 pub proof fn no_third_device_is_overlooked(net: Network, at: Size, anchor: Size, third: Size) {
   require joins(net, at, anchor), net.ports[at].settings.kind is :ethernet
+  require not choices.is_confirmed(net, at, anchor)
   require third < net.ports.size, net.ports[third].settings.kind is :ethernet | :other
   claim if is_heard_and_may_be_near(net, at, third)
       or is_heard_and_may_be_near(net, anchor, third) {
@@ -137,6 +141,7 @@ pub proof fn no_cable_doubles_a_radio_link(
   theirs: network.Port,
 ) {
   require joins(net, at, anchor), net.ports[at].settings.kind is :ethernet
+  require not choices.is_confirmed(net, at, anchor)
   require net.ports.has(own), own.device == net.ports[at].device
   require net.ports.has(theirs), theirs.device == net.ports[anchor].device
   claim if own.settings.kind is :ap | :station
@@ -276,7 +281,7 @@ pub fn connect(net: Network) -> Wiring {
     if anchors[at] is some(anchor) {
       decisions[at].candidates == [anchor]
         and decisions[at].unknown_hubs.is_empty()
-        and choices.has_best_lead(net, at, anchor)
+        and (choices.is_confirmed(net, at, anchor) or choices.has_best_lead(net, at, anchor))
     }
   }
 

@@ -32,6 +32,11 @@ pub type Network {
     @devices.map(device => device.site),
   )
 
+  // A surveyed site can't be taken for one that's named after a device.
+  claim every device in @devices {
+    if device.surveyed is some(name) { not name.starts_with("site-") }
+  }
+
   // The rules about links go by a port's own device, site and place, so those have to be right.
   claim every port in @ports {
     @devices.get(port.device) is some(owner)
@@ -42,6 +47,9 @@ pub type Network {
 
   // Each device has its own ports, even if another's dump has one that's just the same.
   claim every at, device in @devices { settings_of(@ports, at) == device.dump.ports }
+
+  // No two confirmed links contradict each other, or a struck pair.
+  claim @pairs.fit(@ports)
 
 spec fn settings_of(ports: [Port], device: Int) -> [dumps.Port] {
   opaque
@@ -158,9 +166,13 @@ pub fn Network.site_name(self, site: Size) -> Text {
   @devices[site].surveyed else "site-{@device_name(site)}"
 }
 
+// Sites that aren't surveyed differ as their devices' names do, and the others as the survey's do.
 pub proof fn site_names_differ(net: Network, site: Size, other: Size) {
   claim if net.site_name(site) returns name and net.site_name(other) returns other_name {
-    (name == other_name) == (net.devices[site].dump.name == net.devices[other].dump.name)
+    (first, second) = (net.devices[site], net.devices[other])
+    (name == other_name)
+      == (first.surveyed == second.surveyed
+        and (first.surveyed is not none or first.dump.name == second.dump.name))
   }
 }
 

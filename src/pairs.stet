@@ -16,6 +16,24 @@ pub fn Pairs.note(self, at: Size) -> Text? { copy (try @partners.get(at)).note }
 
 pub fn Pairs.strikes(self, a: Size, b: Size) -> Bool { @struck.has(in_order(a, b)) }
 
+// A station's partner is an access point, two Ethernet ports are each other's, and no other port
+// has one. Partners aren't struck.
+pub spec fn Pairs.fit(self, ports: [Port]) -> Bool {
+  every at: Size {
+    if @partner(at) is some(other) {
+      at < ports.size
+        and other < ports.size
+        and at != other
+        and not @strikes(at, other)
+        and match (ports[at].settings.kind, ports[other].settings.kind) {
+          (:station, :ap) => true
+          (:ethernet, :ethernet) => @partner(other) == at
+          else => false
+        }
+    }
+  }
+}
+
 fn in_order(a: Size, b: Size) -> (Size, Size) {
   if a < b { (a, b) } else { (b, a) }
 }
@@ -32,38 +50,127 @@ fn name_of(devices: [Device], port: Port) -> End {
 }
 
 fn Directory.new(devices: [Device], ports: [Port]) -> Directory {
+  claim every end, at in result.positions { at < ports.size and name_of(devices, ports[at]) == end }
+
   var positions = Map<End, Size>()
   for at, port in ports { positions[name_of(devices, port)] = at }
   Directory { devices: Set.of(devices.map(device => copy device.dump.name)), positions }
 }
 
-fn Directory.find(self, end: End, edit problems: List<Text>) -> Size? {
-  if @positions.get(end) is some(at) { return at }
-  problems.push(
-    if @devices.has(end.device) {
-      "the device {end.device} has no port {end.port}"
-    } else {
-      surveys.unknown_device(end.device)
-    }
-  )
-
-  none
+fn Directory.locate(self, pair: Pair) -> (Size, Size)? {
+  in_order(try @positions.get(pair.from), try @positions.get(pair.to))
 }
 
-// `given` has the pairs that have been located so far, from either list.
-fn Directory.locate(
-  self,
-  pair: Pair,
-  edit given: Set<(Size, Size)>,
+fn Directory.unknown(self, end: End) -> Text {
+  if not @devices.has(end.device) { return surveys.unknown_device(end.device) }
+  "the device {end.device} has no port {end.port}"
+}
+
+// What's wrong with these pairs, whichever list they're in.
+fn Directory.check(self, pairs: [Pair]) -> List<Text> {
+  claim if result.is_empty() { are_distinct_pairs(self, pairs) }
+
+  var problems = List<Text>(), given = Set<(Size, Size)>()
+  for at, pair in pairs {
+    invariant if problems.is_empty() {
+      are_distinct_pairs(self, pairs[..at])
+        and every i in 0..at { @locate(pairs[i]) is some(ends) and given.has(ends) }
+    }
+
+    if pair.from.device == pair.to.device { problems.push("{pair.label()} are on one device") }
+    if not @positions.has(pair.from) { problems.push(@unknown(pair.from)) }
+    if not @positions.has(pair.to) { problems.push(@unknown(pair.to)) }
+
+    ends = @locate(pair) else continue
+    if given.has(ends) { problems.push("{pair.label()} are given twice as a pair") }
+    given.add(ends)
+  }
+
+  problems
+}
+
+spec fn are_distinct_pairs(directory: Directory, pairs: [Pair]) -> Bool {
+  every i, pair in pairs {
+    pair.from.device != pair.to.device
+      and directory.locate(pair) is not none
+      and every j in 0..i { directory.locate(pairs[j]) != directory.locate(pair) }
+  }
+}
+
+spec fn is_listed(directory: Directory, pairs: [Pair], a: Size, b: Size) -> Bool {
+  any pair in pairs { directory.locate(pair) == in_order(a, b) }
+}
+
+// The two ports can be linked, and each is the other's partner, unless it's an access point.
+spec fn are_partners(partners: Map<Size, Partner>, ports: [Port], a: Size, b: Size) -> Bool {
+  ports.get(a) is some(first)
+    and ports.get(b) is some(second)
+    and can_be_linked(first.settings.kind, second.settings.kind)
+    and (first.settings.kind is :ap or partners.get(a)?.at == b)
+    and (second.settings.kind is :ap or partners.get(b)?.at == a)
+}
+
+fn find_partners(
+  links: [Pair],
+  directory: Directory,
+  devices: [Device],
+  ports: [Port],
   edit problems: List<Text>,
-) -> (Size, Size)? {
-  if pair.from.device == pair.to.device { problems.push("{pair.label()} are on one device") }
-  from = @find(pair.from, edit problems)
-  to = @find(pair.to, edit problems)
-  ends = in_order(try from, try to)
-  if given.has(ends) { problems.push("{pair.label()} are given twice as a pair") }
-  given.add(ends)
-  ends
+) -> Map<Size, Partner> {
+  claim problems.size >= (old problems).size
+  claim every at, partner in result {
+    at < ports.size
+      and ports[at].settings.kind is not :ap
+      and is_listed(directory, links, at, partner.at)
+  }
+
+  claim if problems.is_empty() {
+    every pair in links {
+      if directory.locate(pair) is some((a, b)) { are_partners(result, ports, a, b) }
+    }
+  }
+
+  var partners = Map<Size, Partner>()
+  for done, pair in links {
+    invariant problems.size >= (old problems).size
+    invariant every at, partner in partners {
+      at < ports.size
+        and ports[at].settings.kind is not :ap
+        and is_listed(directory, links, at, partner.at)
+    }
+
+    invariant if problems.is_empty() {
+      every i in 0..done {
+        if directory.locate(links[i]) is some((a, b)) { are_partners(partners, ports, a, b) }
+      }
+    }
+
+    (a, b) = directory.locate(pair) else continue
+    if not can_be_linked(ports[a].settings.kind, ports[b].settings.kind) {
+      problems.push("{pair.label()} aren't a station and an access point, or two Ethernet ports")
+    }
+
+    confirm(edit partners, a, Partner { at: b, note: pair.note }, devices, ports, edit problems)
+    confirm(edit partners, b, Partner { at: a, note: pair.note }, devices, ports, edit problems)
+  }
+
+  partners
+}
+
+fn confirm(
+  edit partners: Map<Size, Partner>,
+  at: Size,
+  partner: Partner,
+  devices: [Device],
+  ports: [Port],
+  edit problems: List<Text>,
+) {
+  if ports[at].settings.kind is not :station | :ethernet { return }
+  earlier = partners.get_or_insert(at, partner).at
+  if earlier != partner.at {
+    names = [at, earlier, partner.at].map(each => name_of(devices, ports[each]).label())
+    problems.push("{names[0]} is confirmed to both {names[1]} and {names[2]}")
+  }
 }
 
 // Adds a line to `problems` for each mistake, and then the result is of no use.
@@ -73,27 +180,11 @@ pub fn Pairs.new(
   ports: [Port],
   edit problems: List<Text>,
 ) -> Pairs {
+  claim problems.size >= (old problems).size
+  claim if problems.is_empty() { result.fit(ports) }
+
   directory = Directory(devices, ports)
-  var given = Set<(Size, Size)>(), struck = Set<(Size, Size)>(), partners = Map<Size, Partner>()
-  for pair in survey.not_links {
-    if directory.locate(pair, edit given, edit problems) is some(ends) { struck.add(ends) }
-  }
-
-  for pair in survey.links {
-    (a, b) = directory.locate(pair, edit given, edit problems) else continue
-    if not can_be_linked(ports[a].settings.kind, ports[b].settings.kind) {
-      problems.push("{pair.label()} aren't a station and an access point, or two Ethernet ports")
-    }
-
-    for (at, other) in [(a, b), (b, a)] {
-      if ports[at].settings.kind is not :station | :ethernet { continue }
-      first = partners.get_or_insert(at, Partner { at: other, note: pair.note }).at
-      if first != other {
-        names = [at, first, other].map(each => name_of(devices, ports[each]).label())
-        problems.push("{names[0]} is confirmed to both {names[1]} and {names[2]}")
-      }
-    }
-  }
-
-  Pairs { partners, struck }
+  problems.append(directory.check(survey.links + survey.not_links))
+  partners = find_partners(survey.links, directory, devices, ports, edit problems)
+  Pairs { partners, struck: Set.of(survey.not_links.filter_map(pair => directory.locate(pair))) }
 }

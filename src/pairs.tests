@@ -50,7 +50,7 @@ test "the same goes for confirmed pairs, and for a pair that's in both lists" {
   again = each("hill ap1 home sta4", "home sta4 hill ap1")
   twice: List<Text> = ["hill ap1 and home sta4 are given twice as a pair"]
   expect problems([again, "hill ap1 home sta4"]) == twice
-  expect problems(["hill ap1 home sta4"], [again]) == twice
+  expect problems([again], ["hill ap1 home sta4"]) == twice
 }
 
 test "a confirmed pair is a station and an access point, or two Ethernet ports" {

@@ -26,6 +26,9 @@ pub fn parse(source: [u8]) -> Survey { json.decode_strict<Survey>(source) }
 pub fn unknown_device(name: Str) -> Text { "no dump has the device {name}" }
 
 fn Site.problems(self) -> List<Text> {
+  claim result.is_empty()
+    == (@devices.size > 0 and not @name.is_blank() and not @name.starts_with("site-"))
+
   var problems = List<Text>()
   if @devices.is_empty() { problems.push("the site \"{@name}\" has no devices") }
   if @name.is_blank() {
@@ -40,24 +43,88 @@ fn Site.problems(self) -> List<Text> {
   problems
 }
 
+// The survey lists this device under a site of this name.
+pub spec fn Survey.puts(self, device: Str, name: Str) -> Bool {
+  any site in @sites { site.name == name and site.devices.has(device) }
+}
+
+// Each site has a name of its own, and devices that were dumped.
+pub spec fn are_sound(sites: [Site], all_dumps: [Dump]) -> Bool {
+  every i, site in sites {
+    site.devices.size > 0
+      and not site.name.starts_with("site-")
+      and (every j in 0..i { sites[j].name != site.name })
+      and every device in site.devices {
+        any dump in all_dumps { dump.name == device }
+      }
+  }
+}
+
 // Returns the name of each dump's surveyed site, and adds a line to `problems` for each mistake.
 pub fn Survey.site_names(self, all_dumps: [Dump], edit problems: List<Text>) -> List<Text?> {
-  dumped = Set.of(all_dumps.map(dump => copy dump.name))
-  var names = Set<Text>(), site_of = Map<Text, Text>()
-  for site in @sites {
-    problems.append(site.problems())
-    if names.has(site.name) { problems.push("two sites are named \"{site.name}\"") }
-    names.add(site.name)
-
-    for device in site.devices {
-      if not dumped.has(device) { problems.push(unknown_device(device)) }
-      if site_of.get(device) is some(earlier) {
-        problems.push("the device {device} is listed twice, in \"{earlier}\" and \"{site.name}\"")
-      }
-
-      site_of[device] = site.name
+  claim result.size == all_dumps.size
+  claim if problems.is_empty() { are_sound(@sites, all_dumps) }
+  claim if problems.is_empty() {
+    every at, dump in all_dumps {
+      every name: Text { (result[at] == name) == @puts(dump.name, name) }
     }
   }
 
+  dumped: Set<Text> = Set.of(all_dumps.map(dump => copy dump.name))
+  var names = Set<Text>(), site_of = Map<Text, Text>()
+  for at, site in @sites {
+    invariant every device, name in site_of { @puts(device, name) }
+    invariant if problems.is_empty() { are_sound(@sites[..at], all_dumps) }
+    invariant if problems.is_empty() {
+      every i in 0..at {
+        names.has(@sites[i].name)
+          and every device in @sites[i].devices { site_of.get(device) == @sites[i].name }
+      }
+    }
+
+    problems.append(site.problems())
+    if names.has(site.name) { problems.push("two sites are named \"{site.name}\"") }
+    names.add(site.name)
+    site.add_devices(dumped, edit site_of, edit problems)
+  }
+
   all_dumps.map(dump => copy site_of.get(dump.name))
+}
+
+fn Site.add_devices(
+  self,
+  dumped: Set<Text>,
+  edit site_of: Map<Text, Text>,
+  edit problems: List<Text>,
+) {
+  claim problems.size >= (old problems).size
+  claim every device: Text {
+    site_of.get(device)
+      == if @devices.has(device) { some(@name) } else { (old site_of).get(device) }
+  }
+
+  claim if problems.is_empty() {
+    every device in @devices { dumped.has(device) and not (old site_of).has(device) }
+  }
+
+  for at, device in @devices {
+    invariant problems.size >= (old problems).size
+    invariant every known: Text {
+      site_of.get(known)
+        == if @devices[..at].has(known) { some(@name) } else { (old site_of).get(known) }
+    }
+
+    invariant if problems.is_empty() {
+      every i in 0..at {
+        dumped.has(@devices[i]) and not (old site_of).has(@devices[i])
+      }
+    }
+
+    if not dumped.has(device) { problems.push(unknown_device(device)) }
+    if site_of.get(device) is some(earlier) {
+      problems.push("the device {device} is listed twice, in \"{earlier}\" and \"{@name}\"")
+    }
+
+    site_of[device] = @name
+  }
 }

@@ -53,3 +53,11 @@ test "a site's devices are dumped, and listed once" {
     `the device hill is listed twice, in "A" and "B"`,
   ]
 }
+
+test "a blank name is just one that no dump has" {
+  sites = [Site { name: "A", devices: [""] }]
+  blank = End { device: " ", port: "" }
+  links = [Pair { from: blank, to: End { ..blank, device: "barn" } }]
+  expect problems(Survey { sites, links })
+    == ["no dump has the device ", "no dump has the device  ", "the device barn has no port "]
+}
