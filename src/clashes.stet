@@ -6,7 +6,7 @@ spec fn has_mac(dump: Dump, mac: Mac) -> Bool {
   any port in dump.ports { port.mac == mac }
 }
 
-spec fn has_distinct_ports(dump: Dump) -> Bool {
+pub spec fn has_distinct_ports(dump: Dump) -> Bool {
   every i in 0..dump.ports.size {
     every j in 0..i { dump.ports[i].name != dump.ports[j].name }
   }

@@ -1,4 +1,6 @@
 // The document that the inventory system imports.
+part survey_claims
+
 import json { Json }
 import ./address { Address }
 import ./choices { Doubt }
@@ -9,7 +11,9 @@ import ./leads
 import ./links { Wiring }
 import ./mac { Mac }
 import ./network { Network }
+import ./pairs
 import ./sites
+import ./surveys { End, Pair, Survey }
 
 pub data Inventory {
   sites: List<Site>,

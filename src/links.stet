@@ -236,6 +236,10 @@ pub spec fn is_chosen(net: Network, decisions: [Decision], link: Link) -> Bool {
     }
 }
 
+pub spec fn are_linked(links: [Link], member: Size, anchor: Size) -> Bool {
+  any link in links { link.anchor == anchor and link.members.has(member) }
+}
+
 pub fn connect(net: Network) -> Wiring {
   claim uses_each_port_once(result.links)
   claim every link in result.links {
@@ -253,6 +257,17 @@ pub fn connect(net: Network) -> Wiring {
     if joins(net, at, anchor) {
       any link in result.links { link.anchor == anchor and link.members.has(at) }
     }
+  }
+
+  // Each confirmed link is made, and no struck pair is linked.
+  claim every at: Size, other: Size {
+    if choices.is_confirmed(net, at, other) {
+      are_linked(result.links, at, other) or are_linked(result.links, other, at)
+    }
+  }
+
+  claim every link in result.links {
+    every member in link.members { not choices.is_struck(net, member, link.anchor) }
   }
 
   claim result.decisions.size == net.ports.size

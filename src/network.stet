@@ -66,6 +66,17 @@ proof fn one_more_device(ports: [Port], added: [Port], device: Int, other: Int) 
   claim identical(settings_of(ports + added, device), added.map(port => port.settings))
 }
 
+// Each device has the site that the survey gives it, if any, and the pairs are the survey's.
+pub spec fn Network.follows(self, survey: Survey) -> Bool {
+  surveys.are_sound(survey.sites, @devices.map(device => device.dump))
+    and (every device in @devices {
+      every name: Text {
+        (device.surveyed == name) == survey.puts(device.dump.name, name)
+      }
+    })
+    and @pairs.follow(survey, @devices, @ports)
+}
+
 pub fn Network.new(
   all_dumps: [Dump],
   reach: Reach = Reach {},
@@ -80,7 +91,13 @@ pub fn Network.new(
     result.ports.map(port => port.settings) == result.devices.flat_map(device => device.dump.ports)
   }
 
-  claim if succeeds { result.reach == reach }
+  claim if succeeds { result.reach == reach and result.follows(survey) }
+  claim if succeeds and clashes.are_distinct(all_dumps) {
+    pairs.have_distinct_names(result.devices, result.ports)
+  }
+
+  // Only a survey can be refused.
+  claim if survey == Survey {} { succeeds }
 
   from_sorted(by_name(all_dumps), reach, survey)
 }
@@ -106,10 +123,18 @@ pub proof fn order_is_ignored(first: [Dump], second: [Dump], reach: Reach, surve
   }
 }
 
+spec fn have_own_names(all_dumps: [Dump]) -> Bool {
+  all_dumps.all_distinct(dump => dump.name)
+    and every dump in all_dumps { clashes.has_distinct_ports(dump) }
+}
+
 // The devices are sorted, so that nothing depends on the order in which the dumps were read.
 fn by_name(all_dumps: [Dump]) -> List<Dump> {
   claim is_permutation(result, all_dumps)
   claim result.sorted((x, y) => x.name < y.name)
+  claim if clashes.are_distinct(all_dumps) { have_own_names(result) } by {
+    permutation_distinct(result, all_dumps, dump => dump.name)
+  }
 
   all_dumps.sorted_by(dump => dump.name[..])
 }
@@ -122,6 +147,13 @@ fn from_sorted(sorted: [Dump], reach: Reach, survey: Survey) -> Network {
   claim if succeeds {
     result.ports.map(port => port.settings) == result.devices.flat_map(device => device.dump.ports)
   }
+
+  claim if succeeds { result.follows(survey) }
+  claim if succeeds and have_own_names(sorted) {
+    pairs.have_distinct_names(result.devices, result.ports)
+  }
+
+  claim if survey == Survey {} { succeeds }
 
   var problems = List<Text>()
   site_names = survey.site_names(sorted, edit problems)
@@ -140,6 +172,13 @@ fn from_sorted(sorted: [Dump], reach: Reach, survey: Survey) -> Network {
   var ports = List<Port>()
   for at, device in devices {
     invariant every done in 0..at { settings_of(ports, done) == devices[done].dump.ports }
+    invariant if have_own_names(sorted) {
+      every i in 0..ports.size {
+        every j in 0..i {
+          ports[i].device != ports[j].device or ports[i].settings.name != ports[j].settings.name
+        }
+      }
+    }
 
     own = device.dump.ports.map(settings => Port {
       device: at,
@@ -155,6 +194,7 @@ fn from_sorted(sorted: [Dump], reach: Reach, survey: Survey) -> Network {
     ports.append(own)
   }
 
+  prove identical(devices.map(device => device.dump), sorted)
   surveyed = Pairs(survey, devices, ports, edit problems)
   if not problems.is_empty() { fail BadSurvey { problems: Set.of(problems).keys() } }
   Network { devices, ports, reach, pairs: surveyed }
@@ -174,6 +214,24 @@ pub proof fn site_names_differ(net: Network, site: Size, other: Size) {
       == (first.surveyed == second.surveyed
         and (first.surveyed is not none or first.dump.name == second.dump.name))
   }
+}
+
+// A device's site has a surveyed site's name just when the survey lists the device there.
+pub proof fn site_name_is_the_surveys(net: Network, survey: Survey, given: surveys.Site, at: Size) {
+  require net.follows(survey), survey.sites.has(given), at < net.devices.size
+  claim if net.site_name(net.devices[at].site) returns name {
+    (name == given.name) == given.devices.has(net.devices[at].dump.name)
+  }
+
+  spots = net.devices.map(device => device.spot())
+  sites.surveyed_stay_apart(spots, net.reach.site, net.devices.map(device => device.site), at)
+  prove net.devices[net.devices[at].site].surveyed == net.devices[at].surveyed
+  prove every site in survey.sites {
+    if site.name == given.name { identical(site, given) }
+  }
+
+  prove survey.puts(net.devices[at].dump.name, given.name)
+    == given.devices.has(net.devices[at].dump.name)
 }
 
 pub fn Network.port_label(self, at: Size) -> Text {

@@ -34,6 +34,54 @@ pub spec fn Pairs.fit(self, ports: [Port]) -> Bool {
   }
 }
 
+spec fn is_named(devices: [Device], ports: [Port], at: Size, end: End) -> Bool {
+  ports.get(at) is some(port)
+    and devices.get(port.device) is some(owner)
+    and owner.dump.name == end.device
+    and port.settings.name == end.port
+}
+
+// The survey's entry names these two ports, in either order.
+pub spec fn is_entry_for(pair: Pair, devices: [Device], ports: [Port], a: Size, b: Size) -> Bool {
+  (is_named(devices, ports, a, pair.from) and is_named(devices, ports, b, pair.to))
+    or (is_named(devices, ports, b, pair.from) and is_named(devices, ports, a, pair.to))
+}
+
+pub spec fn have_distinct_names(devices: [Device], ports: [Port]) -> Bool {
+  every a: Size, b: Size, end: End {
+    if is_named(devices, ports, a, end) and is_named(devices, ports, b, end) { a == b }
+  }
+}
+
+// The confirmed and the struck pairs are just those that the survey names.
+pub spec fn Pairs.follow(self, survey: Survey, devices: [Device], ports: [Port]) -> Bool {
+  opaque
+  (every pair in survey.links {
+    any a: Size {
+      @partner(a) is some(b) and is_entry_for(pair, devices, ports, a, b)
+    }
+  })
+    and (every a: Size {
+      if @partner(a) is some(b) {
+        any pair in survey.links { is_entry_for(pair, devices, ports, a, b) }
+      }
+    })
+    and (every a: Size, b: Size {
+      if @strikes(a, b) {
+        any pair in survey.not_links { is_entry_for(pair, devices, ports, a, b) }
+      }
+    })
+    and if have_distinct_names(devices, ports) {
+      every pair in survey.not_links {
+        every a: Size, b: Size {
+          if is_entry_for(pair, devices, ports, a, b) { @strikes(a, b) }
+        }
+      }
+    } else {
+      true
+    }
+}
+
 fn in_order(a: Size, b: Size) -> (Size, Size) {
   if a < b { (a, b) } else { (b, a) }
 }
@@ -50,7 +98,7 @@ fn name_of(devices: [Device], port: Port) -> End {
 }
 
 fn Directory.new(devices: [Device], ports: [Port]) -> Directory {
-  claim every end, at in result.positions { at < ports.size and name_of(devices, ports[at]) == end }
+  claim every end, at in result.positions { is_named(devices, ports, at, end) }
 
   var positions = Map<End, Size>()
   for at, port in ports { positions[name_of(devices, port)] = at }
@@ -182,6 +230,10 @@ pub fn Pairs.new(
 ) -> Pairs {
   claim problems.size >= (old problems).size
   claim if problems.is_empty() { result.fit(ports) }
+  claim if problems.is_empty() { result.follow(survey, devices, ports) }
+  claim if survey.links.is_empty() and survey.not_links.is_empty() {
+    problems.size == (old problems).size
+  }
 
   directory = Directory(devices, ports)
   problems.append(directory.check(survey.links + survey.not_links))

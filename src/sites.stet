@@ -40,6 +40,14 @@ pub spec fn is_grouping(spots: [Spot], meters: Size, site_of: [Size]) -> Bool {
     }
 }
 
+// No chain of near devices leads into a surveyed site, or out of one.
+pub proof fn surveyed_stay_apart(spots: [Spot], meters: Size, site_of: [Size], device: Size) {
+  require is_grouping(spots, meters, site_of), device < spots.size
+  claim spots.get(site_of[device]) is some(first) and first.surveyed == spots[device].surveyed
+
+  prove is_gap(spots, meters, spots.map(spot => spot.surveyed == spots[device].surveyed))
+}
+
 // Returns each device's site, which is known by the position of its first device. Devices within
 // `meters` of each other share a site, and so do their neighbors in turn. One whose place is
 // unknown is alone. A surveyed site has just its own devices, wherever they are.

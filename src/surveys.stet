@@ -63,6 +63,7 @@ pub spec fn are_sound(sites: [Site], all_dumps: [Dump]) -> Bool {
 // Returns the name of each dump's surveyed site, and adds a line to `problems` for each mistake.
 pub fn Survey.site_names(self, all_dumps: [Dump], edit problems: List<Text>) -> List<Text?> {
   claim result.size == all_dumps.size
+  claim if @sites.is_empty() { problems.size == (old problems).size }
   claim if problems.is_empty() { are_sound(@sites, all_dumps) }
   claim if problems.is_empty() {
     every at, dump in all_dumps {
