@@ -84,6 +84,13 @@ pub fn load(paths: [Path]) -> List<Dump> {
 
 // Puts the dumps side by side, along with what the survey says of them, if there is one.
 pub fn load_network(paths: [Path], survey_path: Path?, reach: Reach) -> Network {
+  claim if succeeds { load(paths) returned _ }
+
+  // A survey that's named is never passed over.
+  claim if succeeds and survey_path is some(path) {
+    io.read(path) returned _ and any surveys.parse(_) returned survey { result.follows(survey) }
+  }
+
   all_dumps = load(paths)
   path = survey_path else return Network(all_dumps, reach) catch _ { panic("it has no survey") }
   Network(all_dumps, reach, surveys.parse(io.read(path))) catch e {
