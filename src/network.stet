@@ -66,15 +66,18 @@ proof fn one_more_device(ports: [Port], added: [Port], device: Int, other: Int) 
   claim identical(settings_of(ports + added, device), added.map(port => port.settings))
 }
 
-// Each device has the site that the survey gives it, if any, and the pairs are the survey's.
+// Each device has the site that the survey gives it, if any.
+spec fn have_surveyed_sites(devices: [Device], survey: Survey) -> Bool {
+  opaque
+  surveys.are_sound(survey.sites, devices.map(device => device.dump)) and every device in devices {
+    every name: Text {
+      (device.surveyed == name) == survey.puts(device.dump.name, name)
+    }
+  }
+}
+
 pub spec fn Network.follows(self, survey: Survey) -> Bool {
-  surveys.are_sound(survey.sites, @devices.map(device => device.dump))
-    and (every device in @devices {
-      every name: Text {
-        (device.surveyed == name) == survey.puts(device.dump.name, name)
-      }
-    })
-    and @pairs.follow(survey, @devices, @ports)
+  have_surveyed_sites(@devices, survey) and @pairs.follow(survey, @devices, @ports)
 }
 
 pub fn Network.new(
@@ -111,13 +114,6 @@ pub proof fn order_is_ignored(first: [Dump], second: [Dump], reach: Reach, surve
   }
 
   if by_name(first) returns a and by_name(second) returns b {
-    prove is_permutation(a, b)
-    prove every x in first {
-      every y in first {
-        if x.name == y.name { identical(x, y) }
-      }
-    }
-
     // No two names tie, so there's only one sorted order.
     permutation_sorted(a, b, (x, y) => x.name < y.name)
   }
@@ -132,9 +128,7 @@ spec fn have_own_names(all_dumps: [Dump]) -> Bool {
 fn by_name(all_dumps: [Dump]) -> List<Dump> {
   claim is_permutation(result, all_dumps)
   claim result.sorted((x, y) => x.name < y.name)
-  claim if clashes.are_distinct(all_dumps) { have_own_names(result) } by {
-    permutation_distinct(result, all_dumps, dump => dump.name)
-  }
+  claim if clashes.are_distinct(all_dumps) { have_own_names(result) }
 
   all_dumps.sorted_by(dump => dump.name[..])
 }
@@ -195,6 +189,10 @@ fn from_sorted(sorted: [Dump], reach: Reach, survey: Survey) -> Network {
   }
 
   prove identical(devices.map(device => device.dump), sorted)
+
+  // The devices' sites are the ones that `site_names` found.
+  prove if problems.is_empty() { have_surveyed_sites(devices, survey) }
+
   surveyed = Pairs(survey, devices, ports, edit problems)
   if not problems.is_empty() { fail BadSurvey { problems: Set.of(problems).keys() } }
   Network { devices, ports, reach, pairs: surveyed }
@@ -225,10 +223,6 @@ pub proof fn site_name_is_the_surveys(net: Network, survey: Survey, given: surve
 
   spots = net.devices.map(device => device.spot())
   sites.surveyed_stay_apart(spots, net.reach.site, net.devices.map(device => device.site), at)
-  prove net.devices[net.devices[at].site].surveyed == net.devices[at].surveyed
-  prove every site in survey.sites {
-    if site.name == given.name { identical(site, given) }
-  }
 
   prove survey.puts(net.devices[at].dump.name, given.name)
     == given.devices.has(net.devices[at].dump.name)

@@ -83,12 +83,6 @@ proof fn export_obeys(net: Network, survey: Survey, exported: Link, link: links.
         == pairs.is_entry_for(pair, net.devices, net.ports, link.members[at], link.anchor)
     }
   }
-
-  prove every at, end in exported.to {
-    if end.basis is :surveyed or evidence.mentions(end.evidence, :surveyed) {
-      net.pairs.partner(link.members[at]) == link.anchor
-    }
-  }
 }
 
 // A surveyed site is in the inventory, and just the devices that the survey lists are at it.
@@ -106,7 +100,6 @@ pub proof fn surveyed_sites_are_kept(net: Network, survey: Survey, given: survey
     }
   }
 
-  prove given.devices.size > 0
   prove every name in given.devices {
     any device in net.devices { device.dump.name == name }
   }
@@ -116,10 +109,6 @@ pub proof fn surveyed_sites_are_kept(net: Network, survey: Survey, given: survey
       (found.devices[at].site == given.name) == given.devices.has(found.devices[at].name)
     } by {
       network.site_name_is_the_surveys(net, survey, given, at)
-    }
-
-    prove every name in given.devices {
-      any device in found.devices { device.name == name and device.site == given.name }
     }
   }
 }
