@@ -39,5 +39,6 @@ Rules 3, 4, 8 and 9 are read with the survey's sites, and give way only for the 
 - Links are numbered afresh on each run, so adding a dump may change their names.
 - A survey is only read once the dumps are good, and `--out` is checked after both.
 - Striking a hub doesn't make a candidate of another access point that has its MAC address under another network name, or none. But striking an Ethernet port does make a rival of a bridge that's heard on its device.
+- Striking two stations doesn't stop them from joining the same hub, since neither is connected to the other.
 - A confirmed radio link has its access point's network name, even if that's blank or the station has another.
 - If a device has no coordinates, no surveyed site and a confirmed cable, the summary says that it has "only confirmed cables", in place of "no cables".

@@ -1,6 +1,6 @@
 # radio-inventory
 
-Turns the settings dumps of a village network's radios into an inventory of sites, devices, cables and wireless links, with the evidence for each connection. Where the dumps don't settle a connection, it leaves the port unconnected and lists the candidates.
+Turns the settings dumps of a village network's radios into an inventory of sites, devices, cables and wireless links, with the evidence for each connection. Where the dumps don't settle a connection, it leaves the port unconnected and lists the candidates, until a [survey](#a-survey) settles it.
 
     stet build
     tmp/main example --out tmp/inventory.json
@@ -15,12 +15,13 @@ Name any number of dumps, or folders of them. A symbolic link that leads out of 
 
 | Option | Meaning | Default |
 |-|-|-|
-| `-o`, `--out FILE` | Where to write. It can't be a dump, even one that you don't name, or inside a folder that you name. | standard output |
+| `-o`, `--out FILE` | Where to write. It can't be a dump or a survey, even one that you don't name, or inside a folder that you name. | standard output |
+| `--survey FILE` | What volunteers know of sites and links. | none |
 | `--site-meters N` | Devices this near each other share a site. | 25 |
 | `--cable-meters N` | The longest cable. | 100 |
 | `--radio-meters N` | The longest radio link to guess from a network name. | 30000 |
 
-It exits with 1 if a dump can't be used, 2 for a wrong command line, and 3 if the inventory couldn't be written.
+It exits with 1 if a dump or the survey can't be used, 2 for a wrong command line, and 3 if the inventory couldn't be written.
 
 ## A dump
 Each device has one JSON file, so a vendor's own export has to be converted first. There are more in example/.
@@ -43,6 +44,8 @@ Each device has one JSON file, so a vendor's own export has to be converted firs
 - Two dumps can't have the same device name or MAC address, and a device can't have two ports of one name.
 
 ## How it decides
+These are the rules for what no survey settles.
+
 **Sites.** Devices within `--site-meters` share a site, and so do their neighbors in turn. The summary points out a site that has grown wider than that. A device without coordinates has a site of its own, and no cables.
 
 A port is *heard* if either it or the other port lists the other's MAC address as a neighbor. Ports of one device are never linked.
@@ -55,13 +58,47 @@ Ethernet ports also hear each other through a radio link. So no cable is made be
 
 A connection that wasn't heard is a *guess*. None is made for a station or an Ethernet port that lists only other neighbors.
 
+## A survey
+The example's bakery hears two hubs. If you know that it uses the school's, save this as survey.json. Keep it out of the folder of dumps, where it would be taken for one.
+
+```json
+{"sites": [{"name": "Hill mast", "devices": ["hill-dish", "hill-sector"]}],
+ "links": [{"from": {"device": "bakery", "port": "wlan0"},
+            "to": {"device": "school", "port": "wlan1"}, "note": "seen from the roof"}],
+ "not_links": []}
+```
+
+    tmp/main example --survey survey.json --out tmp/inventory.json
+
+Now the bakery is joined, the hill's site has a name, and the summary has a third line:
+
+    sites: 5, devices: 6, ports: 11 (2 unconnected)
+    cables: 1, pairs: 2, hubs: 1, guessed connections: 0
+    surveyed connections: 1
+
+Each list is optional, and so is `note`. Entries in `not_links` have the form of those in `links`. No order matters, even of `from` and `to`.
+
+**`sites`.** A surveyed site has its given name and just the devices listed, and the summary gives no warning about it. Other devices are grouped as if those weren't there, and every rule about sites uses the result. A site has the coordinates of its first device that has any. Distances still come from devices' own coordinates, so a device with none gets only confirmed cables.
+
+**`links`.** An entry *confirms* a link between a station and an access point, or two Ethernet ports, whatever the dumps say. Its `basis` is `surveyed`. Its evidence begins with the kind `surveyed`, which has the note, or `confirmed by the survey` if that's missing or blank. A confirmed station counts toward a `hub`, and is no other access point's candidate. A confirmed cable settles no other: its ends stay other ports' candidates, and a port that's sure of one is `not_mutual`.
+
+**`not_links`.** An entry *strikes* a pair of ports of any types. Neither is the other's candidate, and the usual rules apply to what's left. So striking the bakery and hill-sector would also join it to the school, as `heard`. If no heard candidate is left, guesses are tried, but a port that lists only a struck neighbor still gets none.
+
+A survey is refused if it has an unknown field, or any of these, each of which gets a line:
+- a device or port that no dump has
+- a pair on one device, or given twice, in one list or both
+- a confirmed pair of other types than those above
+- a station or Ethernet port that's confirmed to two ports
+- a device that's listed twice in `sites`
+- a site with no devices, or whose name is blank, repeated or begins with `site-`
+
 ## The inventory
 It's one JSON object with four lists.
 
 - `sites`: `name`, coordinates and `devices`.
 - `devices`: `name`, `site`, `model` and coordinates.
 - `ports`: `device`, `name`, the port's settings, and either `link` or `unconnected`, which has a `reason` and `candidates`.
-- `links`: `name`, `type` (`cable`, `pair` or `hub`), `ssid` (never on a cable), `from` (the access point, or one end of the cable) and `to`. Each port in `to` has its `basis` (`heard` or `guessed`), `meters` and `evidence`. `undecided` lists the unconnected stations that may belong to the link too.
+- `links`: `name`, `type` (`cable`, `pair` or `hub`), `ssid` (never on a cable), `from` (the access point, or one end of the cable) and `to`. Each port in `to` has its `basis` (`heard`, `guessed` or `surveyed`), `meters` and `evidence`. `undecided` lists the unconnected stations that may belong to the link too.
 
 | Reason | Meaning |
 |-|-|
@@ -71,38 +108,41 @@ It's one JSON object with four lists.
 | `hears_others` | Its settings match one port, but it hears only others. |
 | `hub_has_no_dump` | It hears what may be its hub, but no dump describes that. |
 | `hub_name_differs` | It hears what may be its hub, but that hub's dump has another network name, or none. |
-| `not_mutual` | Its one candidate isn't sure of it, or is a port that's never linked. |
+| `not_mutual` | Its one candidate isn't sure of it, is confirmed to another port, or is a port that's never linked. |
 | `may_be_radio` | It would be cabled to its candidate, but that's at another site, and their devices' radios share a network name. |
 | `no_sure_station` | The access point's only possible stations are undecided. |
 
 ## What's proved, and what's tested
-Proved, for any dumps once they've been read, and any distances in the options:
+Proved, for any dumps and survey once they've been read, and any distances in the options:
 - **Ports.** The inventory has one entry for each port of each dump, under its own device, with its type, MAC address, network name and addresses. Each device has its dump's name, model and coordinates, unless both are 0.
-- **One link at most.** No port is in the `from` or `to` of two links, or twice in one. A port names the link that it's in, and has `unconnected` just when it's in none.
-- **Sites.** Two devices share a site just when a chain of near devices joins them. Each device is listed by the site that it names, and by none of another name.
-- **Private addresses.** A link between two of the inventory's sites rests on more than private addresses: a neighbor that was heard, a network name or a public subnet. So does a link between two devices that no chain of near devices joins.
-- **Two hubs.** A station that has two hubs as candidates is in no link, and both are listed on its port, even if one or both have no dump. If both have one, each lists the station too, as a candidate or under `undecided`. A station is only joined if every other radio that it lists is ruled out, by a network name or by a dump.
-- **Links.** Every link that "How it decides" gives is made, and no other, and it has the right type. A radio link has its access point's network name, and a cable has none. Neither end of a cable hears an Ethernet or `other` port of a third dumped device, unless that device is known to be beyond a cable's reach. No cable joins two sites through devices whose radios share a network name.
+- **One link at most.** No port is in the `from` or `to` of two links, or twice in one, whatever the survey says. A port names the link that it's in, and has `unconnected` just when it's in none.
+- **The survey.** If it's accepted, each of its sites is in the inventory with just its devices, each confirmed link is made and says `surveyed`, and no other connection says so. No connection is between a struck pair. No pair is treated as confirmed or struck unless the survey names it.
+- **Sites.** Two devices that the survey doesn't list share a site just when a chain of such devices, each near the next, joins them. Each device is listed by the site that it names, and by none of another name.
+- **Private addresses.** A link between two of the inventory's sites rests on more than private addresses: a confirmation, a neighbor that was heard, a network name or a public subnet. So does a link between two devices that neither a surveyed site nor a chain of near devices joins.
+- **Two hubs.** A station that isn't confirmed, and has two hubs as candidates, is in no link, and both are listed on its port, even if one or both have no dump. If both have one, each lists the station too, as a candidate or under `undecided`. Unless it's confirmed, a station is only joined if every other radio that it lists is ruled out, by a network name, a dump or a struck pair.
+- **Links.** Every link that "How it decides" and "A survey" give is made, and no other, and it has the right type. A radio link has its access point's network name, and a cable has none. Neither end of an unconfirmed cable hears an Ethernet or `other` port of a third dumped device, unless that pair is struck or the device is known to be beyond a cable's reach. No unconfirmed cable joins two sites through devices whose radios share a network name.
 - **Evidence.** A connection has each kind of evidence that's true of its two ports, and no other kind. That includes the one that its `basis` needs, so it's never just `same_site`.
 - **Order.** The inventory is built from the same data, in whatever order the dumps were read.
 
 Proved of the command:
 - Dumps that repeat a device's name, a port's name within a device or another device's MAC address aren't accepted.
-- Nothing is written if a folder couldn't be listed, or a dump couldn't be read or parsed.
-- A file is only written once its path has passed the checks that it isn't among the dumps, and doesn't hold one.
+- Nothing is written if a folder couldn't be listed, or a dump or the survey couldn't be read or parsed.
+- A file is only written once its path has passed the checks that it isn't among the dumps, and doesn't hold a dump or a survey.
 
 The proofs stop at these, which are only tested:
 - Finding the dumps in a folder, telling which symbolic links lead out of it, and reading their JSON, addresses and MAC addresses, which includes dropping an `other` port's MAC address of all zeros. Which addresses are public is the standard library's answer.
 - The distance in meters between two coordinates. The proofs use the program's own formula, which is tested against a second one.
+- Reading the survey's JSON, that a survey is refused for just the problems listed above, and the lines that say so.
+- That the order within a survey doesn't matter.
 - That good dumps are accepted, and that the checks of `--out` are right.
-- Handing the dumps and the options to the proved code, and writing its result as JSON, all or nothing.
+- Handing the dumps, the survey's path and the options to the proved code, and writing its result as JSON, all or nothing.
 - Which reason an unconnected port gets, the candidates that are listed in cases other than those above, and that no others are.
-- The words of the evidence, whether a connection that was heard says so in its `basis`, and its `meters`.
+- The words and order of the evidence, including a survey's note, whether a connection that was heard says so in its `basis`, and its `meters`.
 - That the radio links are the same with and without Ethernet ports to cable.
-- That a site is listed just once, its coordinates, and the summary.
+- That a site is listed just once, the order of sites, their coordinates, and the summary.
 
-The whole inventory is compared with a plain model on 5,000 generated villages. They have several IPv4 and IPv6 addresses on a port, shared MAC addresses, blank network names and varied options.
+The whole inventory is compared with a plain model on 5,000 generated villages, and 8,000 with surveys. They have several IPv4 and IPv6 addresses on a port, shared MAC addresses, blank network names and varied options.
 
 The proofs are about runs that finish. Indexes, and that each linked port has a basis, are checked as the program runs, and a failure there would stop it without an inventory.
 
-Every pair of ports is compared, so 5,000 devices take about a second, and 20,000 about 16 seconds. Every candidate is listed, so 1,000 devices on one subnet at one spot make an inventory of over 100 MB.
+Every pair of ports is compared, so 5,000 devices take about a second, and 20,000 about 12 to 16 seconds, with or without a survey. Every candidate is listed, so 1,000 devices on one subnet at one spot make an inventory of over 100 MB.

@@ -153,6 +153,12 @@ test "a survey settles the example's bakery" with scenarios {
       "cables: 1, pairs: 2, hubs: 1, guessed connections: 0",
       "surveyed connections: 1",
     ]
+
+    not_links = [samples.pair("bakery wlan0 hill-sector wlan0")]
+    write_file("survey", json.encode(Survey { not_links }))
+    found = json.decode<inventory.Inventory>(run_command(". --survey survey").stdout)
+    expect found.links.last().map(link => (link.from.port, link.to[0].device, link.to[0].basis))
+      == ("wlan1", "bakery", :heard)
   })
 }
 
