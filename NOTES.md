@@ -1,8 +1,7 @@
 # Notes
 
 ## Open questions
-- Should a survey be allowed in a folder of dumps? The ticket doesn't say, so a .json file there is still taken for a dump, and refused, even if `--survey` names it.
-- A station may hear a MAC address under its network name that the dumps give only to ports that aren't access points. That's listed as a hub with no dump. Should `not_links` be able to strike it? For now it can, by striking every port that has the address.
+- What if marks disagree, as when a station marks one hub and another hub marks it, or it marks two addresses? The ticket would have it join both, or join one and stay unconnected too. Rules 2 and 4 outrank that, so it's `several_hubs`, with just the marked candidates. A station's own mark counts for no more than an access point's.
 
 ## Rules that must always hold
 1. Every port in the dumps is in the inventory exactly once.
@@ -17,8 +16,11 @@
 10. The rules on cables change no radio link.
 11. An inventory has every site and confirmed link of the survey, and no struck pair is linked.
 12. Only confirmed connections say `surveyed`.
+13. Dumps with no marks give the same inventory as they did before there were marks.
+14. A radio connection has `joined` evidence just when one of its two ports marks the other.
+15. Marks change no cable and no site.
 
-Rules 3, 4, 8 and 9 are read with the survey's sites, and give way only for the pairs that it names.
+Rules 3, 4, 8 and 9 are read with the survey's sites, and give way only for the pairs that it names. In rule 4, a station with a mark that counts could belong only to a marked hub.
 
 ## Other rules
 - In a folder, the dumps are the files that end in .json, in any case. Hidden files and subfolders aren't searched, and a subfolder whose own name ends in .json is refused.
@@ -29,16 +31,22 @@ Rules 3, 4, 8 and 9 are read with the survey's sites, and give way only for the 
 - Device names, port names, site names and network names are compared exactly, so case matters.
 - A site's devices are in the order of their names. It has the coordinates of the first that has any, and unless it's surveyed, it's named after the first.
 - A network name that's empty or only whitespace matches nothing.
-- A port's neighbors are a scan, and not its current peers. So a station that only one hub overhears is joined to that hub, even if a nearer one lists no neighbors at all.
+- A port's unmarked neighbors are a scan, and not its current peers. So a station that only one hub overhears is joined to that hub, even if a nearer one lists no neighbors at all.
 - A neighbor with no network name may be a hub. So a stranger's hidden network leaves a station unconnected, until its entry is given a name or removed.
 - A network name alone makes a guess even if the hub lists only other stations, or if the house next door hears a second hub that has no dump. Two repeaters whose hub has no dump are each guessed to join the other.
 - If a hub's dump has a station's network name and the station's scan gives it another, the station is joined, since one MAC address may serve several networks.
 - A hub is an access point that two or more dumped stations have joined, even on one house. With one it's a pair, even if it hears more stations that have no dump.
 - A neighbor is no candidate for a station if the dumps show that it's the station's own access point, or a port of that network name that isn't an access point.
 - Addresses for carrier-grade NAT and for documentation count as private. Loopback, multicast and all-zero addresses match nothing, like link-local ones.
-- Links are numbered afresh on each run, so adding a dump may change their names.
+- Links are numbered afresh on each run, so adding a dump or a mark may change their names, even a cable's.
+- A survey stays out of a folder of dumps. A .json file there is taken for a dump and refused, even if `--survey` names it.
 - A survey is only read once the dumps are good, and `--out` is checked after both.
-- Striking a hub doesn't make a candidate of another access point that has its MAC address under another network name, or none. But striking an Ethernet port does make a rival of a bridge that's heard on its device.
+- Striking every port that has a MAC address rules that address out for the station, even if none is an access point.
+- Striking a hub doesn't make a candidate of another access point that has its MAC address under another network name, or none, even if the address is marked. But striking an Ethernet port does make a rival of a bridge that's heard on its device.
 - Striking two stations doesn't stop them from joining the same hub, since neither is connected to the other.
 - A confirmed radio link has its access point's network name, even if that's blank or the station has another.
 - If a device has no coordinates, no surveyed site and a confirmed cable, the summary says that it has "only confirmed cables", in place of "no cables".
+- `"joined": null` is refused. An address that's listed twice is marked if either entry is.
+- A mark names an address, and not a port. So a station that marks one which two access points have under its network name is `several_hubs`, even if one of them marks it back.
+- A station with no network name never joins by a mark, but its own marks still make it `hub_has_no_dump` or `hub_name_differs`.
+- A confirmed pair that's marked has `joined` evidence even if its network names differ.
