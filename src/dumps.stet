@@ -12,7 +12,8 @@ pub type Longitude = F64 where -180.0 <= it <= 180.0, "must be from -180 to 180"
 // link, such as a bridge or a VLAN.
 pub type Kind = ethernet | ap | station | other
 
-pub data Neighbor { mac: Mac, ssid: Text? = none }
+// `joined` is the mark of a live connection.
+pub data Neighbor { mac: Mac, ssid: Text? = none, joined: Bool = false }
 
 // Without its MAC address, nobody could tell whether a port was heard.
 pub data Port {

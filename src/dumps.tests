@@ -37,6 +37,17 @@ test "a mistake is refused with its place" {
   expect complaint("neighbors", "neighbours").ends_with("Did you mean neighbors?")
 }
 
+test "a neighbor's mark is true or false, and false if it's left out" {
+  (field, is_marked) = each((`, "joined": true`, true), (`, "joined": false`, false), ("", false))
+  dump = parse(full_dump.replace(`"x"`, `"x"` + field))
+  expect dump.ports[0].neighbors[0].joined == is_marked
+}
+
+test "any other value of a mark is refused" {
+  value = each(`"yes"`, `"true"`, "1", "0", "null", "[]", `{}`)
+  expect complaint(`"x"`, `"x", "joined": ` + value).starts_with(`"ports[0].neighbors[0].joined": `)
+}
+
 // The JSON of a village's dumps, with `spelling` wherever MAC address number 0 is given or heard.
 fn respelled(village: Village, spelling: Str) -> List<Text> {
   village.to_dumps().map(dump => json.encode(dump).replace("{numbered_mac(0)}", spelling))

@@ -224,6 +224,14 @@ test "every unusable dump is named, and nothing is written" with scenarios {
   })
 }
 
+test "a dump whose mark is neither true nor false is refused" with scenarios {
+  with_tool(() => {
+    write_file("home.json", home.replace(`"village"}]`, `"village", "joined": "yes"}]`))
+    expect run_command("dumps home.json")
+      == refusal([`home.json: "ports[1].neighbors[0].joined": must be true or false`])
+  })
+}
+
 test "each link that leads out is named, and one that's only unreadable isn't said to"
     with scenarios {
   with_tool(() => {
