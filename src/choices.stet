@@ -184,7 +184,7 @@ fn find_best_leads(net: Network, at: Size) -> List<Size> {
     if has_best_lead(net, at, other) { result.has(other) }
   }
 
-  var heard = List<Size>(), guessed = List<Size>()
+  var joined = List<Size>(), heard = List<Size>(), guessed = List<Size>()
   for other, port in net.ports {
     invariant every found in heard { lead(net, at, found) == :heard }
     invariant every found in guessed { lead(net, at, found) == :guessed }
@@ -196,11 +196,13 @@ fn find_best_leads(net: Network, at: Size) -> List<Size> {
     basis = leads.between(net.ports[at], port, net.reach) else continue
     if net.pairs.strikes(at, other) { continue }
     match basis {
+      :joined => joined.push(other)
       :heard => heard.push(other)
       :guessed => guessed.push(other)
     }
   }
 
+  if not joined.is_empty() { return joined }
   if heard.is_empty() { guessed } else { heard }
 }
 
@@ -356,8 +358,11 @@ pub fn decide(net: Network, at: Size) -> Decision {
     return Decision { candidates: [partner], unknown_hubs: [], choice: :sure(partner) }
   }
 
-  strangers = find_strangers(net, at)
   best = find_best_leads(net, at)
+  is_joined =
+    best.first() is some(hub) and leads.between(net.ports[at], net.ports[hub], net.reach) == :joined
+
+  strangers = if is_joined { List<Mac>() } else { find_strangers(net, at) }
   rivals = find_cable_rivals(net, at, best)
   candidates = best + find_misnamed_hubs(net, at, strangers) + rivals.bridges + rivals.unplaced
   unknown_hubs = strangers.filter(

@@ -2,7 +2,7 @@
 import ./leads
 import ./network { Network }
 
-pub type Kind = surveyed | heard | same_ssid | same_subnet | same_site
+pub type Kind = surveyed | joined | heard | same_ssid | same_subnet | same_site
 
 pub data Evidence { kind: Kind, detail: Text }
 
@@ -25,6 +25,10 @@ pub fn collect(net: Network, anchor: Size, member: Size) -> List<Evidence> {
   (first, second) = (net.ports[anchor], net.ports[member])
   var found = List<Evidence>()
   if net.pairs.partner(member) == anchor { found.push(confirmation(net.pairs.note(member))) }
+  if first.settings.kind is :ap and leads.has_mark(second, first) {
+    found.push(joining(net, member, anchor))
+  }
+
   if leads.hears(first, second) { found.push(hearing(net, anchor, member)) }
   if leads.hears(second, first) { found.push(hearing(net, member, anchor)) }
 
@@ -52,6 +56,10 @@ fn confirmation(note: Text?) -> Evidence {
   }
 
   Evidence { kind: :surveyed, detail }
+}
+
+fn joining(net: Network, station: Size, hub: Size) -> Evidence {
+  Evidence { kind: :joined, detail: "{net.port_label(station)} has joined {net.port_label(hub)}" }
 }
 
 fn hearing(net: Network, listener: Size, speaker: Size) -> Evidence {

@@ -55,7 +55,7 @@ pub data Link {
   undecided: List<PortName>,
 }
 
-pub type Basis = heard | guessed | surveyed
+pub type Basis = joined | heard | guessed | surveyed
 
 pub data Connection {
   device: Text,
@@ -121,6 +121,7 @@ spec fn is_explained(net: Network, end: Connection, anchor: Int, member: Int) ->
     and (end.basis is :surveyed) == choices.is_confirmed(net, member, anchor)
     and match end.basis {
       :surveyed => evidence.mentions(end.evidence, :surveyed)
+      :joined => evidence.mentions(end.evidence, :joined)
       :heard => evidence.mentions(end.evidence, :heard)
       :guessed => evidence.mentions(
         end.evidence,
@@ -356,6 +357,7 @@ fn export_connection(net: Network, anchor: Size, member: Size) -> Connection {
 fn basis_of(net: Network, anchor: Size, member: Size) -> Basis {
   if net.pairs.partner(member) == anchor { return :surveyed }
   match leads.between(net.ports[member], net.ports[anchor], net.reach) {
+    some(:joined) => :joined
     some(:heard) => :heard
     some(:guessed) => :guessed
     none => panic("only a candidate is linked")

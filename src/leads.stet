@@ -4,12 +4,19 @@ import ./dumps
 import ./geo
 import ./network { Port, Reach }
 
-// A lead is `heard` if one port lists the other as a neighbor, and `guessed` if only their settings
-// match.
-pub type Lead = heard | guessed
+// A lead is `joined` if one radio marks the other, `heard` if one port just lists the other as a
+// neighbor, and `guessed` if only their settings match.
+pub type Lead = joined | heard | guessed
 
 pub fn hears(port: Port, other: Port) -> Bool {
   port.settings.neighbors.any(neighbor => neighbor.mac == other.settings.mac)
+}
+
+// Does either port mark the other as its live connection?
+pub fn has_mark(port: Port, other: Port) -> Bool { marks(port, other) or marks(other, port) }
+
+fn marks(port: Port, other: Port) -> Bool {
+  port.settings.neighbors.any(neighbor => neighbor.joined and neighbor.mac == other.settings.mac)
 }
 
 // A blank name is one that's unset or hidden, so it matches nothing and rules nothing out.
@@ -128,7 +135,9 @@ pub fn between(port: Port, other: Port, reach: Reach) -> Lead? {
 // distance, since coordinates are typed by hand. A hub whose distance is unknown may be in range.
 fn radio_lead(station: Port, hub: Port, reach: Reach) -> Lead? {
   if not has_same_ssid(station, hub) { return none }
-  if hears(station, hub) or hears(hub, station) { return :heard }
+  if hears(station, hub) or hears(hub, station) {
+    return if has_mark(station, hub) { :joined } else { :heard }
+  }
 
   apart = geo.meters_between(station.place, hub.place)
   if apart is some(meters) and meters > F64(reach.radio) { none } else { :guessed }

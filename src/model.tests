@@ -41,6 +41,14 @@ fn Village.site_name(self, device: Int) -> Text {
 
 fn Sketch.lists(self, other: Sketch) -> Bool { @heard.any(((mac, _)) => other.mac == mac) }
 
+fn Sketch.marked_macs(self) -> List<Int> { Set.of(@marked.map(at => @heard[at].0)).keys() }
+
+fn Sketch.marks(self, other: Sketch) -> Bool { @marked_macs().any(mac => other.mac == mac) }
+
+fn is_marked_pair(station: Sketch, hub: Sketch) -> Bool {
+  station.kind is :station and hub.kind is :ap and (station.marks(hub) or hub.marks(station))
+}
+
 fn is_blank(ssid: Text?) -> Bool { ssid is not some("village" | "farm") }
 
 fn Sketch.is_on(self, ssid: Text?) -> Bool { not is_blank(@ssid) and @ssid == ssid }
@@ -68,8 +76,17 @@ fn Village.left(self, port: Sketch) -> List<Sketch> {
   @ports.filter(other => not @is_struck(port, other))
 }
 
+// The access points that a station has joined, by its own marks or theirs.
+fn Village.joined_hubs(self, port: Sketch) -> List<Sketch> {
+  @left(port)
+    .filter(hub => is_marked_pair(port, hub) and hub.device != port.device and port.is_on(hub.ssid))
+}
+
+fn Village.goes_by_marks(self, port: Sketch) -> Bool { @joined_hubs(port).size > 0 }
+
 // The ports that a port has its best leads to, and whether they were heard.
 fn Village.leads(self, port: Sketch) -> (List<Sketch>, Bool) {
+  if @goes_by_marks(port) { return (@joined_hubs(port), true) }
   others = @left(port).filter(other => other.device != port.device)
   if port.kind is :station {
     hubs = others.filter(hub => hub.kind is :ap and port.is_on(hub.ssid))
@@ -98,6 +115,7 @@ fn Village.suspects(self, port: Sketch) -> List<Int> {
 }
 
 fn Village.misnamed_hubs(self, port: Sketch) -> List<Sketch> {
+  if @goes_by_marks(port) { return [] }
   hubs = @ports.filter(hub => hub.kind is :ap and hub.device != port.device)
   hubs.filter(hub => {
     @suspects(port).any(mac => hub.mac == mac)
@@ -107,6 +125,7 @@ fn Village.misnamed_hubs(self, port: Sketch) -> List<Sketch> {
 }
 
 fn Village.unknown_hubs(self, port: Sketch) -> List<Int> {
+  if @goes_by_marks(port) { return [] }
   known = @ports.filter(other => other.kind is :ap or other.ssid == port.ssid)
   @suspects(port).filter(mac => {
     is_struck =
@@ -245,6 +264,10 @@ fn Village.facts(self, anchor: Sketch, port: Sketch) -> List<Evidence> {
     facts.push(Evidence { kind: :surveyed, detail })
   }
 
+  if is_marked_pair(port, anchor) {
+    facts.push(Evidence { kind: :joined, detail: "{port.label()} has joined {anchor.label()}" })
+  }
+
   for (listener, speaker) in [(anchor, port), (port, anchor)] {
     if listener.lists(speaker) {
       facts.push(Evidence { kind: :heard, detail: "{listener.label()} hears {speaker.label()}" })
@@ -279,6 +302,8 @@ fn Village.link(self, anchor: Sketch) -> Link {
       port: port.name().port,
       basis: if @confirms(port, anchor) {
         :surveyed
+      } else if is_marked_pair(port, anchor) {
+        :joined
       } else if port.lists(anchor) or anchor.lists(port) {
         :heard
       } else {
@@ -369,8 +394,17 @@ test "the whole inventory of a surveyed village is the model's" {
   expect counts.filter((_, count) => count < 20).is_empty()
 }
 
+test "the whole inventory of a village with marks is the model's" {
+  set_time_limit(120s)
+  counts = compare_villages(8000, villages.draw_marked)
+
+  // No cable's basis is `joined`.
+  expect counts.size == 3 * 4 - 1 + 6 + Doubt.all.size
+  expect counts.filter((_, count) => count < 20).is_empty()
+}
+
 test "each port is listed once, in the one link that it names or in none" (seed: u64) {
-  village = each(villages.draw(seed), villages.draw_surveyed(seed))
+  village = each(villages.draw(seed), villages.draw_surveyed(seed), villages.draw_marked(seed))
   found = inventory_of(village)
   expect found.ports.map(port => (port.device, port.name))
     == village.ports.map(port => ("d{port.device}", "{port.number}"))

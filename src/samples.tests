@@ -1,8 +1,10 @@
 // Builds small networks for the tests of other modules.
 import ./address
 import ./dumps { Dump, Port }
+import ./inventory
 import ./mac { Mac }
-import ./surveys { End, Pair }
+import ./network { Network }
+import ./surveys { End, Pair, Survey }
 
 // A device that many meters along a road that runs north, or with no coordinates.
 pub fn device(name: Text, meters: Int?, ports: [Port] = []) -> Dump {
@@ -38,6 +40,12 @@ pub fn scanner(number: Int, own_ssid: Text, heard: [(Int, Str)]) -> Port {
   Port { ..station(number, own_ssid), neighbors }
 }
 
+// The same port, with one more neighbor, which is marked as joined.
+pub fn marking(plain: Port, number: Int, ssid: Text? = none) -> Port {
+  mark = dumps.Neighbor { mac: numbered_mac(number), ssid, joined: true }
+  Port { ..plain, neighbors: plain.neighbors + [mark] }
+}
+
 // `addresses` are separated by spaces.
 pub fn ethernet(number: Int, addresses: Str = "", heard: [Int] = []) -> Port {
   with_addresses(port("eth{number}", :ethernet, number, heard), addresses)
@@ -58,4 +66,26 @@ pub fn with_addresses(plain: Port, addresses: Str) -> Port {
 pub fn pair(names: Str, note: Text? = none) -> Pair {
   [a, a_port, b, b_port] = names.words().list() else panic("a typo")
   Pair { from: End { device: a, port: a_port }, to: End { device: b, port: b_port }, note }
+}
+
+// A line for each link, connection and piece of evidence, and then for each unconnected port.
+pub fn describe(all_dumps: [Dump], survey: Survey = Survey {}) -> List<Text> {
+  found = inventory.build(Network(all_dumps, survey: survey))
+  var lines = List<Text>()
+  for link in found.links {
+    lines.push("{link.name}: {link.shape.name} from {link.from.device}, {link.ssid else "-"}")
+    for end in link.to {
+      lines.push(
+        "  {end.device} {end.basis.name} {end.meters.map(meters => "{meters} m") else "-"}"
+      )
+      for each in end.evidence { lines.push("    {each.kind.name}: {each.detail}") }
+    }
+
+    for end in link.undecided { lines.push("  {end.device} undecided") }
+  }
+
+  lines + found.ports.filter_map(port => {
+    loose = try port.unconnected
+    "{port.device} {loose.reason.name} [{loose.candidates.filter_map(each => each.device).join(" ")}]"
+  })
 }

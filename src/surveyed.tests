@@ -1,31 +1,8 @@
 // Small villages that a survey settles, with all that the inventory says of their links.
-import ./dumps { Dump }
 import ./network { Network }
-import ./samples { ap, device, ethernet, pair, station }
+import ./samples { ap, describe, device, ethernet, pair, station }
 import ./surveys { Site, Survey }
 import ./inventory
-
-// A line for each link, connection and piece of evidence, and then for each unconnected port.
-fn describe(all_dumps: [Dump], survey: Survey) -> List<Text> {
-  found = inventory.build(Network(all_dumps, survey: survey))
-  var lines = List<Text>()
-  for link in found.links {
-    lines.push("{link.name}: {link.shape.name} from {link.from.device}, {link.ssid else "-"}")
-    for end in link.to {
-      lines.push(
-        "  {end.device} {end.basis.name} {end.meters.map(meters => "{meters} m") else "-"}"
-      )
-      for each in end.evidence { lines.push("    {each.kind.name}: {each.detail}") }
-    }
-
-    for end in link.undecided { lines.push("  {end.device} undecided") }
-  }
-
-  lines + found.ports.filter_map(port => {
-    loose = try port.unconnected
-    "{port.device} {loose.reason.name} [{loose.candidates.filter_map(each => each.device).join(" ")}]"
-  })
-}
 
 test "confirmed stations share a hub with one that's heard, whatever their own settings are" {
   all_dumps = [

@@ -29,6 +29,7 @@ pub fn Host.subnet(self) -> Text { "{@range.subnet}/{@range.length}" }
 pub fn Host.with_length(self) -> Text { "{@text()}/{@range.length}" }
 
 // A port's number is its position in the village, and also its name. MAC addresses are numbers too.
+// `marked` has the positions in `heard` of the entries that are marked as joined.
 pub data Sketch {
   number: Int,
   device: Int,
@@ -37,6 +38,7 @@ pub data Sketch {
   ssid: Text?,
   hosts: List<Host>,
   heard: List<(Int, Text?)>,
+  marked: List<Int> = [],
 }
 
 // `spots` has each device's place along a road, in meters, and `surveyed` the names of the sites
@@ -133,13 +135,38 @@ pub fn draw_surveyed(seed: u64) -> Village {
   village
 }
 
+// The same village, with or without a survey, where ports of every type hear more radios, and mark
+// some of their neighbors.
+pub fn draw_marked(seed: u64) -> Village {
+  var village = if seed % 2 == 0 { draw(seed) } else { draw_surveyed(seed) }
+  var rng = random.new(seed ^ (1 << 63))
+  radios = village.ports.filter(port => port.kind is :ap | :station).filter_map(port => port.mac)
+  for edit port in village.ports {
+    // A port that hears nothing can still be guessed.
+    if rng.below(3) == 0 { continue }
+    for mac in radios {
+      if rng.below(2) == 0 { port.heard.push((mac, one_of(edit rng, ssids))) }
+    }
+
+    for at in 0..port.heard.size {
+      if rng.below(3) == 0 { port.marked.push(at) }
+    }
+  }
+
+  village
+}
+
 fn Sketch.to_port(self) -> dumps.Port {
   port = dumps.Port {
     name: "{@number}",
     kind: @kind,
     mac: @mac.map(number => numbered_mac(number)),
     ssid: @ssid,
-    neighbors: @heard.map(((number, ssid)) => Neighbor { mac: numbered_mac(number), ssid }),
+    neighbors: List.filled_by(@heard.size, at => Neighbor {
+      mac: numbered_mac(@heard[at].0),
+      ssid: @heard[at].1,
+      joined: @marked.has(at),
+    }),
   }
 
   samples.with_addresses(port, @hosts.map(host => host.with_length()).join(" "))

@@ -1,0 +1,151 @@
+// Small villages whose radios mark their live connections.
+import ./dumps
+import ./samples { ap, describe, device, ethernet, marking, pair, scanner, station }
+import ./surveys { Survey }
+
+test "a station joins the hub that it marks, and the hub that it merely hears doesn't list it" {
+  expect describe([
+    device("hill", 0, [ap(1, "village")]),
+    device("school", 900, [ap(2, "village")]),
+    device("bakery", 300, [marking(scanner(3, "village", [(1, "village")]), 2, "village")]),
+    device("farm", 600, [scanner(4, "village", [(1, "village"), (2, "village")])]),
+  ])
+    == [
+      "link-1: pair from school, village",
+      "  bakery joined 600 m",
+      "    joined: bakery sta3 has joined school ap2",
+      "    heard: bakery sta3 hears school ap2",
+      "    same_ssid: both are on the network village",
+      "  farm undecided",
+      "farm several_hubs [hill school]",
+      "hill no_sure_station [farm]",
+    ]
+}
+
+test "either end's mark is enough, whatever its name and whatever else is heard" {
+  farm = scanner(4, "village", [(2, "village")])
+  expect describe([
+    device("hill", 0, [marking(marking(marking(ap(1, "village"), 3), 4, "village"), 6)]),
+    device("school", 900, [ap(2, "village", [3])]),
+    device("bakery", 300, [scanner(3, "village", [(2, "village"), (91, "village"), (92, "")])]),
+    device("farm", 600, [marking(marking(farm, 1, "guests"), 1, "village")]),
+    device("mill", 1500, [scanner(5, "village", [(1, "village")])]),
+    device("tower", none, [station(6, "village")]),
+  ])
+    == [
+      "link-1: hub from hill, village",
+      "  bakery joined 300 m",
+      "    joined: bakery sta3 has joined hill ap1",
+      "    heard: hill ap1 hears bakery sta3",
+      "    same_ssid: both are on the network village",
+      "  farm joined 600 m",
+      "    joined: farm sta4 has joined hill ap1",
+      "    heard: hill ap1 hears farm sta4",
+      "    heard: farm sta4 hears hill ap1",
+      "    same_ssid: both are on the network village",
+      "  mill heard 1500 m",
+      "    heard: mill sta5 hears hill ap1",
+      "    same_ssid: both are on the network village",
+      "  tower joined -",
+      "    joined: tower sta6 has joined hill ap1",
+      "    heard: hill ap1 hears tower sta6",
+      "    same_ssid: both are on the network village",
+      "school no_candidate []",
+    ]
+}
+
+test "any other marked entry is an ordinary neighbor" {
+  farm = marking(marking(scanner(6, "village", [(1, "village")]), 7, "village"), 4, "village")
+  expect describe([
+    device("hill", 0, [ap(1, "village")]),
+    device("school", 900, [marking(ap(2, "school"), 4)]),
+    device("bakery", 300, [marking(ethernet(3), 5), scanner(4, "village", [(1, "village")])]),
+    device("bakery-router", 302, [ethernet(5)]),
+    device("farm", 600, [farm, marking(ap(7, "village"), 6, "village")]),
+  ])
+    == [
+      "link-1: cable from bakery, -",
+      "  bakery-router heard 2 m",
+      "    heard: bakery eth3 hears bakery-router eth5",
+      "    same_site: both are at site-bakery",
+      "link-2: hub from hill, village",
+      "  bakery heard 300 m",
+      "    heard: bakery sta4 hears hill ap1",
+      "    same_ssid: both are on the network village",
+      "  farm heard 600 m",
+      "    heard: farm sta6 hears hill ap1",
+      "    same_ssid: both are on the network village",
+      "farm no_candidate []",
+      "school no_candidate []",
+    ]
+}
+
+test "of the access points that share a marked address, the one with the station's name is joined" {
+  expect describe([
+    device("hill", 0, [ap(1, "village")]),
+    device("school", 900, [dumps.Port { ..ap(2, "guests"), name: "guests" }, ap(2, "village")]),
+    device("bakery", 300, [marking(scanner(3, "village", [(1, "village")]), 2)]),
+  ])
+    == [
+      "link-1: pair from school, village",
+      "  bakery joined 600 m",
+      "    joined: bakery sta3 has joined school ap2",
+      "    heard: bakery sta3 hears school ap2",
+      "    same_ssid: both are on the network village",
+      "hill no_candidate []",
+      "school no_candidate []",
+    ]
+}
+
+test "the survey outranks marks" {
+  all_dumps = [
+    device("hill", 0, [ap(1, "village")]),
+    device("school", 900, [ap(2, "village")]),
+    device("bakery", 300, [marking(scanner(3, "village", [(1, "village")]), 2, "village")]),
+    device("farm", 600, [marking(scanner(4, "village", [(1, "village")]), 2, "village")]),
+    device("mill", 1500, [marking(scanner(5, "village", [(1, "village")]), 2, "village")]),
+  ]
+
+  survey = Survey {
+    links: [pair("farm sta4 hill ap1", "moved last week"), pair("school ap2 mill sta5")],
+    not_links: [pair("bakery sta3 school ap2")],
+  }
+
+  expect describe(all_dumps, survey) == [
+    "link-1: hub from hill, village",
+    "  bakery heard 300 m",
+    "    heard: bakery sta3 hears hill ap1",
+    "    same_ssid: both are on the network village",
+    "  farm surveyed 600 m",
+    "    surveyed: moved last week",
+    "    heard: farm sta4 hears hill ap1",
+    "    same_ssid: both are on the network village",
+    "link-2: pair from school, village",
+    "  mill surveyed 600 m",
+    "    surveyed: confirmed by the survey",
+    "    joined: mill sta5 has joined school ap2",
+    "    heard: mill sta5 hears school ap2",
+    "    same_ssid: both are on the network village",
+  ]
+}
+
+test "a station whose marks name two hubs stays unconnected, with just those listed" {
+  (home, hill, school) = each(
+    (marking(marking(station(4, "village", [3]), 1), 2), ap(1, "village"), ap(2, "village")),
+    (marking(station(4, "village", [3]), 1), ap(1, "village"), marking(ap(2, "village"), 4)),
+    (station(4, "village", [3]), marking(ap(1, "village"), 4), marking(ap(2, "village"), 4)),
+  )
+
+  expect describe([
+    device("hill", 0, [hill]),
+    device("school", 900, [school]),
+    device("tower", 600, [ap(3, "village")]),
+    device("home", 300, [home]),
+  ])
+    == [
+      "hill no_sure_station [home]",
+      "home several_hubs [hill school]",
+      "school no_sure_station [home]",
+      "tower no_candidate []",
+    ]
+}
