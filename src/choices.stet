@@ -176,20 +176,29 @@ pub spec fn is_rising(ports: [Size]) -> Bool {
   }
 }
 
-fn find_best_leads(net: Network, at: Size) -> List<Size> {
+// The ports that one port has a lead to, by the kind of lead.
+data Leads { joined: List<Size>, heard: List<Size>, guessed: List<Size> }
+
+fn find_leads(net: Network, at: Size) -> Leads {
   require at < net.ports.size
-  claim is_rising(result)
-  claim every other in result { has_best_lead(net, at, other) }
+  claim is_rising(result.joined) and is_rising(result.heard) and is_rising(result.guessed)
+  claim every other in result.joined { lead(net, at, other) == :joined }
+  claim every other in result.heard { lead(net, at, other) == :heard }
+  claim every other in result.guessed { lead(net, at, other) == :guessed }
   claim every other in 0..net.ports.size {
-    if has_best_lead(net, at, other) { result.has(other) }
+    (if lead(net, at, other) == :joined { result.joined.has(other) })
+      and (if lead(net, at, other) == :heard { result.heard.has(other) })
+      and (if lead(net, at, other) == :guessed { result.guessed.has(other) })
   }
 
   var joined = List<Size>(), heard = List<Size>(), guessed = List<Size>()
   for other, port in net.ports {
+    invariant every found in joined { lead(net, at, found) == :joined }
     invariant every found in heard { lead(net, at, found) == :heard }
     invariant every found in guessed { lead(net, at, found) == :guessed }
     invariant every done in 0..other {
-      (if lead(net, at, done) == :heard { heard.has(done) })
+      (if lead(net, at, done) == :joined { joined.has(done) })
+        and (if lead(net, at, done) == :heard { heard.has(done) })
         and (if lead(net, at, done) == :guessed { guessed.has(done) })
     }
 
@@ -202,8 +211,36 @@ fn find_best_leads(net: Network, at: Size) -> List<Size> {
     }
   }
 
-  if not joined.is_empty() { return joined }
-  if heard.is_empty() { guessed } else { heard }
+  Leads { joined, heard, guessed }
+}
+
+// Does no dump have this address, or only hubs that the station can't join, and that aren't all
+// struck? Any other port that has it is an ordinary neighbor.
+fn is_unjoinable(net: Network, at: Size, mac: Mac) -> Bool {
+  station = net.ports[at]
+  var is_found = false, is_misnamed = false
+  for other, port in net.ports {
+    if port.settings.mac != mac { continue }
+    is_found = true
+    if port.settings.kind is not :ap or port.device == station.device { continue }
+    if leads.has_same_ssid(station, port) { return false }
+    if not net.pairs.strikes(at, other) { is_misnamed = true }
+  }
+
+  is_misnamed or not is_found
+}
+
+fn find_marked_strangers(net: Network, at: Size) -> List<Mac> {
+  station = net.ports[at]
+  var strangers = List<Mac>()
+  if station.settings.kind is not :station { return strangers }
+  for neighbor in station.settings.neighbors {
+    if neighbor.joined and is_unjoinable(net, at, neighbor.mac) {
+      strangers.push_unique(neighbor.mac)
+    }
+  }
+
+  strangers
 }
 
 // Do the dumps show that a radio which was heard under no name is no hub, or which network it's on?
@@ -220,7 +257,7 @@ fn is_identified(net: Network, mac: Mac) -> Bool {
   is_found
 }
 
-fn find_strangers(net: Network, at: Size) -> List<Mac> {
+fn find_heard_strangers(net: Network, at: Size) -> List<Mac> {
   claim every mac: Mac { result.has(mac) == is_stranger(net, at, mac) }
 
   station = net.ports[at]
@@ -358,11 +395,19 @@ pub fn decide(net: Network, at: Size) -> Decision {
     return Decision { candidates: [partner], unknown_hubs: [], choice: :sure(partner) }
   }
 
-  best = find_best_leads(net, at)
-  is_joined =
-    best.first() is some(hub) and leads.between(net.ports[at], net.ports[hub], net.reach) == :joined
+  // A station with a mark that counts has only marked candidates, whatever else it hears.
+  found = find_leads(net, at)
+  marked = find_marked_strangers(net, at)
+  has_mark = not (found.joined.is_empty() and marked.is_empty())
+  strangers = if has_mark { marked } else { find_heard_strangers(net, at) }
+  best = if has_mark {
+    found.joined
+  } else if found.heard.is_empty() {
+    found.guessed
+  } else {
+    found.heard
+  }
 
-  strangers = if is_joined { List<Mac>() } else { find_strangers(net, at) }
   rivals = find_cable_rivals(net, at, best)
   candidates = best + find_misnamed_hubs(net, at, strangers) + rivals.bridges + rivals.unplaced
   unknown_hubs = strangers.filter(
@@ -377,5 +422,14 @@ pub fn decide(net: Network, at: Size) -> Decision {
 
   prove every mac: Mac { unknown_hubs.has(mac) == is_unknown_hub(net, at, mac) }
   prove if unknown_hubs.size > 0 { is_unknown_hub(net, at, unknown_hubs[0]) }
-  Decision { candidates, unknown_hubs, choice: choose(net, at, candidates, unknown_hubs) }
+
+  // One marked address is one hub, however many of its access points have the wrong name.
+  is_misnamed = has_mark and strangers.size == 1 and best.is_empty() and unknown_hubs.is_empty()
+  choice: Choice = if is_misnamed {
+    :unsure(:hub_name_differs)
+  } else {
+    choose(net, at, candidates, unknown_hubs)
+  }
+
+  Decision { candidates, unknown_hubs, choice }
 }

@@ -80,6 +80,59 @@ test "any other marked entry is an ordinary neighbor" {
     ]
 }
 
+test "a station that marks a hub with no dump, or with another name, has just that candidate" {
+  bakery = scanner(3, "village", [(1, "village"), (92, "village")])
+  expect describe([
+    device("hill", 0, [ap(1, "village", [3, 4])]),
+    device("school", 900, [ap(2, "school")]),
+    device("bakery", 300, [marking(bakery, 91, "other")]),
+    device("farm", 600, [marking(scanner(4, "village", [(1, "village")]), 2)]),
+  ])
+    == [
+      "bakery hub_has_no_dump [02:00:00:00:00:91]",
+      "farm hub_name_differs [school]",
+      "hill no_candidate []",
+      "school no_sure_station [farm]",
+    ]
+}
+
+test "a station with no network name joins nothing by a mark" {
+  name = each("", " ")
+  expect describe([
+    device("hill", 0, [ap(1, name)]),
+    device("bakery", 300, [marking(station(3, name), 91)]),
+    device("farm", 600, [marking(station(4, name), 1)]),
+  ])
+    == [
+      "bakery hub_has_no_dump [02:00:00:00:00:91]",
+      "farm hub_name_differs [hill]",
+      "hill no_sure_station [farm]",
+    ]
+}
+
+// What's said of a home that hears the hill, and marks the address of the school's two networks.
+fn home_beside_twins(first: Text, second: Text, struck: [Str] = []) -> Text? {
+  twins = [dumps.Port { ..ap(2, first), name: "a" }, dumps.Port { ..ap(2, second), name: "b" }]
+  all_dumps = [
+    device("hill", 0, [ap(1, "village")]),
+    device("school", 900, twins),
+    device("home", 300, [marking(scanner(3, "village", [(1, "village")]), 2)]),
+  ]
+
+  not_links = struck.map(name => pair("home sta3 school {name}"))
+  copy describe(all_dumps, Survey { not_links })
+    .first_where(line => line.trim().starts_with("home"))
+}
+
+test "access points that share a marked address are all listed, unless the survey strikes them" {
+  expect home_beside_twins("village", "village") == "home several_hubs [school school]"
+  expect home_beside_twins("village", "village", ["a"]) == "  home joined 600 m"
+  expect home_beside_twins("guests", "staff") == "home hub_name_differs [school school]"
+  expect home_beside_twins("guests", "staff", ["a"]) == "home hub_name_differs [school]"
+  expect home_beside_twins("guests", "staff", ["a", "b"]) == "  home heard 300 m"
+  expect home_beside_twins("guests", "village", ["b"]) == "  home heard 300 m"
+}
+
 test "of the access points that share a marked address, the one with the station's name is joined" {
   expect describe([
     device("hill", 0, [ap(1, "village")]),
@@ -148,4 +201,19 @@ test "a station whose marks name two hubs stays unconnected, with just those lis
       "school no_sure_station [home]",
       "tower no_candidate []",
     ]
+}
+
+test "a marked hub that can't be joined is a rival of any other that's marked" {
+  (first, second, listed) = each(
+    (1, 91, "hill 02:00:00:00:00:91"),
+    (2, 1, "hill school"),
+    (91, 2, "school 02:00:00:00:00:91"),
+    (91, 92, "02:00:00:00:00:91 02:00:00:00:00:92"),
+  )
+
+  expect describe([
+    device("hill", 0, [ap(1, "village")]),
+    device("school", 900, [ap(2, "school")]),
+    device("home", 300, [marking(marking(station(4, "village"), first), second)]),
+  ]).has("home several_hubs [{listed}]")
 }

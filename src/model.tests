@@ -82,7 +82,25 @@ fn Village.joined_hubs(self, port: Sketch) -> List<Sketch> {
     .filter(hub => is_marked_pair(port, hub) and hub.device != port.device and port.is_on(hub.ssid))
 }
 
-fn Village.goes_by_marks(self, port: Sketch) -> Bool { @joined_hubs(port).size > 0 }
+// The addresses that a station marks, and no dump has.
+fn Village.marked_unknowns(self, port: Sketch) -> List<Int> {
+  if port.kind is not :station { return [] }
+  port.marked_macs().filter(mac => @ports.all(other => other.mac != mac))
+}
+
+// Other devices' access points that a station marks, if none of their address has its network name.
+fn Village.marked_misnamed(self, port: Sketch) -> List<Sketch> {
+  if port.kind is not :station { return [] }
+  hubs = @ports.filter(hub => hub.kind is :ap and hub.device != port.device and port.marks(hub))
+  hubs.filter(hub => {
+    not @is_struck(port, hub)
+      and not hubs.any(twin => twin.mac == hub.mac and port.is_on(twin.ssid))
+  })
+}
+
+fn Village.goes_by_marks(self, port: Sketch) -> Bool {
+  @joined_hubs(port).size + @marked_unknowns(port).size + @marked_misnamed(port).size > 0
+}
 
 // The ports that a port has its best leads to, and whether they were heard.
 fn Village.leads(self, port: Sketch) -> (List<Sketch>, Bool) {
@@ -115,7 +133,7 @@ fn Village.suspects(self, port: Sketch) -> List<Int> {
 }
 
 fn Village.misnamed_hubs(self, port: Sketch) -> List<Sketch> {
-  if @goes_by_marks(port) { return [] }
+  if @goes_by_marks(port) { return @marked_misnamed(port) }
   hubs = @ports.filter(hub => hub.kind is :ap and hub.device != port.device)
   hubs.filter(hub => {
     @suspects(port).any(mac => hub.mac == mac)
@@ -125,7 +143,7 @@ fn Village.misnamed_hubs(self, port: Sketch) -> List<Sketch> {
 }
 
 fn Village.unknown_hubs(self, port: Sketch) -> List<Int> {
-  if @goes_by_marks(port) { return [] }
+  if @goes_by_marks(port) { return @marked_unknowns(port) }
   known = @ports.filter(other => other.kind is :ap or other.ssid == port.ssid)
   @suspects(port).filter(mac => {
     is_struck =
@@ -223,7 +241,15 @@ fn Village.reason(self, port: Sketch) -> Doubt {
   }
 
   rivals = @rival_bridges(port).size + @unplaced_rivals(port).size
-  match (matched.size, @misnamed_hubs(port).size, @unknown_hubs(port).size, rivals) {
+
+  // Misnamed access points that share a marked address count as one.
+  misnamed = if @goes_by_marks(port) {
+    Set.of(@marked_misnamed(port).map(hub => hub.mac)).size
+  } else {
+    @misnamed_hubs(port).size
+  }
+
+  match (matched.size, misnamed, @unknown_hubs(port).size, rivals) {
     (0, 0, 0, 0) => :no_candidate
     (0, 0, 0, 1) => :not_mutual
     (0, 0, 1, 0) => :hub_has_no_dump

@@ -86,6 +86,7 @@ pub fn describe(all_dumps: [Dump], survey: Survey = Survey {}) -> List<Text> {
 
   lines + found.ports.filter_map(port => {
     loose = try port.unconnected
-    "{port.device} {loose.reason.name} [{loose.candidates.filter_map(each => each.device).join(" ")}]"
+    names = loose.candidates.map(each => each.device else "{each.mac else panic("it has no name")}")
+    "{port.device} {loose.reason.name} [{names.join(" ")}]"
   })
 }
