@@ -128,6 +128,28 @@ test "the bakery is still between two hubs when the school's dump is missing" wi
   })
 }
 
+test "a mark settles the example's bakery, and `false` is the same as none" with scenarios {
+  scenarios.run(main, autostart: false, files: example, () => {
+    before = run_command(".")
+    bakery = read_file("bakery.json") else panic("it's in the example")
+    write_file("bakery.json", bakery.replace(`01:02"`, `01:02", "joined": false`))
+    expect run_command(".") == before
+
+    write_file("bakery.json", bakery.replace(`01:02"`, `01:02", "joined": true`))
+    result = run_command(".")
+    expect result.stderr.lines() == [
+      "sites: 5, devices: 6, ports: 11 (2 unconnected)",
+      "cables: 1, pairs: 2, hubs: 1, guessed connections: 0",
+    ]
+
+    connection = json.parse(result.stdout).at("links").item(3).at("to").item(0).json()
+    expect connection.starts_with(`{"device":"bakery","port":"wlan0","basis":"joined",`)
+    expect connection.contains(
+      `"evidence":[{"kind":"joined","detail":"bakery wlan0 has joined school wlan1"},`
+    )
+  })
+}
+
 test "an empty survey changes nothing in the inventory" with scenarios {
   scenarios.run(main, autostart: false, files: example, () => {
     write_file("survey", each(`{}`, "\u{feff}\{\"sites\": []}"))

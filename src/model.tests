@@ -484,16 +484,33 @@ test "the rules on cables change no radio link" {
   }
 }
 
+// The sites, the cables without the numbers that they share with radio links, and what's said of
+// each port that's no radio.
+fn wired_side(found: Inventory) -> (List<Site>, List<Device>, List<Link>, List<Unconnected?>) {
+  cables = found.links.filter(link => link.shape is :cable).map(link => Link { ..link, name: "" })
+  wired = found.ports.filter(port => port.kind is :ethernet | :other)
+  (copy found.sites, copy found.devices, cables, wired.map(port => port.unconnected))
+}
+
+test "marks change no cable and no site" {
+  for seed in 0..3000 {
+    village = villages.draw_marked(u64(seed))
+    var unmarked = copy village
+    for edit port in unmarked.ports { port.marked.clear() }
+    expect wired_side(inventory_of(village)) == wired_side(inventory_of(unmarked))
+  }
+}
+
 test "the order of the dumps doesn't matter" (seed: u64) {
-  village = villages.draw(seed)
+  village = each(villages.draw(seed), villages.draw_marked(seed))
   var shuffled = village.to_dumps(), rng = random.new(seed)
   rng.shuffle(edit shuffled)
-  expect inventory.build(Network(shuffled, village.reach)).to_json()
+  expect inventory.build(Network(shuffled, village.reach, village.to_survey())).to_json()
     == inventory_of(village).to_json()
 }
 
 test "no order in a survey matters" (seed: u64) {
-  village = villages.draw_surveyed(seed)
+  village = each(villages.draw_surveyed(seed), villages.draw_marked(seed))
   var survey = village.to_survey(), rng = random.new(seed)
   rng.shuffle(edit survey.sites)
   rng.shuffle(edit survey.links)

@@ -1,6 +1,7 @@
 #!/usr/bin/env python3
 # Runs the built program on a network whose links are known: a chain of towers, each a hub for
-# homes that all reuse one private subnet. Then a survey moves each home to the next tower.
+# homes that all reuse one private subnet. Then a survey moves each home to the next tower,
+# and last, each home hears both towers and marks the next.
 # The argument is the number of towers.
 import json
 import os
@@ -18,6 +19,15 @@ def mac(*parts):
 def port(name, kind, own, hears=(), **settings):
     neighbors = [{"mac": other} for other in hears]
     return {"name": name, "type": kind, "mac": own, "neighbors": neighbors, **settings}
+
+
+def mark(radio, hub):
+    with open(f"dumps/{radio}.json") as file:
+        dump = json.load(file)
+
+    dump["ports"][0]["neighbors"].append({"mac": hub, "joined": True})
+    with open(f"dumps/{radio}.json", "w") as file:
+        json.dump(dump, file)
 
 
 def write_dump(name, tower, step, ports):
@@ -85,3 +95,11 @@ with open("survey.json", "w") as file:
 
 sites = check(surveyed, "--survey", "survey.json")["sites"]
 assert sum(site["name"].startswith("Home ") for site in sites) == TOWERS * HOMES
+
+for tower in range(TOWERS):
+    for home in range(1, HOMES + 1):
+        mark(f"radio-{tower}-{home}", mac((tower + 1) % TOWERS, 0, 1))
+
+backbone = {connection for connection in expected if connection[0] == "pair"}
+links = check(surveyed | backbone)["links"]
+assert sum(end["basis"] == "joined" for link in links for end in link["to"]) == TOWERS * HOMES
