@@ -42,8 +42,47 @@ pub spec fn lead(net: Network, at: Int, other: Int) -> Lead? {
   }
 }
 
-// A port's best leads are those that were heard, or its guesses if none was.
+// Another device's access point has this address, and the survey doesn't strike it for the station.
+spec fn is_open_hub(net: Network, at: Int, other: Int, mac: Mac) -> Bool {
+  net.ports.get(at) is some(station)
+    and net.ports.get(other) is some(hub)
+    and hub.settings.kind is :ap
+    and hub.settings.mac == mac
+    and hub.device != station.device
+    and not is_struck(net, at, other)
+}
+
+// No dump has this address. Or else other devices' access points do, none of them has the station's
+// network name, and the survey doesn't strike them all.
+spec fn is_unjoinable_mac(net: Network, at: Int, mac: Mac) -> Bool {
+  net.ports.get(at) is some(station)
+    and (every port in net.ports {
+      if port.settings.mac == mac and port.device != station.device {
+        not leads.is_hub_of(port.settings, station.settings)
+      }
+    })
+    and ((every port in net.ports { port.settings.mac != mac })
+      or any other in 0..net.ports.size { is_open_hub(net, at, other, mac) })
+}
+
+// A station marks a hub that it can't be joined to.
+spec fn is_marked_stranger(net: Network, at: Int, mac: Mac) -> Bool {
+  net.ports.get(at) is some(station)
+    and station.settings.kind is :station
+    and leads.marks_mac(station.settings, mac)
+    and is_unjoinable_mac(net, at, mac)
+}
+
+// The port is a station with a mark that counts, which is its own or an access point's.
+pub spec fn goes_by_marks(net: Network, at: Int) -> Bool {
+  (any hub in 0..net.ports.size { lead(net, at, hub) == :joined })
+    or any mac: Mac { is_marked_stranger(net, at, mac) }
+}
+
+// A port's best leads are those that are marked. With no mark that counts, they're those that were
+// heard, or its guesses if none was.
 pub spec fn has_best_lead(net: Network, at: Int, other: Int) -> Bool {
+  if goes_by_marks(net, at) { return lead(net, at, other) == :joined }
   lead(net, at, other) == :heard
     or (lead(net, at, other) == :guessed
       and every rival in 0..net.ports.size { lead(net, at, rival) != :heard })
@@ -60,7 +99,7 @@ spec fn may_be_any_hub(net: Network, mac: Mac) -> Bool {
 
 // A station hears this radio under its own network name, or under none that rules it out, and no
 // access point's dump confirms the name.
-spec fn is_stranger(net: Network, at: Int, mac: Mac) -> Bool {
+spec fn is_heard_stranger(net: Network, at: Int, mac: Mac) -> Bool {
   opaque
 
   claim if result {
@@ -78,6 +117,14 @@ spec fn is_stranger(net: Network, at: Int, mac: Mac) -> Bool {
     and every port in net.ports {
       not (port.settings.kind is :ap and port.settings.mac == mac and port.settings.ssid == ssid)
     }
+}
+
+spec fn is_stranger(net: Network, at: Int, mac: Mac) -> Bool {
+  if goes_by_marks(net, at) {
+    is_marked_stranger(net, at, mac)
+  } else {
+    is_heard_stranger(net, at, mac)
+  }
 }
 
 // The stranger is an access point whose own dump has another network name, or none.
@@ -138,14 +185,15 @@ pub spec fn is_candidate(net: Network, at: Int, other: Int) -> Bool {
     or is_unplaced_rival(net, at, other)
 }
 
-// The port has no candidate but `other`, and either that was confirmed or heard, or nothing
-// speaks against a guess.
+// The port has no candidate but `other`, and either that was confirmed, marked or heard, or
+// nothing speaks against a guess.
 pub spec fn is_settled(net: Network, at: Int, other: Int) -> Bool {
   opaque
 
   claim if result { 0 <= at < net.ports.size and 0 <= other < net.ports.size }
 
   (is_confirmed(net, at, other)
+      or lead(net, at, other) == :joined
       or lead(net, at, other) == :heard
       or (lead(net, at, other) == :guessed and net.ports[at].settings.neighbors.size == 0))
     and (every rival in 0..net.ports.size { is_candidate(net, at, rival) == (rival == other) })
@@ -217,9 +265,15 @@ fn find_leads(net: Network, at: Size) -> Leads {
 // Does no dump have this address, or only hubs that the station can't join, and that aren't all
 // struck? Any other port that has it is an ordinary neighbor.
 fn is_unjoinable(net: Network, at: Size, mac: Mac) -> Bool {
+  require at < net.ports.size
+  claim result == is_unjoinable_mac(net, at, mac)
+
   station = net.ports[at]
   var is_found = false, is_misnamed = false
   for other, port in net.ports {
+    invariant is_found == any done in 0..other { net.ports[done].settings.mac == mac }
+    invariant is_misnamed == any done in 0..other { is_open_hub(net, at, done, mac) }
+
     if port.settings.mac != mac { continue }
     is_found = true
     if port.settings.kind is not :ap or port.device == station.device { continue }
@@ -231,6 +285,8 @@ fn is_unjoinable(net: Network, at: Size, mac: Mac) -> Bool {
 }
 
 fn find_marked_strangers(net: Network, at: Size) -> List<Mac> {
+  claim every mac: Mac { result.has(mac) == is_marked_stranger(net, at, mac) }
+
   station = net.ports[at]
   var strangers = List<Mac>()
   if station.settings.kind is not :station { return strangers }
@@ -258,7 +314,7 @@ fn is_identified(net: Network, mac: Mac) -> Bool {
 }
 
 fn find_heard_strangers(net: Network, at: Size) -> List<Mac> {
-  claim every mac: Mac { result.has(mac) == is_stranger(net, at, mac) }
+  claim every mac: Mac { result.has(mac) == is_heard_stranger(net, at, mac) }
 
   station = net.ports[at]
   var strangers = List<Mac>()
@@ -399,6 +455,9 @@ pub fn decide(net: Network, at: Size) -> Decision {
   found = find_leads(net, at)
   marked = find_marked_strangers(net, at)
   has_mark = not (found.joined.is_empty() and marked.is_empty())
+  prove if marked.size > 0 { is_marked_stranger(net, at, marked[0]) }
+  prove if found.joined.size > 0 { lead(net, at, found.joined[0]) == :joined }
+  prove has_mark == goes_by_marks(net, at)
   strangers = if has_mark { marked } else { find_heard_strangers(net, at) }
   best = if has_mark {
     found.joined

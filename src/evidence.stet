@@ -12,7 +12,9 @@ pub spec fn mentions(found: [Evidence], kind: Kind) -> Bool {
 
 // Each kind of evidence is given if it's true of the two ports, and only then.
 pub spec fn is_truthful(found: [Evidence], anchor: network.Port, member: network.Port) -> Bool {
-  mentions(found, :heard) == leads.is_heard(member.settings, anchor.settings)
+  mentions(found, :joined)
+      == (anchor.settings.kind is :ap and leads.is_marked(member.settings, anchor.settings))
+    and mentions(found, :heard) == leads.is_heard(member.settings, anchor.settings)
     and mentions(found, :same_ssid) == leads.is_hub_of(anchor.settings, member.settings)
     and mentions(found, :same_subnet) == leads.have_telling_addresses(member, anchor)
     and mentions(found, :same_site) == (member.site == anchor.site)

@@ -111,7 +111,8 @@ spec fn lists_undecided(net: Network, link: Link, station: Int) -> Bool {
 }
 
 // The evidence is true, says more than that the ports are near, and agrees with the basis.
-// Both say `surveyed` just when the connection is confirmed.
+// Both say `surveyed` just when the connection is confirmed, and otherwise both say `joined` or
+// neither does.
 spec fn is_explained(net: Network, end: Connection, anchor: Int, member: Int) -> Bool {
   opaque
   net.ports.get(anchor) is some(far)
@@ -119,6 +120,8 @@ spec fn is_explained(net: Network, end: Connection, anchor: Int, member: Int) ->
     and evidence.is_truthful(end.evidence, far, near)
     and evidence.mentions(end.evidence, :surveyed) == choices.is_confirmed(net, member, anchor)
     and (end.basis is :surveyed) == choices.is_confirmed(net, member, anchor)
+    and (end.basis is :surveyed
+      or (end.basis is :joined) == evidence.mentions(end.evidence, :joined))
     and match end.basis {
       :surveyed => evidence.mentions(end.evidence, :surveyed)
       :joined => evidence.mentions(end.evidence, :joined)

@@ -2,6 +2,7 @@
 import ./address { Address }
 import ./dumps
 import ./geo
+import ./mac { Mac }
 import ./network { Port, Reach }
 
 // A lead is `joined` if one radio marks the other, `heard` if one port just lists the other as a
@@ -57,6 +58,14 @@ pub spec fn is_heard(a: dumps.Port, b: dumps.Port) -> Bool {
     or (any neighbor in b.neighbors { a.mac == neighbor.mac })
 }
 
+pub spec fn marks_mac(port: dumps.Port, mac: Mac?) -> Bool {
+  any neighbor in port.neighbors { mac == neighbor.mac and neighbor.joined }
+}
+
+pub spec fn is_marked(a: dumps.Port, b: dumps.Port) -> Bool {
+  marks_mac(a, b.mac) or marks_mac(b, a.mac)
+}
+
 pub spec fn is_hub_of(hub: dumps.Port, station: dumps.Port) -> Bool {
   hub.kind is :ap and station.ssid is some(ssid) and not ssid.is_blank() and hub.ssid == ssid
 }
@@ -100,6 +109,8 @@ pub fn between(port: Port, other: Port, reach: Reach) -> Lead? {
   claim if port.settings.kind is :station {
     if port.device == other.device or not is_hub_of(other.settings, port.settings) {
       result is none
+    } else if is_marked(port.settings, other.settings) {
+      result == :joined
     } else if is_heard(port.settings, other.settings) {
       result == :heard
     } else if geo.meters_between(port.place, other.place) is some(meters)

@@ -81,14 +81,74 @@ spec fn is_struck_hub(net: Network, at: Int, mac: Mac) -> Bool {
   }
 }
 
-// A station is only ever joined to a hub if all the other radios that it hears are ruled out.
+// Without a confirmation or a mark, a station is only ever joined to a hub if all the other radios
+// that it hears are ruled out.
 pub proof fn no_rival_hub_is_overlooked(net: Network, at: Size, hub: Size, neighbor: Neighbor) {
   require joins(net, at, hub), net.ports[at].settings.kind is :station
   require not choices.is_confirmed(net, at, hub)
+  require not leads.is_marked(net.ports[at].settings, net.ports[hub].settings)
   require net.ports[at].settings.neighbors.has(neighbor)
   claim if may_be_its_hub(net, net.ports[at], neighbor)
       and not is_struck_hub(net, at, neighbor.mac) {
     net.ports[hub].settings.mac == neighbor.mac
+  }
+
+  prove not choices.goes_by_marks(net, at)
+}
+
+// These are a station and an access point of its network name on another device. One marks the
+// other, and the survey doesn't strike them.
+spec fn is_live(net: Network, at: Int, hub: Int) -> Bool {
+  net.ports.get(at) is some(station)
+    and net.ports.get(hub) is some(far)
+    and station.settings.kind is :station
+    and station.device != far.device
+    and leads.is_hub_of(far.settings, station.settings)
+    and leads.is_marked(station.settings, far.settings)
+    and not choices.is_struck(net, at, hub)
+}
+
+// A station joins a live hub whatever else it hears, if it marks no other address, no other hub is
+// live and the survey doesn't confirm it.
+pub proof fn a_lone_mark_is_followed(net: Network, at: Size, hub: Size) {
+  require is_live(net, at, hub), not choices.is_surveyed(net, at)
+  require every rival in 0..net.ports.size {
+    if is_live(net, at, rival) { rival == hub }
+  }
+
+  require every neighbor in net.ports[at].settings.neighbors {
+    if neighbor.joined { net.ports[hub].settings.mac == neighbor.mac }
+  }
+
+  claim joins(net, at, hub)
+}
+
+// Marks that disagree leave a station between two hubs, so that both are listed.
+pub proof fn two_marks_are_a_tie(net: Network, at: Size, hub: Size, other_hub: Size) {
+  require is_live(net, at, hub), is_live(net, at, other_hub), hub != other_hub
+  require not choices.is_surveyed(net, at)
+  claim is_torn(net, at, hub, other_hub)
+}
+
+// Only a survey can put a station on one hub while another is live, or while it marks an address
+// that no dump has, or that only access points of other names on other devices have.
+pub proof fn no_mark_is_overruled(net: Network, at: Size, hub: Size) {
+  require joins(net, at, hub), net.ports[at].settings.kind is :station
+  require not choices.is_confirmed(net, at, hub)
+  claim every rival in 0..net.ports.size {
+    if is_live(net, at, rival) { rival == hub }
+  }
+
+  claim every neighbor in net.ports[at].settings.neighbors {
+    if neighbor.joined {
+      any other, port in net.ports {
+        port.settings.mac == neighbor.mac
+          and (port.settings.kind is not :ap
+            or port.device == net.ports[at].device
+            or leads.is_hub_of(port.settings, net.ports[at].settings)
+            or choices.is_struck(net, at, other))
+      }
+    }
   }
 }
 
