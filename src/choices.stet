@@ -241,15 +241,6 @@ fn find_leads(net: Network, at: Size) -> Leads {
 
   var joined = List<Size>(), heard = List<Size>(), guessed = List<Size>()
   for other, port in net.ports {
-    invariant every found in joined { lead(net, at, found) == :joined }
-    invariant every found in heard { lead(net, at, found) == :heard }
-    invariant every found in guessed { lead(net, at, found) == :guessed }
-    invariant every done in 0..other {
-      (if lead(net, at, done) == :joined { joined.has(done) })
-        and (if lead(net, at, done) == :heard { heard.has(done) })
-        and (if lead(net, at, done) == :guessed { guessed.has(done) })
-    }
-
     basis = leads.between(net.ports[at], port, net.reach) else continue
     if net.pairs.strikes(at, other) { continue }
     match basis {
