@@ -1,6 +1,6 @@
 # radio-inventory
 
-Turns the settings dumps of a village network's radios into an inventory of sites, devices, cables and wireless links, with the evidence for each connection. Where the dumps don't settle a connection, it leaves the port unconnected and lists the candidates, until a [survey](#a-survey) settles it.
+Turns the settings dumps of a village network's radios into an inventory of sites, devices, cables and wireless links, with the evidence for each connection. Where the dumps don't settle a connection, it leaves the port unconnected and lists the candidates, until a [mark](#a-mark) or a [survey](#a-survey) settles it.
 
     stet build
     tmp/main example --out tmp/inventory.json
@@ -39,12 +39,13 @@ Each device has one JSON file, so a vendor's own export has to be converted firs
 ```
 
 - A device needs `name` and `ports`. A port needs `name`, `type` and, unless its type is `other`, `mac`. A neighbor needs `mac`. The rest is optional, and an unknown field is refused.
+- A neighbor may have `"joined": true`, which [marks](#a-mark) a live connection. `false` is the same as no mark, and any other value is refused.
 - A port's type is `ethernet`, `ap` (access point), `station` or `other`. Use `other` for a bridge, a VLAN or a mesh radio, which is listed but never linked.
 - Coordinates of 0, 0 count as unset. So does the MAC address 00:00:00:00:00:00 on an `other` port, such as a loopback port. On other types of port, and for a neighbor, it's an address like any other.
 - Two dumps can't have the same device name or MAC address, and a device can't have two ports of one name.
 
 ## How it decides
-These are the rules for what no survey settles.
+These are the rules for what no mark or survey settles.
 
 **Sites.** Devices within `--site-meters` share a site, and so do their neighbors in turn. The summary points out a site that has grown wider than that. A device without coordinates has a site of its own, and no cables.
 
@@ -58,8 +59,27 @@ Ethernet ports also hear each other through a radio link. So no cable is made be
 
 A connection that wasn't heard is a *guess*. None is made for a station or an Ethernet port that lists only other neighbors.
 
+## A mark
+The example's bakery hears two hubs. If its radio says that it has joined the school's, mark that neighbor in bakery.json:
+
+    {"mac": "02:00:00:00:01:02", "joined": true}
+
+A station may mark its access point, or an access point its stations, and either is enough. The entry's own `ssid` makes no difference to a mark. These marks count:
+
+| Mark | The station |
+|-|-|
+| A station or an access point marks the other. They're on different devices, and their dumps have the same network name. | joins that access point |
+| A station marks an address that no dump has. | is `hub_has_no_dump` |
+| A station marks an address that other devices' access points have, but none of those has its network name. | is `hub_name_differs` |
+
+The station then has just the marked candidates, whatever else it hears, and access points that it merely hears don't list it. If such marks give it two hubs, it stays unconnected as `several_hubs`, with both listed. Any other marked entry, such as an Ethernet port's, is an ordinary neighbor, so marks change no cable and no site.
+
+The connection's `basis` is `joined`. Its evidence begins with the kind `joined`, as in `bakery wlan0 has joined school wlan1`.
+
+A survey outranks marks. A struck pair's mark is ignored. A confirmed station keeps its link and basis, and if that pair is marked, the `joined` evidence comes just after `surveyed`.
+
 ## A survey
-The example's bakery hears two hubs. If you know that it uses the school's, save this as survey.json. Keep it out of the folder of dumps, where it would be taken for one.
+If no radio says which hub the bakery uses, but you know that it's the school's, save this as survey.json. Keep it out of the folder of dumps, where it would be taken for one.
 
 ```json
 {"sites": [{"name": "Hill mast", "devices": ["hill-dish", "hill-sector"]}],
@@ -98,7 +118,7 @@ It's one JSON object with four lists.
 - `sites`: `name`, coordinates and `devices`.
 - `devices`: `name`, `site`, `model` and coordinates.
 - `ports`: `device`, `name`, the port's settings, and either `link` or `unconnected`, which has a `reason` and `candidates`.
-- `links`: `name`, `type` (`cable`, `pair` or `hub`), `ssid` (never on a cable), `from` (the access point, or one end of the cable) and `to`. Each port in `to` has its `basis` (`heard`, `guessed` or `surveyed`), `meters` and `evidence`. `undecided` lists the unconnected stations that may belong to the link too.
+- `links`: `name`, `type` (`cable`, `pair` or `hub`), `ssid` (never on a cable), `from` (the access point, or one end of the cable) and `to`. Each port in `to` has its `basis` (`joined`, `heard`, `guessed` or `surveyed`), `meters` and `evidence`. `undecided` lists the unconnected stations that may belong to the link too.
 
 | Reason | Meaning |
 |-|-|
@@ -106,8 +126,8 @@ It's one JSON object with four lists.
 | `several_hubs` | The station could belong to any of its candidates. |
 | `several_ports` | The cable could go to any of them, or they share a switch. |
 | `hears_others` | Its settings match one port, but it hears only others. |
-| `hub_has_no_dump` | It hears what may be its hub, but no dump describes that. |
-| `hub_name_differs` | It hears what may be its hub, but that hub's dump has another network name, or none. |
+| `hub_has_no_dump` | It hears or marks what may be its hub, but no dump describes that. |
+| `hub_name_differs` | It hears or marks what may be its hub, but that hub's dump has another network name, or none. |
 | `not_mutual` | Its one candidate isn't sure of it, is confirmed to another port, or is a port that's never linked. |
 | `may_be_radio` | It would be cabled to its candidate, but that's at another site, and their devices' radios share a network name. |
 | `no_sure_station` | The access point's only possible stations are undecided. |
@@ -119,9 +139,10 @@ Proved, for any dumps and survey once they've been read, and any distances in th
 - **The survey.** If it's accepted, each of its sites is in the inventory with just its devices, each confirmed link is made and says `surveyed`, and no other connection says so. No connection is between a struck pair. No pair is treated as confirmed or struck unless the survey names it.
 - **Sites.** Two devices that the survey doesn't list share a site just when a chain of such devices, each near the next, joins them. Each device is listed by the site that it names, and by none of another name.
 - **Private addresses.** A link between two of the inventory's sites rests on more than private addresses: a confirmation, a neighbor that was heard, a network name or a public subnet. So does a link between two devices that neither a surveyed site nor a chain of near devices joins.
-- **Two hubs.** A station that isn't confirmed, and has two hubs as candidates, is in no link, and both are listed on its port, even if one or both have no dump. If both have one, each lists the station too, as a candidate or under `undecided`. Unless it's confirmed, a station is only joined if every other radio that it lists is ruled out, by a network name, a dump or a struck pair.
-- **Links.** Every link that "How it decides" and "A survey" give is made, and no other, and it has the right type. A radio link has its access point's network name, and a cable has none. Neither end of an unconfirmed cable hears an Ethernet or `other` port of a third dumped device, unless that pair is struck or the device is known to be beyond a cable's reach. No unconfirmed cable joins two sites through devices whose radios share a network name.
-- **Evidence.** A connection has each kind of evidence that's true of its two ports, and no other kind. That includes the one that its `basis` needs, so it's never just `same_site`.
+- **Two hubs.** A station that isn't confirmed, and has two hubs as candidates, is in no link, and both are listed on its port, even if one or both have no dump. If both have one, each lists the station too, as a candidate or under `undecided`. Unless its connection is confirmed or marked, a station is only joined if every other radio that it lists is ruled out, by a network name, a dump or a struck pair.
+- **Marks.** Of stations that aren't confirmed, and pairs that aren't struck: a station joins a marked access point of its network name on another device, whatever else it hears, if it has no second such hub and marks no other address. With two such hubs, it's in no link and both are listed. It's never joined to one hub while another such hub is marked, or while it marks an address that no dump has, or that only other devices' access points of other names have.
+- **Links.** Every link that "How it decides", "A mark" and "A survey" give is made, and no other, and it has the right type. A radio link has its access point's network name, and a cable has none. Neither end of an unconfirmed cable hears an Ethernet or `other` port of a third dumped device, unless that pair is struck or the device is known to be beyond a cable's reach. No unconfirmed cable joins two sites through devices whose radios share a network name.
+- **Evidence.** A connection has each kind of evidence that's true of its two ports, and no other kind. That includes the one that its `basis` needs, so it's never just `same_site`. A radio connection has `joined` evidence just when one of its two ports marks the other, and then its `basis` is `joined`, unless it's confirmed. No other connection says `joined`.
 - **Order.** The inventory is built from the same data, in whatever order the dumps were read.
 
 Proved of the command:
@@ -130,7 +151,7 @@ Proved of the command:
 - A file is only written once its path has passed the checks that it isn't among the dumps, and doesn't hold a dump or a survey.
 
 The proofs stop at these, which are only tested:
-- Finding the dumps in a folder, telling which symbolic links lead out of it, and reading their JSON, addresses and MAC addresses, which includes dropping an `other` port's MAC address of all zeros. Which addresses are public is the standard library's answer.
+- Finding the dumps in a folder, telling which symbolic links lead out of it, and reading their JSON, marks, addresses and MAC addresses, which includes dropping an `other` port's MAC address of all zeros. Which addresses are public is the standard library's answer.
 - The distance in meters between two coordinates. The proofs use the program's own formula, which is tested against a second one.
 - Reading the survey's JSON, that a survey is refused for just the problems listed above, and the lines that say so.
 - That the order within a survey doesn't matter.
@@ -139,9 +160,10 @@ The proofs stop at these, which are only tested:
 - Which reason an unconnected port gets, the candidates that are listed in cases other than those above, and that no others are.
 - The words and order of the evidence, including a survey's note, whether a connection that was heard says so in its `basis`, and its `meters`.
 - That the radio links are the same with and without Ethernet ports to cable.
+- That the cables and sites are the same with and without marks, apart from the links' numbers, and that dumps with no marks give the inventory that they always did.
 - That a site is listed just once, the order of sites, their coordinates, and the summary.
 
-The whole inventory is compared with a plain model on 5,000 generated villages, and 8,000 with surveys. They have several IPv4 and IPv6 addresses on a port, shared MAC addresses, blank network names and varied options.
+The whole inventory is compared with a plain model on 5,000 generated villages, 8,000 with surveys, and 8,000 with marks, half of which have surveys too. They have several IPv4 and IPv6 addresses on a port, shared MAC addresses, blank network names and varied options.
 
 The proofs are about runs that finish. Indexes, and that each linked port has a basis, are checked as the program runs, and a failure there would stop it without an inventory.
 
