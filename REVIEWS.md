@@ -1,0 +1,48 @@
+# Reviews
+
+## 2027-01-08, at f3807ea
+One bug, in the command line. None was found in marks.
+
+### What was tried
+All of it ran through the built program.
+- The 23 cases of examples.jsonl and ticket.jsonl, which match.
+- 6,000 random villages with marks, shared MAC addresses and surveys, against a separate model of the ticket's rules on marks. Each was run again without its marks, and with its survey reversed. Nothing disagreed.
+- Marks of every kind of port, marks that disagree, and bad values for `joined`.
+- Dumps that are empty, cut short, doubled, deeply nested or in UTF-16, or that repeat a field. Odd file names, blank names in Unicode, and 25 kinds of IP address across two sites.
+- `--out` onto dumps, surveys, links and a closed or full output. Links and pipes in a folder, the inventory fed back in, and repeated options.
+- Up to 20,400 devices, a port with 500,000 marks, and an inventory of 767 MB.
+
+### Bug: given two surveys, it silently skips the first
+Say that two volunteers each write a survey. north.json is:
+
+    {"not_links": [{"from": {"device": "mill", "port": "wlan0"}, "to": {"device": "hill-sector", "port": "wlan0"}}]}
+
+south.json is:
+
+    {"sites": [{"name": "Hill mast", "devices": ["hill-dish", "hill-sector"]}]}
+
+Run:
+
+    tmp/main example --survey north.json --survey south.json
+
+**The right answer** is to refuse the command line and write no inventory, or else to obey both. Rule 7 in NOTES.md says that a survey is never skipped, and rule 11 that no struck pair is linked.
+
+**What it did.** It exited with 0 and no warning, and joined `mill wlan0` to `hill-sector wlan0` as `heard`, which is the pair that north.json strikes. With the options swapped, the strike is obeyed and the site "Hill mast" is missing. The first file isn't even read: `--survey missing.json --survey south.json` also exits with 0, where README.md gives 1 for a survey that can't be used.
+
+### For the owner to decide
+Each of these was seen. An owner could fairly have wanted it, and most follow the ticket, README.md or NOTES.md, so none is counted as a bug. Those likeliest to mislead come first. Below, hill is an access point on `village`, and home is a station on `village`.
+
+1. **A mark that doesn't count can put a home on the wrong hub, with no warning.** Should these leave it unconnected?
+   - The school's access point marks home, but its dump says `Village`, or has no network name. Home is joined to hill, as `heard` if it lists hill, and as `guessed` if it lists nothing. The same mark in home's dump would stop that, as `hub_name_differs`.
+   - Home hears hill, and marks an address that the school's dump gives to a port of type `other`, `station` or `ethernet`, as when a mesh radio serves homes too. Home is joined to hill as `heard`.
+2. **A hub that marks five stations is a `pair`** if only one of them has a dump, and nothing mentions the other four. The rule was settled when neighbors were only a scan, but marks show that it serves several homes.
+3. **An access point's marks rule nobody out.** Hill marks another station, and lists home with `"joined": false`. Home lists nothing, and is joined to hill as `heard`.
+4. **Marks that disagree give `several_hubs`,** which is the open question in NOTES.md. So after home moves to the school, an old dump of hill that still marks it leaves it unconnected. So does a marked 00:00:00:00:00:00, which an idle radio may report, and which is listed as a hub with no dump. The summary points out both.
+5. **A hidden network whose name is given as NUL characters counts as named.** Some scans report it that way. Home hears hill, and an undumped radio named `"\u0000\u0000\u0000\u0000\u0000\u0000\u0000"`, and is joined to hill. By README.md, `""` there would leave it unconnected. A station and an access point that both have such a name are guessed to be a pair.
+6. **A radio link can still be listed as a cable too.** That happens to a pair 20 m apart, and so at one site, whose Ethernet ports share 192.168.1.0/24. It also happens between sites 70 m apart whose Ethernet ports hear each other, if a survey confirms the radio link and the access point's dump has no network name.
+7. **A street can become one site,** and then reused addresses make a cable. With a device every 20 m, two that are 80 m apart and have 192.168.1.1/24 and 192.168.1.2/24 are cabled as a guess. The summary does warn of the wide site. A borrowed public range, such as 1.1.1.0/24, cables two sites with no warning.
+8. **`--out` replaces a dump in UTF-16, or a survey whose first line is a `//` comment,** if it isn't also named as input. The program can't read either, but it does protect other files that need mending.
+9. **A dump in a subfolder, or named school.json.txt, is left out** with no word about the file.
+10. **Long scans are slow in a very large network.** 20,000 homes that each list 20 of 400 hubs took 69 s, or 21 s with marks. 5,000 homes that each list 30 of 100 took 2 s.
+
+These limits, which the owner has already accepted, are as described: a hub 20 km away that overhears a home wins over a near one that lists nothing, two repeaters are guessed to join each other, and a cable may run through a router that has no dump.
