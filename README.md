@@ -139,18 +139,23 @@ Proved, for any dumps and survey once they've been read, and any distances in th
 - **The survey.** If it's accepted, each of its sites is in the inventory with just its devices, each confirmed link is made and says `surveyed`, and no other connection says so. No connection is between a struck pair. No pair is treated as confirmed or struck unless the survey names it.
 - **Sites.** Two devices that the survey doesn't list share a site just when a chain of such devices, each near the next, joins them. Each device is listed by the site that it names, and by none of another name.
 - **Private addresses.** A link between two of the inventory's sites rests on more than private addresses: a confirmation, a neighbor that was heard, a network name or a public subnet. So does a link between two devices that neither a surveyed site nor a chain of near devices joins.
-- **Two hubs.** A station that isn't confirmed, and has two hubs as candidates, is in no link, and both are listed on its port, even if one or both have no dump. If both have one, each lists the station too, as a candidate or under `undecided`. Unless its connection is confirmed or marked, a station is only joined if every other radio that it lists is ruled out, by a network name, a dump or a struck pair.
-- **Marks.** Of stations that aren't confirmed, and pairs that aren't struck: a station joins a marked access point of its network name on another device, whatever else it hears, if it has no second such hub and marks no other address. With two such hubs, it's in no link and both are listed. It's never joined to one hub while another such hub is marked, or while it marks an address that no dump has, or that only other devices' access points of other names have.
-- **Links.** Every link that "How it decides", "A mark" and "A survey" give is made, and no other, and it has the right type. A radio link has its access point's network name, and a cable has none. Neither end of an unconfirmed cable hears an Ethernet or `other` port of a third dumped device, unless that pair is struck or the device is known to be beyond a cable's reach. No unconfirmed cable joins two sites through devices whose radios share a network name.
-- **Evidence.** A connection has each kind of evidence that's true of its two ports, and no other kind. That includes the one that its `basis` needs, so it's never just `same_site`. A radio connection has `joined` evidence just when one of its two ports marks the other, and then its `basis` is `joined`, unless it's confirmed. No other connection says `joined`.
+- **Two hubs.** A station that isn't confirmed, and has two hubs as candidates, is in no link, and both are listed on its port, even if one or both have no dump. If both have one, each lists the station too, as a candidate or under `undecided`. Unless its connection is confirmed or marked, a station is only joined if every other radio that it lists is ruled out, by a network name, a dump or a struck pair. An access point with another network name, or none, doesn't become a candidate by listing or marking the station.
+- **Marks.** Here a *marked hub* is an access point on another device that has the station's network name, where either marks the other. Unless the survey confirms the station or strikes the pair:
+  - A station with just one marked hub joins it, whatever else it hears, if it marks no other address.
+  - A station with two marked hubs is in no link, and both are listed. One that has a marked hub never joins another.
+  - A station is in no link if it marks an address that no dump has, or one that belongs only to other devices' access points without its network name.
+- **Links.** Every link that "How it decides", "A mark" and "A survey" give is made, and no other, apart from the exceptions under "Other rules" in NOTES.md. Each has the right type, where only dumped stations count toward a `hub`. A radio link has its access point's network name, and a cable has none. Neither end of an unconfirmed cable hears an Ethernet or `other` port of a third dumped device, unless that pair is struck or the device is known to be beyond a cable's reach. No unconfirmed cable joins two sites through devices whose radios share a network name.
+- **Evidence.** A connection has each kind of evidence that's true of its two ports, and no other kind, though a private subnet is only evidence within a site. It always has the kind that its `basis` needs, so never just `same_site`. A radio connection has `joined` evidence just when one of its two ports marks the other, and then its `basis` is `joined`, unless it's confirmed. No other connection says `joined`.
 - **Order.** The inventory is built from the same data, in whatever order the dumps were read.
 
-Proved of the command:
+Proved of the command, once its command line has been read:
 - Dumps that repeat a device's name, a port's name within a device or another device's MAC address aren't accepted.
 - Nothing is written if a folder couldn't be listed, or a dump or the survey couldn't be read or parsed.
 - A file is only written once its path has passed the checks that it isn't among the dumps, and doesn't hold a dump or a survey.
 
-The proofs stop at these, which are only tested:
+Reading the command line isn't proved, and has a known bug: if `--survey` is given twice, the first survey is skipped without warning. So put everything in one survey.
+
+The proofs also stop at these, which are only tested:
 - Finding the dumps in a folder, telling which symbolic links lead out of it, and reading their JSON, marks, addresses and MAC addresses, which includes dropping an `other` port's MAC address of all zeros. Which addresses are public is the standard library's answer.
 - The distance in meters between two coordinates. The proofs use the program's own formula, which is tested against a second one.
 - Reading the survey's JSON, that a survey is refused for just the problems listed above, and the lines that say so.
@@ -167,4 +172,4 @@ The whole inventory is compared with a plain model on 5,000 generated villages, 
 
 The proofs are about runs that finish. Indexes, and that each linked port has a basis, are checked as the program runs, and a failure there would stop it without an inventory.
 
-Every pair of ports is compared, so 5,000 devices take about a second, and 20,000 about 12 to 16 seconds, with or without a survey. Every candidate is listed, so 1,000 devices on one subnet at one spot make an inventory of over 100 MB.
+Every pair of ports is compared, so 5,000 devices take about a second, and 20,000 about 12 to 16 seconds, with or without a survey. Long lists of neighbors take more: about 70 seconds if each of the 20,000 lists 20 hubs and marks none. Every candidate is listed, so 1,000 devices on one subnet at one spot make an inventory of over 100 MB.
