@@ -218,6 +218,17 @@ test "a survey that can't be used is refused, with its name on each line" with s
   })
 }
 
+test "two surveys are refused" with scenarios {
+  scenarios.run(main, autostart: false, files: example, () => {
+    not_links = [samples.pair("mill wlan0 hill-sector wlan0")]
+    write_file("north", json.encode(Survey { not_links }))
+    write_file("south", `{"sites": [{"name": "Hill mast", "devices": ["hill-sector"]}]}`)
+    result = run_command(". --survey north --survey south")
+    expect result.exit_code == 2 and result.stdout == ""
+    expect result.stderr.contains("--survey may be given only once")
+  })
+}
+
 test "the survey that's named isn't replaced" with scenarios {
   with_tool(() => {
     write_file("s.json", `{"sites": []}`)
