@@ -229,6 +229,36 @@ test "two surveys are refused" with scenarios {
   })
 }
 
+// Each of the two surveys puts the device of its own name at a site of that name.
+type Surveyed = barn | hill
+
+// The words may stand in any order, so `place` says where this option goes among the others.
+data SurveyOption { device: Surveyed, has_equals: Bool, place: u8 }
+
+test "a run obeys its one survey, and is refused if it names more" (options: [SurveyOption; 3])
+    with scenarios {
+  given = options[..each(0..=3)]
+  var words: List<Text> = ["dumps", "-o out.json", "--site-meters 5", "--site-meters=6"]
+  for option in given {
+    gap = if option.has_equals { "=" } else { " " }
+    words.insert(Int(option.place) % (words.size + 1), "--survey{gap}{option.device.name}")
+  }
+
+  with_tool(() => {
+    for name in ["barn", "hill"] {
+      write_file(name, json.encode(Survey { sites: [surveys.Site { name, devices: [name] }] }))
+    }
+
+    result = run_command(words.join(" "))
+    expect result.exit_code == if given.size > 1 { 2 } else { 0 }
+    expect (read_file("out.json") is none) == (given.size > 1)
+    if read_file("out.json") is some(written) {
+      sites = json.decode<inventory.Inventory>(written).sites
+      expect given.all(option => sites.any(site => site.name == option.device.name))
+    }
+  })
+}
+
 test "the survey that's named isn't replaced" with scenarios {
   with_tool(() => {
     write_file("s.json", `{"sites": []}`)
