@@ -16,7 +16,7 @@ Name any number of dumps, or folders of them. A symbolic link that leads out of 
 | Option | Meaning | Default |
 |-|-|-|
 | `-o`, `--out FILE` | Where to write. It can't be a dump or a survey, even one that you don't name, or inside a folder that you name. | standard output |
-| `--survey FILE` | What volunteers know of sites and links. | none |
+| `--survey FILE` | What volunteers know of sites and links. It may be given only once. | none |
 | `--site-meters N` | Devices this near each other share a site. | 25 |
 | `--cable-meters N` | The longest cable. | 100 |
 | `--radio-meters N` | The longest radio link to guess from a network name. | 30000 |
@@ -153,9 +153,8 @@ Proved of the command, once its command line has been read:
 - Nothing is written if a folder couldn't be listed, or a dump or the survey couldn't be read or parsed.
 - A file is only written once its path has passed the checks that it isn't among the dumps, and doesn't hold a dump or a survey.
 
-Reading the command line isn't proved, and has a known bug: if `--survey` is given twice, the first survey is skipped without warning. So put everything in one survey.
-
-The proofs also stop at these, which are only tested:
+The proofs stop at these, which are only tested:
+- Reading the command line, which includes refusing a second `--survey`.
 - Finding the dumps in a folder, telling which symbolic links lead out of it, and reading their JSON, marks, addresses and MAC addresses, which includes dropping an `other` port's MAC address of all zeros. Which addresses are public is the standard library's answer.
 - The distance in meters between two coordinates. The proofs use the program's own formula, which is tested against a second one.
 - Reading the survey's JSON, that a survey is refused for just the problems listed above, and the lines that say so.

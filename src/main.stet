@@ -72,6 +72,14 @@ fn may_hold_input(out: Path) -> Bool {
 
 fn refuse(message: LogLine) -> u8 { cli.report(cli.invalid("radio-inventory", message)) }
 
+// `cli.read` keeps just the last value of a repeated option, and its help would say that a list
+// "can be repeated". It takes no abbreviations, and no option's name for another's value.
+fn count_surveys() -> Int {
+  words = Env.args().map(word => "{word}")
+  options = words[..(words.find("--") else words.size)]
+  options.count(word => word.cut('=').0 == "--survey")
+}
+
 fn run(options: Options) -> u8 {
   paths = options.dumps.map(file => file.path())
   out = options.out?.path()
@@ -104,6 +112,7 @@ fn run(options: Options) -> u8 {
 
 fn main() -> u8 {
   options = cli.read<Options>("radio-inventory") catch e { return cli.report(e) }
+  if count_surveys() > 1 { return refuse("--survey may be given only once") }
   run(options) catch e {
     report(not_written, "the inventory wasn't written: {e.unquoted()}")
   }

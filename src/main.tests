@@ -259,6 +259,14 @@ test "a run obeys its one survey, and is refused if it names more" (options: [Su
   })
 }
 
+test "a dump that's called --survey is no second survey" with scenarios {
+  with_tool(() => {
+    write_file("--survey", tower)
+    write_file("s.json", `{}`)
+    expect run_command("--survey s.json -- --survey").exit_code == 0
+  })
+}
+
 test "the survey that's named isn't replaced" with scenarios {
   with_tool(() => {
     write_file("s.json", `{"sites": []}`)
