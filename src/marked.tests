@@ -1,6 +1,6 @@
 // Small villages whose radios mark their live connections.
 import ./dumps
-import ./samples { ap, describe, device, ethernet, marking, pair, scanner, station }
+import ./samples { ap, bridge, describe, device, ethernet, marking, pair, scanner, station }
 import ./surveys { Survey }
 
 test "a station joins the hub that it marks, and the hub that it merely hears doesn't list it" {
@@ -54,11 +54,11 @@ test "either end's mark is enough, whatever its name and whatever else is heard"
     ]
 }
 
-test "any other marked entry is an ordinary neighbor" {
-  farm = marking(marking(scanner(6, "village", [(1, "village")]), 7, "village"), 4, "village")
+test "an Ethernet port's mark, or one within a device, is an ordinary neighbor" {
+  farm = marking(scanner(6, "village", [(1, "village")]), 7, "village")
   expect describe([
     device("hill", 0, [ap(1, "village")]),
-    device("school", 900, [marking(ap(2, "school"), 4)]),
+    device("school", 900, [marking(bridge(2, ""), 4), marking(ethernet(8), 4)]),
     device("bakery", 300, [marking(ethernet(3), 5), scanner(4, "village", [(1, "village")])]),
     device("bakery-router", 302, [ethernet(5)]),
     device("farm", 600, [farm, marking(ap(7, "village"), 6, "village")]),
@@ -77,7 +77,112 @@ test "any other marked entry is an ordinary neighbor" {
       "    same_ssid: both are on the network village",
       "farm no_candidate []",
       "school no_candidate []",
+      "school no_candidate []",
     ]
+}
+
+test "a station that marks another station is joined neither to that nor to a hub" {
+  farm = marking(marking(scanner(6, "village", [(1, "village")]), 7, "village"), 4, "village")
+  expect describe([
+    device("hill", 0, [ap(1, "village")]),
+    device("school", 900, [marking(ap(2, "school"), 4)]),
+    device("bakery", 300, [marking(ethernet(3), 5), scanner(4, "village", [(1, "village")])]),
+    device("bakery-router", 302, [ethernet(5)]),
+    device("farm", 600, [farm, marking(ap(7, "village"), 6, "village")]),
+  ])
+    == [
+      "link-1: cable from bakery, -",
+      "  bakery-router heard 2 m",
+      "    heard: bakery eth3 hears bakery-router eth5",
+      "    same_site: both are at site-bakery",
+      "bakery hub_name_differs [school]",
+      "farm not_mutual [bakery]",
+      "farm no_candidate []",
+      "hill no_candidate []",
+      "school no_sure_station [bakery]",
+    ]
+}
+
+test "an access point's mark counts even if the network names differ, or either has none" {
+  school = dumps.Port { ..ap(2, ""), ssid: each("Village", "", none) }
+  expect describe([
+    device("hill", 1000, [ap(1, "village")]),
+    device("school", 2000, [marking(marking(marking(school, 3), 4), 5)]),
+    device("home", 0, [station(3, "village", [1])]),
+    device("farm", 300, [dumps.Port { ..station(4, ""), ssid: none }]),
+    device("mill", 600, [marking(station(5, "village"), 1)]),
+  ])
+    == [
+      "farm hub_name_differs [school]",
+      "hill no_sure_station [mill]",
+      "home hub_name_differs [school]",
+      "mill several_hubs [hill school]",
+      "school no_sure_station [farm home mill]",
+    ]
+}
+
+test "a marked port that's no access point is a candidate, and isn't told" {
+  mesh = dumps.Port { ..bridge(2, ""), ssid: "village" }
+  expect describe([
+    device("hill", 1000, [ap(1, "village")]),
+    device("school", 2000, [ethernet(5, heard: [6]), mesh]),
+    device("router", 2005, [ethernet(6, heard: [5])]),
+    device("home", 0, [marking(station(3, "village", [1]), 2)]),
+    device("farm", 300, [marking(station(4, "village", [1]), 6)]),
+  ])
+    == [
+      "link-1: cable from router, -",
+      "  school heard 5 m",
+      "    heard: router eth6 hears school eth5",
+      "    heard: school eth5 hears router eth6",
+      "    same_site: both are at site-router",
+      "farm not_mutual [router]",
+      "hill no_candidate []",
+      "home not_mutual [school]",
+      "school no_candidate []",
+    ]
+}
+
+test "marked candidates are listed by kind, and those with one address are one hub" {
+  (marked, line) = each(
+    ([2], "home not_mutual [barn barn]"),
+    ([2, 5], "home several_hubs [barn barn church]"),
+    ([91, 6, 5, 1, 2], "home several_hubs [hill barn barn church farm 02:00:00:00:00:91]"),
+  )
+
+  var home = station(3, "village")
+  for number in marked { home = marking(home, number) }
+  expect describe([
+    device("barn", 100, [ethernet(2), bridge(2, "")]),
+    device("church", 500, [ap(5, "guests")]),
+    device("farm", 700, [station(6, "farm")]),
+    device("hill", 1000, [ap(1, "village")]),
+    device("home", 0, [home]),
+  ]).has(line)
+}
+
+test "the survey outranks marks that could never be joined" {
+  all_dumps = [
+    device("hill", 1000, [ap(1, "village")]),
+    device("school", 2000, [marking(marking(ap(2, ""), 3), 5), bridge(6, "")]),
+    device("home", 0, [station(3, "village", [1])]),
+    device("farm", 300, [marking(station(4, "village", [1]), 6)]),
+    device("mill", 600, [station(5, "village")]),
+  ]
+
+  survey = Survey {
+    links: [pair("mill sta5 hill ap1")],
+    not_links: [pair("home sta3 school ap2"), pair("farm sta4 school br6")],
+  }
+
+  expect describe(all_dumps, survey).filter(line => not line.starts_with("    ")) == [
+    "link-1: hub from hill, village",
+    "  farm heard 700 m",
+    "  home heard 1000 m",
+    "  mill surveyed 400 m",
+    "school no_candidate []",
+    "school no_candidate []",
+  ]
 }
 
 test "a station that marks a hub with no dump, or with another name, has just that candidate" {
