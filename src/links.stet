@@ -130,8 +130,8 @@ pub proof fn two_marks_are_a_tie(net: Network, at: Size, hub: Size, other_hub: S
   claim is_torn(net, at, hub, other_hub)
 }
 
-// Only a survey can put a station on one hub while another is live, or while it marks an address
-// that no dump has, or that only access points of other names on other devices have.
+// Only a survey can put a station on one hub while another is live, while any other device's access
+// point marks it, or while it marks an address that's neither that hub's nor its own device's.
 pub proof fn no_mark_is_overruled(net: Network, at: Size, hub: Size) {
   require joins(net, at, hub), net.ports[at].settings.kind is :station
   require not choices.is_confirmed(net, at, hub)
@@ -139,13 +139,18 @@ pub proof fn no_mark_is_overruled(net: Network, at: Size, hub: Size) {
     if is_live(net, at, rival) { rival == hub }
   }
 
+  claim every rival, port in net.ports {
+    if port.settings.kind is :ap and leads.marks_mac(port.settings, net.ports[at].settings.mac) {
+      rival == hub or port.device == net.ports[at].device or choices.is_struck(net, at, rival)
+    }
+  }
+
   claim every neighbor in net.ports[at].settings.neighbors {
     if neighbor.joined {
       any other, port in net.ports {
         port.settings.mac == neighbor.mac
-          and (port.settings.kind is not :ap
+          and (other == hub
             or port.device == net.ports[at].device
-            or leads.is_hub_of(port.settings, net.ports[at].settings)
             or choices.is_struck(net, at, other))
       }
     }

@@ -98,8 +98,21 @@ fn Village.marked_misnamed(self, port: Sketch) -> List<Sketch> {
   })
 }
 
+// The marked ports that a station can't join, in the inventory's order. Besides the misnamed access
+// points that it marks, they're those that mark it, and the ports of a marked address that no
+// access point has.
+fn Village.marked_unjoinable(self, port: Sketch) -> List<Sketch> {
+  if port.kind is not :station { return [] }
+  hubs = @ports.filter(hub => hub.kind is :ap)
+  @left(port).filter(other => other.device != port.device).filter(other => {
+    @marked_misnamed(port).has(other)
+      or (other.kind is :ap and other.marks(port) and not port.is_on(other.ssid))
+      or (port.marks(other) and hubs.all(hub => hub.mac != other.mac))
+  })
+}
+
 fn Village.goes_by_marks(self, port: Sketch) -> Bool {
-  @joined_hubs(port).size + @marked_unknowns(port).size + @marked_misnamed(port).size > 0
+  @joined_hubs(port).size + @marked_unknowns(port).size + @marked_unjoinable(port).size > 0
 }
 
 // The ports that a port has its best leads to, and whether they were heard.
@@ -132,8 +145,9 @@ fn Village.suspects(self, port: Sketch) -> List<Int> {
   Set.of(suspected.map(((mac, _)) => mac)).keys()
 }
 
-fn Village.misnamed_hubs(self, port: Sketch) -> List<Sketch> {
-  if @goes_by_marks(port) { return @marked_misnamed(port) }
+// A station's dumped candidates that it can't join. With no mark, they're the misnamed hubs.
+fn Village.unjoinable(self, port: Sketch) -> List<Sketch> {
+  if @goes_by_marks(port) { return @marked_unjoinable(port) }
   hubs = @ports.filter(hub => hub.kind is :ap and hub.device != port.device)
   hubs.filter(hub => {
     @suspects(port).any(mac => hub.mac == mac)
@@ -220,10 +234,11 @@ fn Village.link_name(self, port: Sketch) -> Text? {
 }
 
 fn Village.candidates(self, port: Sketch) -> List<Sketch> {
-  @leads(port).0 + @misnamed_hubs(port) + @rival_bridges(port) + @unplaced_rivals(port)
+  @leads(port).0 + @unjoinable(port) + @rival_bridges(port) + @unplaced_rivals(port)
 }
 
 fn Village.undecided(self, hub: Sketch) -> List<Sketch> {
+  if hub.kind is not :ap { return [] }
   @ports.filter(
     port => port.kind is :station
       and not @is_confirmed(port)
@@ -242,18 +257,19 @@ fn Village.reason(self, port: Sketch) -> Doubt {
 
   rivals = @rival_bridges(port).size + @unplaced_rivals(port).size
 
-  // Misnamed access points that share a marked address count as one.
-  misnamed = if @goes_by_marks(port) {
-    Set.of(@marked_misnamed(port).map(hub => hub.mac)).size
+  // Marked ports that can't be joined count as one if they share an address.
+  unjoinable = @unjoinable(port)
+  count = if @goes_by_marks(port) {
+    Set.of(unjoinable.map(other => other.mac)).size
   } else {
-    @misnamed_hubs(port).size
+    unjoinable.size
   }
 
-  match (matched.size, misnamed, @unknown_hubs(port).size, rivals) {
+  match (matched.size, count, @unknown_hubs(port).size, rivals) {
     (0, 0, 0, 0) => :no_candidate
     (0, 0, 0, 1) => :not_mutual
     (0, 0, 1, 0) => :hub_has_no_dump
-    (0, 1, 0, 0) => :hub_name_differs
+    (0, 1, 0, 0) => if unjoinable[0].kind is :ap { :hub_name_differs } else { :not_mutual }
     (1, 0, 0, 0) => if was_heard or port.heard.is_empty() { :not_mutual } else { :hears_others }
     else => if port.kind is :station { :several_hubs } else { :several_ports }
   }
