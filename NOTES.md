@@ -1,7 +1,7 @@
 # Notes
 
 ## Open questions
-- What if marks disagree, as when a station marks one hub and another hub marks it, or it marks two addresses? The ticket would have it join both, or join one and stay unconnected too. Rules 2 and 4 outrank that, so it's `several_hubs`, with just the marked candidates. A station's own mark counts for no more than an access point's.
+None.
 
 ## Rules that must always hold
 1. Every port in the dumps is in the inventory exactly once.
@@ -19,6 +19,7 @@
 13. Dumps with no marks give the same inventory as they did before there were marks.
 14. A radio connection has `joined` evidence just when one of its two ports marks the other.
 15. Marks change no cable and no site.
+16. Unless the survey rules otherwise, a station never joins one device while it marks a third, or a third's access point marks it.
 
 Rules 3, 4, 8 and 9 are read with the survey's sites, and give way only for the pairs that it names. In rule 4, a station with a mark that counts could belong only to a marked hub.
 
@@ -42,11 +43,13 @@ Rules 3, 4, 8 and 9 are read with the survey's sites, and give way only for the 
 - A survey stays out of a folder of dumps. A .json file there is taken for a dump and refused, even if `--survey` names it.
 - A survey is only read once the dumps are good, and `--out` is checked after both.
 - Striking every port that has a MAC address rules that address out for the station, even if none is an access point.
-- Striking a hub doesn't make a candidate of another access point that has its MAC address under another network name, or none, even if the address is marked. But striking an Ethernet port does make a rival of a bridge that's heard on its device.
+- Striking a hub doesn't make a candidate of another port that has its MAC address and is no access point of the station's network name, even if the station marks the address. But striking an Ethernet port does make a rival of a bridge that's heard on its device.
 - Striking two stations doesn't stop them from joining the same hub, since neither is connected to the other.
 - A confirmed radio link has its access point's network name, even if that's blank or the station has another.
 - If a device has no coordinates, no surveyed site and a confirmed cable, the summary says that it has "only confirmed cables", in place of "no cables".
 - `"joined": null` is refused. An address that's listed twice is marked if either entry is.
 - A mark names an address, and not a port. So a station that marks one which two access points have under its network name is `several_hubs`, even if one of them marks it back.
-- A station with no network name never joins by a mark, but its own marks still make it `hub_has_no_dump` or `hub_name_differs`.
+- Likewise, an access point that marks an address marks each station that has it, so one of those on another network is `hub_name_differs`.
+- A station's own mark counts for no more than an access point's, so marks that disagree give `several_hubs`. That holds even for two access points of one device.
+- A station with no network name never joins by a mark, but marks still give it candidates.
 - A confirmed pair that's marked has `joined` evidence even if its network names differ.

@@ -71,8 +71,10 @@ A station may mark its access point, or an access point its stations, and either
 | A station or an access point marks the other. They're on different devices, and their dumps have the same network name. | joins that access point |
 | A station marks an address that no dump has. | is `hub_has_no_dump` |
 | A station marks an address that other devices' access points have, but none of those has its network name. | is `hub_name_differs` |
+| Another device's access point marks a station, but their network names differ, or either has none. | is `hub_name_differs` |
+| A station marks an address that another device has, but on no access point. | is `not_mutual`, with each port that has the address as a candidate |
 
-The station then has just the marked candidates, whatever else it hears, and access points that it merely hears don't list it. If such marks give it two hubs, it stays unconnected as `several_hubs`, with both listed. Any other marked entry, such as an Ethernet port's, is an ordinary neighbor, so marks change no cable and no site.
+The station then has just the marked candidates, whatever else it hears: first those that it could join, then the other ports in the inventory's order, and then addresses that no dump has. Only the access points among them list it in turn. With two or more it stays unconnected as `several_hubs`, unless they all have one address and none can be joined. Any other marked entry, such as an Ethernet or `other` port's, is an ordinary neighbor, so marks change no cable and no site.
 
 The connection's `basis` is `joined`. Its evidence begins with the kind `joined`, as in `bakery wlan0 has joined school wlan1`.
 
@@ -127,8 +129,8 @@ It's one JSON object with four lists.
 | `several_ports` | The cable could go to any of them, or they share a switch. |
 | `hears_others` | Its settings match one port, but it hears only others. |
 | `hub_has_no_dump` | It hears or marks what may be its hub, but no dump describes that. |
-| `hub_name_differs` | It hears or marks what may be its hub, but that hub's dump has another network name, or none. |
-| `not_mutual` | Its one candidate isn't sure of it, is confirmed to another port, or is a port that's never linked. |
+| `hub_name_differs` | It hears, marks or is marked by what may be its hub, but their dumps don't have the same network name. |
+| `not_mutual` | Its one candidate isn't sure of it, is confirmed to another port, or is a port that it can't be linked to. |
 | `may_be_radio` | It would be cabled to its candidate, but that's at another site, and their devices' radios share a network name. |
 | `no_sure_station` | The access point's only possible stations are undecided. |
 
@@ -139,11 +141,12 @@ Proved, for any dumps and survey once they've been read, and any distances in th
 - **The survey.** If it's accepted, each of its sites is in the inventory with just its devices, each confirmed link is made and says `surveyed`, and no other connection says so. No connection is between a struck pair. No pair is treated as confirmed or struck unless the survey names it.
 - **Sites.** Two devices that the survey doesn't list share a site just when a chain of such devices, each near the next, joins them. Each device is listed by the site that it names, and by none of another name.
 - **Private addresses.** A link between two of the inventory's sites rests on more than private addresses: a confirmation, a neighbor that was heard, a network name or a public subnet. So does a link between two devices that neither a surveyed site nor a chain of near devices joins.
-- **Two hubs.** A station that isn't confirmed, and has two hubs as candidates, is in no link, and both are listed on its port, even if one or both have no dump. If both have one, each lists the station too, as a candidate or under `undecided`. Unless its connection is confirmed or marked, a station is only joined if every other radio that it lists is ruled out, by a network name, a dump or a struck pair. An access point with another network name, or none, doesn't become a candidate by listing or marking the station.
+- **Two hubs.** A station that isn't confirmed, and has two hubs as candidates, is in no link, and both are listed on its port, even if one or both have no dump. If both have one, each that's an access point lists the station too, as a candidate or under `undecided`. No cable has anything under `undecided`. Unless its connection is confirmed or marked, a station is only joined if every other radio that it lists is ruled out, by a network name, a dump or a struck pair. An access point with another network name, or none, doesn't become a candidate by listing the station without a mark.
 - **Marks.** Here a *marked hub* is an access point on another device that has the station's network name, where either marks the other. Unless the survey confirms the station or strikes the pair:
-  - A station with just one marked hub joins it, whatever else it hears, if it marks no other address.
+  - A station with just one marked hub joins it, whatever else it hears, if it marks no other address and no other access point marks it.
   - A station with two marked hubs is in no link, and both are listed. One that has a marked hub never joins another.
-  - A station is in no link if it marks an address that no dump has, or one that belongs only to other devices' access points without its network name.
+  - A station never joins one access point while another marks it, unless that's on its own device.
+  - A station never joins an access point while it marks another address, unless its own device has that address, or the survey strikes the station and a port that has it.
 - **Links.** Every link that "How it decides", "A mark" and "A survey" give is made, and no other, apart from the exceptions under "Other rules" in NOTES.md. Each has the right type, where only dumped stations count toward a `hub`. A radio link has its access point's network name, and a cable has none. Neither end of an unconfirmed cable hears an Ethernet or `other` port of a third dumped device, unless that pair is struck or the device is known to be beyond a cable's reach. No unconfirmed cable joins two sites through devices whose radios share a network name.
 - **Evidence.** A connection has each kind of evidence that's true of its two ports, and no other kind, though a private subnet is only evidence within a site. It always has the kind that its `basis` needs, so never just `same_site`. A radio connection has `joined` evidence just when one of its two ports marks the other, and then its `basis` is `joined`, unless it's confirmed. No other connection says `joined`.
 - **Order.** The inventory is built from the same data, in whatever order the dumps were read.

@@ -1,7 +1,7 @@
 // Decides which port each port would join, if only it were asked.
 import ./leads { Lead }
 import ./mac { Mac }
-import ./network { Network }
+import ./network { Network, Port }
 
 // Why a port is left unconnected.
 pub type Doubt =
@@ -42,40 +42,43 @@ pub spec fn lead(net: Network, at: Int, other: Int) -> Lead? {
   }
 }
 
-// Another device's access point has this address, and the survey doesn't strike it for the station.
-spec fn is_open_hub(net: Network, at: Int, other: Int, mac: Mac) -> Bool {
+// Ports may share an address. A station's mark then means the access points of its network name,
+// or failing that any access points, and only then the other ports.
+spec fn has_likelier_twin(net: Network, station: Port, port: Port) -> Bool {
+  any twin in net.ports {
+    twin.settings.mac == port.settings.mac
+      and twin.device != station.device
+      and twin.settings.kind is :ap
+      and (port.settings.kind is not :ap or leads.is_hub_of(twin.settings, station.settings))
+  }
+}
+
+// A station can't join this port of another device, but it marks the port, or the port is an access
+// point that marks it.
+spec fn is_marked_rival(net: Network, at: Int, other: Int) -> Bool {
   net.ports.get(at) is some(station)
-    and net.ports.get(other) is some(hub)
-    and hub.settings.kind is :ap
-    and hub.settings.mac == mac
-    and hub.device != station.device
+    and net.ports.get(other) is some(port)
+    and station.settings.kind is :station
+    and port.device != station.device
+    and not leads.is_hub_of(port.settings, station.settings)
     and not is_struck(net, at, other)
+    and ((port.settings.kind is :ap and leads.marks_mac(port.settings, station.settings.mac))
+      or (leads.marks_mac(station.settings, port.settings.mac)
+        and not has_likelier_twin(net, station, port)))
 }
 
-// No dump has this address. Or else other devices' access points do, none of them has the station's
-// network name, and the survey doesn't strike them all.
-spec fn is_unjoinable_mac(net: Network, at: Int, mac: Mac) -> Bool {
-  net.ports.get(at) is some(station)
-    and (every port in net.ports {
-      if port.settings.mac == mac and port.device != station.device {
-        not leads.is_hub_of(port.settings, station.settings)
-      }
-    })
-    and ((every port in net.ports { port.settings.mac != mac })
-      or any other in 0..net.ports.size { is_open_hub(net, at, other, mac) })
-}
-
-// A station marks a hub that it can't be joined to.
+// A station marks this address, which no dump has.
 spec fn is_marked_stranger(net: Network, at: Int, mac: Mac) -> Bool {
   net.ports.get(at) is some(station)
     and station.settings.kind is :station
     and leads.marks_mac(station.settings, mac)
-    and is_unjoinable_mac(net, at, mac)
+    and every port in net.ports { port.settings.mac != mac }
 }
 
 // The port is a station with a mark that counts, which is its own or an access point's.
 pub spec fn goes_by_marks(net: Network, at: Int) -> Bool {
   (any hub in 0..net.ports.size { lead(net, at, hub) == :joined })
+    or (any other in 0..net.ports.size { is_marked_rival(net, at, other) })
     or any mac: Mac { is_marked_stranger(net, at, mac) }
 }
 
@@ -119,14 +122,6 @@ spec fn is_heard_stranger(net: Network, at: Int, mac: Mac) -> Bool {
     }
 }
 
-spec fn is_stranger(net: Network, at: Int, mac: Mac) -> Bool {
-  if goes_by_marks(net, at) {
-    is_marked_stranger(net, at, mac)
-  } else {
-    is_heard_stranger(net, at, mac)
-  }
-}
-
 // The stranger is an access point whose own dump has another network name, or none.
 pub spec fn is_misnamed_hub(net: Network, at: Int, other: Int) -> Bool {
   net.ports.get(at) is some(station)
@@ -134,7 +129,8 @@ pub spec fn is_misnamed_hub(net: Network, at: Int, other: Int) -> Bool {
     and hub.settings.kind is :ap
     and hub.device != station.device
     and hub.settings.mac is some(mac)
-    and is_stranger(net, at, mac)
+    and not goes_by_marks(net, at)
+    and is_heard_stranger(net, at, mac)
     and not is_struck(net, at, other)
 }
 
@@ -147,9 +143,10 @@ spec fn is_struck_mac(net: Network, at: Int, mac: Mac) -> Bool {
 
 // No dump says what the stranger is, so it may be a hub.
 pub spec fn is_unknown_hub(net: Network, at: Int, mac: Mac) -> Bool {
+  if is_surveyed(net, at) { return false }
+  if goes_by_marks(net, at) { return is_marked_stranger(net, at, mac) }
   net.ports.get(at) is some(station)
-    and is_stranger(net, at, mac)
-    and not is_surveyed(net, at)
+    and is_heard_stranger(net, at, mac)
     and not is_struck_mac(net, at, mac)
     and every port in net.ports {
       if port.settings.mac == mac {
@@ -180,6 +177,7 @@ spec fn is_unplaced_rival(net: Network, at: Int, other: Int) -> Bool {
 pub spec fn is_candidate(net: Network, at: Int, other: Int) -> Bool {
   if is_surveyed(net, at) { return is_confirmed(net, at, other) }
   has_best_lead(net, at, other)
+    or is_marked_rival(net, at, other)
     or is_misnamed_hub(net, at, other)
     or is_rival_bridge(net, at, other)
     or is_unplaced_rival(net, at, other)
@@ -253,26 +251,39 @@ fn find_leads(net: Network, at: Size) -> Leads {
   Leads { joined, heard, guessed }
 }
 
-// Does no dump have this address, or only hubs that the station can't join, and that aren't all
-// struck? Any other port that has it is an ordinary neighbor.
-fn is_unjoinable(net: Network, at: Size, mac: Mac) -> Bool {
+fn is_outranked(net: Network, station: Port, port: Port) -> Bool {
+  claim result == has_likelier_twin(net, station, port)
+
+  net.ports.any(twin => {
+    twin.settings.mac == port.settings.mac
+      and twin.device != station.device
+      and twin.settings.kind is :ap
+      and (port.settings.kind is not :ap or leads.has_same_ssid(station, twin))
+  })
+}
+
+fn find_marked_rivals(net: Network, at: Size) -> List<Size> {
   require at < net.ports.size
-  claim result == is_unjoinable_mac(net, at, mac)
-
-  station = net.ports[at]
-  var is_found = false, is_misnamed = false
-  for other, port in net.ports {
-    invariant is_found == any done in 0..other { net.ports[done].settings.mac == mac }
-    invariant is_misnamed == any done in 0..other { is_open_hub(net, at, done, mac) }
-
-    if port.settings.mac != mac { continue }
-    is_found = true
-    if port.settings.kind is not :ap or port.device == station.device { continue }
-    if leads.has_same_ssid(station, port) { return false }
-    if not net.pairs.strikes(at, other) { is_misnamed = true }
+  claim is_rising(result)
+  claim every other in result { is_marked_rival(net, at, other) }
+  claim every other in 0..net.ports.size {
+    if is_marked_rival(net, at, other) { result.has(other) }
   }
 
-  is_misnamed or not is_found
+  station = net.ports[at]
+  var rivals = List<Size>()
+  if station.settings.kind is not :station { return rivals }
+  marked = station.settings.neighbors.filter(neighbor => neighbor.joined)
+  for other, port in net.ports {
+    is_hub = port.settings.kind is :ap
+    if port.device == station.device or (is_hub and leads.has_same_ssid(station, port)) { continue }
+    is_marked = marked.any(neighbor => neighbor.mac == port.settings.mac)
+    counts = (is_hub and leads.marks(port, station))
+      or (is_marked and not is_outranked(net, station, port))
+    if counts and not net.pairs.strikes(at, other) { rivals.push(other) }
+  }
+
+  rivals
 }
 
 fn find_marked_strangers(net: Network, at: Size) -> List<Mac> {
@@ -282,9 +293,7 @@ fn find_marked_strangers(net: Network, at: Size) -> List<Mac> {
   var strangers = List<Mac>()
   if station.settings.kind is not :station { return strangers }
   for neighbor in station.settings.neighbors {
-    if neighbor.joined and is_unjoinable(net, at, neighbor.mac) {
-      strangers.push_unique(neighbor.mac)
-    }
+    if neighbor.joined and not net.has_mac(neighbor.mac) { strangers.push_unique(neighbor.mac) }
   }
 
   strangers
@@ -330,7 +339,8 @@ fn find_heard_strangers(net: Network, at: Size) -> List<Mac> {
 }
 
 fn find_misnamed_hubs(net: Network, at: Size, strangers: [Mac]) -> List<Size> {
-  proved require every mac: Mac { strangers.has(mac) == is_stranger(net, at, mac) }
+  proved require not goes_by_marks(net, at)
+  proved require every mac: Mac { strangers.has(mac) == is_heard_stranger(net, at, mac) }
   claim is_rising(result)
   claim every other in result {
     is_misnamed_hub(net, at, other) and lead(net, at, other) is none
@@ -430,6 +440,43 @@ fn choose(net: Network, at: Size, candidates: [Size], unknown_hubs: [Mac]) -> Ch
   :sure(only)
 }
 
+// A station with a mark that counts has only marked candidates, whatever else it hears. `hubs` are
+// those that it could join.
+fn decide_by_marks(net: Network, at: Size, hubs: [Size]) -> Decision? {
+  require at < net.ports.size
+  proved require not is_surveyed(net, at), is_rising(hubs)
+  proved require every hub in hubs { lead(net, at, hub) == :joined }
+  proved require every hub in 0..net.ports.size {
+    if lead(net, at, hub) == :joined { hubs.has(hub) }
+  }
+
+  claim (result is not none) == goes_by_marks(net, at)
+  claim if result is some(decision) {
+    is_sound(net, at, decision) and every other in 0..net.ports.size {
+      (decision.choice == :sure(other)) == is_settled(net, at, other)
+    }
+  }
+
+  rivals = find_marked_rivals(net, at)
+  unknown_hubs = find_marked_strangers(net, at)
+  choice: Choice = match (hubs, rivals[..], unknown_hubs[..]) {
+    ([], [], []) => return none
+    ([only], [], []) => :sure(only)
+    ([], [], [_]) => :unsure(:hub_has_no_dump)
+    ([], _, []) => :unsure(doubt_about(net, rivals))
+    else => :unsure(:several_hubs)
+  }
+
+  Decision { candidates: hubs + rivals, unknown_hubs, choice }
+}
+
+// One marked address is one hub, however many of its ports can't be joined.
+fn doubt_about(net: Network, rivals: [Size]) -> Doubt {
+  first = net.ports[rivals[0]].settings
+  if rivals.any(other => net.ports[other].settings.mac != first.mac) { return :several_hubs }
+  if first.kind is :ap { :hub_name_differs } else { :not_mutual }
+}
+
 pub fn decide(net: Network, at: Size) -> Decision {
   require at < net.ports.size
   claim is_sound(net, at, result)
@@ -442,22 +489,11 @@ pub fn decide(net: Network, at: Size) -> Decision {
     return Decision { candidates: [partner], unknown_hubs: [], choice: :sure(partner) }
   }
 
-  // A station with a mark that counts has only marked candidates, whatever else it hears.
   found = find_leads(net, at)
-  marked = find_marked_strangers(net, at)
-  has_mark = not (found.joined.is_empty() and marked.is_empty())
-  prove if marked.size > 0 { is_marked_stranger(net, at, marked[0]) }
-  prove if found.joined.size > 0 { lead(net, at, found.joined[0]) == :joined }
-  prove has_mark == goes_by_marks(net, at)
-  strangers = if has_mark { marked } else { find_heard_strangers(net, at) }
-  best = if has_mark {
-    found.joined
-  } else if found.heard.is_empty() {
-    found.guessed
-  } else {
-    found.heard
-  }
+  if decide_by_marks(net, at, found.joined) is some(decision) { return decision }
 
+  strangers = find_heard_strangers(net, at)
+  best = if found.heard.is_empty() { found.guessed } else { found.heard }
   rivals = find_cable_rivals(net, at, best)
   candidates = best + find_misnamed_hubs(net, at, strangers) + rivals.bridges + rivals.unplaced
   unknown_hubs = strangers.filter(
@@ -473,13 +509,6 @@ pub fn decide(net: Network, at: Size) -> Decision {
   prove every mac: Mac { unknown_hubs.has(mac) == is_unknown_hub(net, at, mac) }
   prove if unknown_hubs.size > 0 { is_unknown_hub(net, at, unknown_hubs[0]) }
 
-  // One marked address is one hub, however many of its access points have the wrong name.
-  is_misnamed = has_mark and strangers.size == 1 and best.is_empty() and unknown_hubs.is_empty()
-  choice: Choice = if is_misnamed {
-    :unsure(:hub_name_differs)
-  } else {
-    choose(net, at, candidates, unknown_hubs)
-  }
-
+  choice = choose(net, at, candidates, unknown_hubs)
   Decision { candidates, unknown_hubs, choice }
 }

@@ -139,6 +139,7 @@ spec fn is_export_of(net: Network, exported: Link, link: links.Link) -> Bool {
     and (exported.shape is :cable or (exported.shape is :pair) == (exported.to.size == 1))
     and exported.ssid
       == (if exported.shape is :cable { none } else { net.ports[link.anchor].settings.ssid })
+    and (exported.shape is not :cable or exported.undecided.is_empty())
     and exported.to.size == link.members.size
     and every i in 0..link.members.size {
       names(net, link.members[i], exported.to[i].device, exported.to[i].port)
@@ -222,9 +223,9 @@ pub fn build(net: Network) -> Inventory {
     }
   }
 
-  // Each of the two hubs lists the radio in turn, on its own port or on its link.
+  // Each of the two that's an access point lists the radio in turn, on its own port or on its link.
   claim every at: Int, hub: Int, other_hub: Int {
-    if links.is_torn(net, at, hub, other_hub) {
+    if links.is_torn(net, at, hub, other_hub) and net.ports[hub].settings.kind is :ap {
       (result.ports[hub].link is not none or lists_candidate(net, result.ports[hub], at))
         and every i, link in links.connect(net).links {
           if link.anchor == hub { lists_undecided(net, result.links[i], at) }

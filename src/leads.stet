@@ -16,7 +16,7 @@ pub fn hears(port: Port, other: Port) -> Bool {
 // Does either port mark the other as its live connection?
 pub fn has_mark(port: Port, other: Port) -> Bool { marks(port, other) or marks(other, port) }
 
-fn marks(port: Port, other: Port) -> Bool {
+pub fn marks(port: Port, other: Port) -> Bool {
   port.settings.neighbors.any(neighbor => neighbor.joined and neighbor.mac == other.settings.mac)
 }
 

@@ -108,8 +108,8 @@ spec fn is_live(net: Network, at: Int, hub: Int) -> Bool {
     and not choices.is_struck(net, at, hub)
 }
 
-// A station joins a live hub whatever else it hears, if it marks no other address, no other hub is
-// live and the survey doesn't confirm it.
+// A station joins a live hub whatever else it hears, if it marks no other address, no other access
+// point marks it, no other hub is live and the survey doesn't confirm it.
 pub proof fn a_lone_mark_is_followed(net: Network, at: Size, hub: Size) {
   require is_live(net, at, hub), not choices.is_surveyed(net, at)
   require every rival in 0..net.ports.size {
@@ -118,6 +118,12 @@ pub proof fn a_lone_mark_is_followed(net: Network, at: Size, hub: Size) {
 
   require every neighbor in net.ports[at].settings.neighbors {
     if neighbor.joined { net.ports[hub].settings.mac == neighbor.mac }
+  }
+
+  require every rival, port in net.ports {
+    if port.settings.kind is :ap and leads.marks_mac(port.settings, net.ports[at].settings.mac) {
+      rival == hub
+    }
   }
 
   claim joins(net, at, hub)
@@ -381,9 +387,10 @@ pub fn connect(net: Network) -> Wiring {
   Wiring { decisions, links: gather(anchors) }
 }
 
-// The port at `at` is a station that isn't sure of any hub, and has this one among its candidates.
+// The station at `at` isn't sure of any hub, and has this access point among its candidates.
 pub spec fn is_undecided(net: Network, wiring: Wiring, at: Int, hub: Size) -> Bool {
-  net.ports.get(at) is some(station)
+  net.ports.get(hub)?.settings.kind == :ap
+    and net.ports.get(at) is some(station)
     and station.settings.kind is :station
     and wiring.decisions.get(at) is some(decision)
     and decision.choice is :unsure(_)
@@ -393,7 +400,9 @@ pub spec fn is_undecided(net: Network, wiring: Wiring, at: Int, hub: Size) -> Bo
 pub fn Wiring.undecided_stations(self, net: Network, hub: Size) -> List<Size> {
   claim every at: Size { result.has(at) == is_undecided(net, self, at, hub) }
 
+  // A station may mark the end of a cable, but it can't belong to that.
   var stations = List<Size>()
+  if net.ports[hub].settings.kind is not :ap { return stations }
   for at, decision in @decisions {
     is_unsure = net.ports[at].settings.kind is :station and decision.choice is :unsure(_)
     if is_unsure and decision.candidates.has(hub) { stations.push(at) }

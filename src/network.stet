@@ -3,6 +3,7 @@
 import ./clashes
 import ./dumps { Dump }
 import ./geo { Place }
+import ./mac { Mac }
 import ./pairs { Pairs }
 import ./sites { Spot }
 import ./surveys { BadSurvey, Survey }
@@ -199,6 +200,8 @@ fn from_sorted(sorted: [Dump], reach: Reach, survey: Survey) -> Network {
 }
 
 pub fn Network.device_name(self, device: Size) -> Str { @devices[device].dump.name }
+
+pub fn Network.has_mac(self, mac: Mac) -> Bool { @ports.any(port => port.settings.mac == mac) }
 
 pub fn Network.site_name(self, site: Size) -> Text {
   @devices[site].surveyed else "site-{@device_name(site)}"
