@@ -322,3 +322,22 @@ test "a marked hub that can't be joined is a rival of any other that's marked" {
     device("home", 300, [marking(marking(station(4, "village"), first), second)]),
   ]).has("home several_hubs [{listed}]")
 }
+
+test "an access point that marks a station with no dump is a hub, once a dumped one has joined" {
+  var hill = ap(1, "village")
+  for number in [3, 91, 92, 93, 94] { hill = marking(hill, number) }
+  expect describe([
+    device("hill", 1000, [hill]),
+    device("home", 0, [station(3, "village")]),
+    device("school", 2000, [marking(ap(2, "backbone", [95, 96]), 4)]),
+    device("mill", 600, [station(4, "backbone")]),
+    device("inn", 3000, [marking(marking(ap(5, "guests"), 97), 98)]),
+  ]).filter(line => not line.starts_with("    "))
+    == [
+      "link-1: hub from hill, village",
+      "  home joined 1000 m",
+      "link-2: pair from school, backbone",
+      "  mill joined 1400 m",
+      "inn no_candidate []",
+    ]
+}
