@@ -133,10 +133,19 @@ spec fn is_explained(net: Network, end: Connection, anchor: Int, member: Int) ->
     }
 }
 
+// A pair has one station, and every address that its access point marks is in a dump.
+spec fn serves_just_one(net: Network, link: links.Link) -> Bool {
+  link.members.size == 1 and every neighbor in net.ports[link.anchor].settings.neighbors {
+    if neighbor.joined {
+      any port in net.ports { port.settings.mac == neighbor.mac }
+    }
+  }
+}
+
 spec fn is_export_of(net: Network, exported: Link, link: links.Link) -> Bool {
   names(net, link.anchor, exported.from.device, exported.from.port)
     and (exported.shape is :cable) == (net.ports[link.anchor].settings.kind is :ethernet)
-    and (exported.shape is :cable or (exported.shape is :pair) == (exported.to.size == 1))
+    and (exported.shape is :cable or (exported.shape is :pair) == serves_just_one(net, link))
     and exported.ssid
       == (if exported.shape is :cable { none } else { net.ports[link.anchor].settings.ssid })
     and (exported.shape is not :cable or exported.undecided.is_empty())

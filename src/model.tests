@@ -334,9 +334,11 @@ fn Village.facts(self, anchor: Sketch, port: Sketch) -> List<Evidence> {
 
 fn Village.link(self, anchor: Sketch) -> Link {
   members = @members(anchor)
+  undumped = anchor.marked_macs().filter(mac => @ports.all(port => port.mac != mac))
+  is_hub = members.size > 1 or undumped.size > 0
   Link {
     name: @link_name(anchor) else panic("it's an anchor"),
-    shape: if anchor.kind is :ethernet { :cable } else if members.size > 1 { :hub } else { :pair },
+    shape: if anchor.kind is :ethernet { :cable } else if is_hub { :hub } else { :pair },
     ssid: if anchor.kind is :ap { anchor.ssid } else { none },
     from: anchor.name(),
     to: members.map(port => Connection {
