@@ -36,7 +36,7 @@ Rules 3, 4, 8 and 9 are read with the survey's sites, and give way only for the 
 - A neighbor with no network name may be a hub. So a stranger's hidden network leaves a station unconnected, until its entry is given a name or removed.
 - A network name alone makes a guess even if the hub lists only other stations, or if the house next door hears a second hub that has no dump. Two repeaters whose hub has no dump are each guessed to join the other.
 - If a hub's dump has a station's network name and the station's scan gives it another, the station is joined, since one MAC address may serve several networks.
-- A hub is an access point that two or more dumped stations have joined, even on one house. With one it's a pair, even if it hears more stations that have no dump.
+- Two dumped stations make a hub, even on one house. One makes a pair, even if the access point hears more without marking them, or marks dumped ports that haven't joined it.
 - A neighbor is no candidate for a station if the dumps show that it's the station's own access point, or a port of that network name that isn't an access point.
 - Addresses for carrier-grade NAT and for documentation count as private. Loopback, multicast and all-zero addresses match nothing, like link-local ones.
 - Links are numbered afresh on each run, so adding a dump or a mark may change their names, even a cable's.

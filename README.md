@@ -76,7 +76,9 @@ A station may mark its access point, or an access point its stations, and either
 
 The station then has just the marked candidates, whatever else it hears: first those that it could join, then the other ports in the inventory's order, and then addresses that no dump has. Only the access points among them list it in turn. With two or more it stays unconnected as `several_hubs`, unless they all have one address and none can be joined. Any other marked entry, such as an Ethernet or `other` port's, is an ordinary neighbor, so marks change no cable and no site.
 
-The connection's `basis` is `joined`. Its evidence begins with the kind `joined`, as in `bakery wlan0 has joined school wlan1`.
+A radio link is a `hub` if its access point marks an address that no dump has, even with one station in `to`, which lists only those that were dumped. An access point that no dumped station has joined stays unconnected.
+
+A marked connection's `basis` is `joined`. Its evidence begins with the kind `joined`, as in `bakery wlan0 has joined school wlan1`.
 
 A survey outranks marks. A struck pair's mark is ignored. A confirmed station keeps its link and basis, and if that pair is marked, the `joined` evidence comes just after `surveyed`.
 
@@ -147,7 +149,7 @@ Proved, for any dumps and survey once they've been read, and any distances in th
   - A station with two marked hubs is in no link, and both are listed. One that has a marked hub never joins another.
   - A station never joins one access point while another marks it, unless that's on its own device.
   - A station never joins an access point while it marks another address, unless its own device has that address, or the survey strikes the station and a port that has it.
-- **Links.** Every link that "How it decides", "A mark" and "A survey" give is made, and no other, apart from the exceptions under "Other rules" in NOTES.md. Each has the right type, where only dumped stations count toward a `hub`. A radio link has its access point's network name, and a cable has none. Neither end of an unconfirmed cable hears an Ethernet or `other` port of a third dumped device, unless that pair is struck or the device is known to be beyond a cable's reach. No unconfirmed cable joins two sites through devices whose radios share a network name.
+- **Links.** Every link that "How it decides", "A mark" and "A survey" give is made, and no other, apart from the exceptions under "Other rules" in NOTES.md. Each has the right type, where a `hub` has two or more dumped stations, or its access point marks an address that no dump has. A radio link has its access point's network name, and a cable has none. Neither end of an unconfirmed cable hears an Ethernet or `other` port of a third dumped device, unless that pair is struck or the device is known to be beyond a cable's reach. No unconfirmed cable joins two sites through devices whose radios share a network name.
 - **Evidence.** A connection has each kind of evidence that's true of its two ports, and no other kind, though a private subnet is only evidence within a site. It always has the kind that its `basis` needs, so never just `same_site`. A radio connection has `joined` evidence just when one of its two ports marks the other, and then its `basis` is `joined`, unless it's confirmed. No other connection says `joined`.
 - **Order.** The inventory is built from the same data, in whatever order the dumps were read.
 

@@ -16,9 +16,13 @@ pub data Wiring { decisions: List<Decision>, links: List<Link> }
 
 pub fn Link.has(self, port: Size) -> Bool { @anchor == port or @members.has(port) }
 
+// An access point also serves the stations that it marks and nobody dumped.
 pub fn Link.shape(self, net: Network) -> Shape {
-  if net.ports[@anchor].settings.kind is :ethernet { return :cable }
-  if @members.size == 1 { :pair } else { :hub }
+  anchor = net.ports[@anchor].settings
+  if anchor.kind is :ethernet { return :cable }
+  is_pair = @members.size == 1
+    and anchor.neighbors.all(neighbor => not neighbor.joined or net.has_mac(neighbor.mac))
+  if is_pair { :pair } else { :hub }
 }
 
 // No port is in two links, or in one link twice.
