@@ -2,7 +2,8 @@
 import file_details
 import json
 import server/scenarios {
-  CommandResult, check_all_or_nothing, read_file, run_command, start_command, write_file,
+  CommandResult, check_all_or_nothing, read_file, read_file_bytes, run_command, start_command,
+  write_file,
 }
 import ./surveys { Survey }
 import ./samples
@@ -416,6 +417,18 @@ test "a survey that isn't named is never replaced, even if it needs mending" wit
     result = run_command("dumps --out survey.json")
     expect result.exit_code == 2 and result.stderr.contains("--out may be a dump or a survey")
     expect result.stdout == "" and read_file("survey.json") == text
+  })
+}
+
+test "a dump in UTF-16 isn't replaced, nor is a survey that begins with a comment" with scenarios {
+  var utf16: List<u8> = [0xff, 0xfe]
+  for byte in barn.bytes { utf16.put_le16(byte) }
+  contents = each(utf16, copy "// walked in May\n\{\"not_links\": []}".bytes)
+  with_tool(() => {
+    write_file("north.json", contents)
+    result = run_command("dumps --out north.json")
+    expect read_file_bytes("north.json") == contents
+    expect result.exit_code == 2 and result.stderr.contains("--out")
   })
 }
 
