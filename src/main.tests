@@ -6,7 +6,9 @@ import server/scenarios {
   write_file,
 }
 import ./surveys { Survey }
+import ./network
 import ./samples
+import ./villages
 
 const barn = `{"name": "barn", "ports": [{"name": "br0", "type": "other"}]}`
 const hill = `{"name": "hill", "ports": [{"name": "lo", "type": "other"}]}`
@@ -423,21 +425,81 @@ test "a survey that isn't named is never replaced, even if it needs mending" wit
 test "a dump in UTF-16 isn't replaced, nor is a survey that begins with a comment" with scenarios {
   var utf16: List<u8> = [0xff, 0xfe]
   for byte in barn.bytes { utf16.put_le16(byte) }
-  contents = each(utf16, copy "// walked in May\n\{\"not_links\": []}".bytes)
+  expect_kept(each(utf16, copy "// walked in May\n\{\"not_links\": []}".bytes))
+}
+
+fn expect_kept(contents: [u8]) {
   with_tool(() => {
-    write_file("north.json", contents)
-    result = run_command("dumps --out north.json")
-    expect read_file_bytes("north.json") == contents
-    expect result.exit_code == 2 and result.stderr.contains("--out")
+    write_file("kept", contents)
+    result = run_command("dumps -o kept")
+    expect read_file_bytes("kept") == contents
+    expect result.exit_code == 2 and result.stdout == "" and result.stderr.contains("--out")
   })
 }
 
-test "an earlier inventory is replaced, and so is a file that's no dump" with scenarios {
+test "a file with any other bytes than an inventory's is kept" (first: u8, rest: List<u8>)
+    with scenarios {
+  expect_kept(concat([[first], rest]))
+}
+
+test "part of an inventory is kept, and so is one with more before or after it" (position: u16)
+    with scenarios {
+  whole = tower_and_home.trim()
+  at = 1 + Int(position) % (whole.size - 1)
+  expect_kept(each(whole[..at] + "", whole[at..] + "", "// May\n{whole}", "{whole}\n{barn}"))
+}
+
+test "a file that only resembles an inventory is kept" with scenarios {
+  expect_kept(
+    each(
+      "\n",
+      "\u{feff}",
+      "[{tower_and_home}]",
+      `{"sites": 1, "devices": {}, "ports": "", "links": true}`,
+      `{"sites": [], "devices": [], "ports": [], "links": null}`,
+      `{"sites": [], "devices": [], "ports": []}`,
+
+      // Each is a copy of an inventory that somebody has begun to turn into a survey or a dump.
+      tower_and_home.replace(`"links": [`, `"not_links": [], "links": [`),
+      tower_and_home.replace(`"type": "pair",`, `"note": "seen from the roof",`),
+      tower_and_home.replace(`"sites": [`, `"name": "barn", "sites": [`),
+    )
+  )
+}
+
+test "a file that can't be read is kept" with scenarios {
   with_tool(() => {
-    write_file("out.json", each("", "old", tower_and_home, run_command("dumps/1.json").stdout))
+    write_file("kept", barn)
+    file_details.chmod("kept", 0o200)
+    result = run_command("dumps -o kept")
+    file_details.chmod("kept", 0o600)
+    expect result.exit_code == 2 and result.stderr.contains("--out") and read_file("kept") == barn
+  })
+}
+
+fn expect_replaced(contents: Str) {
+  with_tool(() => {
+    write_file("out.json", contents)
     expect run_command("dumps -o out.json").exit_code == 0
     expect read_file("out.json") == run_command("dumps").stdout
   })
+}
+
+test "an earlier inventory is replaced, and so is an empty file" with scenarios {
+  expect_replaced(
+    each(
+      "",
+      tower_and_home,
+      "\u{feff}" + tower_and_home.replace("\n", "\r\n"),
+      `{"links":[],"ports":[],"devices":[],"sites":[]}`,
+    )
+  )
+}
+
+test "any village's inventory is replaced" (seed: u64) with scenarios {
+  village = villages.draw_marked(seed)
+  net = network.Network(village.to_dumps(), village.reach, village.to_survey())
+  expect_replaced(inventory.build(net).to_json())
 }
 
 test "a name can't add lines or colors to the summary" with scenarios {
@@ -450,7 +512,7 @@ test "a name can't add lines or colors to the summary" with scenarios {
 
 test "whatever fails, the inventory is the old one or the new one" with scenarios {
   with_tool(() => {
-    write_file("out.json", "old")
+    write_file("out.json", tower_and_home)
     check_all_or_nothing("dumps -o out.json")
   })
 }

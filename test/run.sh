@@ -40,6 +40,16 @@ cmp elsewhere.json inventory.json
 expect_exit 0 "$PROGRAM" dumps --out /dev/stdout
 cmp out inventory.json
 
+# A standard stream that goes to a log is added to, but not one that goes to a dump.
+echo earlier > log
+"$PROGRAM" dumps --out /dev/stdout >> log 2> err
+{ echo earlier; cat inventory.json; } | cmp - log
+"$PROGRAM" dumps --out /dev/stderr 2>> log
+cp dumps/hill.json spare.json
+expect_exit 2 sh -c '"$PROGRAM" dumps --out /dev/stdout >> spare.json'
+cmp spare.json dumps/hill.json
+expect_exit 0 "$PROGRAM" dumps --out /dev/null
+
 # A dump may come from a pipe and the inventory may go to one, as with bash's <(…) and >(…).
 cat dumps/hill.json | expect_exit 0 "$PROGRAM" /dev/fd/5 --out piped.json 5<&0 < /dev/null
 cmp piped.json inventory.json
