@@ -10,7 +10,7 @@ None.
 4. A radio that could belong to either of two hubs stays unconnected, with both listed.
 5. Every connection says what its evidence is.
 6. The same dumps and survey give the same inventory, in whatever order the dumps are named or the survey is written.
-7. A dump or a survey is never skipped or overwritten. If one can't be used, no inventory is written.
+7. A dump or a survey is never skipped or overwritten. If one can't be used, no inventory is written. `--out` replaces only what it finds empty or a whole inventory.
 8. No cable joins two sites through devices whose radios share a network name.
 9. Neither end of a cable hears an Ethernet or `other` port of a third dumped device, unless that device is known to be beyond a cable's reach.
 10. The rules on cables change no radio link.
@@ -26,7 +26,8 @@ Rules 3, 4, 8 and 9 are read with the survey's sites, and give way only for the 
 ## Other rules
 - In a folder, the dumps are the files that end in .json, in any case. Hidden files and subfolders aren't searched, and a subfolder whose own name ends in .json is refused.
 - A symbolic link leads out of its folder if any step of its way does, as in `../dumps/a.json`. A full path stays inside if it begins with the folder's real path, or with the path that the command line gives.
-- `--out` doesn't replace a file that begins with `{`, unless it's a whole inventory, with all four lists, since it may be a dump or a survey that needs mending.
+- A whole inventory has all four lists, and entries such as the program writes, in any layout. `--out` refuses one that was given a field of its own, since it may be a survey in the making, and a file that it can't read.
+- `--out /dev/stdout` and `/dev/stderr` replace nothing, so they may go to a log that isn't empty, unless it begins with `{` and is no inventory.
 - A MAC address is twelve hex digits, whole or in equal groups of 2, 4 or 6, with one kind of separator: `:`, `-` or `.`.
 - Ports of one device may share a MAC address.
 - Device names, port names, site names and network names are compared exactly, so case matters.

@@ -15,7 +15,7 @@ Name any number of dumps, or folders of them. A symbolic link that leads out of 
 
 | Option | Meaning | Default |
 |-|-|-|
-| `-o`, `--out FILE` | Where to write. It can't be a dump or a survey, even one that you don't name, or inside a folder that you name. | standard output |
+| `-o`, `--out FILE` | Where to write. A file that's there is only replaced if it's empty or a whole inventory. It can't be inside a folder that you name. | standard output |
 | `--survey FILE` | What volunteers know of sites and links. It may be given only once. | none |
 | `--site-meters N` | Devices this near each other share a site. | 25 |
 | `--cable-meters N` | The longest cable. | 100 |
@@ -156,7 +156,7 @@ Proved, for any dumps and survey once they've been read, and any distances in th
 Proved of the command, once its command line has been read:
 - Dumps that repeat a device's name, a port's name within a device or another device's MAC address aren't accepted.
 - Nothing is written if a folder couldn't be listed, or a dump or the survey couldn't be read or parsed.
-- A file is only written once its path has passed the checks that it isn't among the dumps, and doesn't hold a dump or a survey.
+- A file is only written once its path has passed the checks that it isn't among the dumps, and holds nothing but an inventory.
 
 The proofs stop at these, which are only tested:
 - Reading the command line, which includes refusing a second `--survey`.

@@ -58,16 +58,27 @@ fn is_among_dumps(out: Path, dumps: [Path]) -> Bool {
   dumps.any(path => not is_stream(path) and io.is_within(target, path))
 }
 
-// Any JSON object but an inventory may be a dump or a survey, even one that doesn't parse.
+// Any file but an empty one or a whole inventory may be a dump or a survey that needs mending,
+// and so may one that can't be read.
 fn may_hold_input(out: Path) -> Bool {
   if not (io.stat(out) is some(stat) and stat.kind is :file and stat.size > 0) { return false }
 
-  contents = io.read(out)
-  if not contents.utf8_lossy().trim_prefix("\u{feff}").trim().starts_with("\{") { return false }
-  document = json.parse(contents) catch _ { return true }
+  is_object = opens_object(out) catch _ { return true }
+  if not is_object { return not is_standard_stream(out) }
 
-  // A survey has `sites` and `links` too.
-  not ["sites", "devices", "ports", "links"].all(list => document.at(list).has_value())
+  _ = json.decode_strict<inventory.Inventory>(io.read(out)) catch _ { return true }
+  false
+}
+
+// If one of these goes to a file, such as a log, that's added to and never replaced.
+fn is_standard_stream(path: Path) -> Bool {
+  "{path}" is "/dev/stdout" | "/dev/stderr" | "/dev/fd/1" | "/dev/fd/2"
+}
+
+// This reads only the start, since a file that was named by mistake may not fit in memory.
+fn opens_object(path: Path) -> Bool {
+  start = io.reader(path).next() else return false
+  start.utf8_lossy().trim_prefix("\u{feff}").trim().starts_with("\{")
 }
 
 fn refuse(message: LogLine) -> u8 { cli.report(cli.invalid("radio-inventory", message)) }
@@ -97,7 +108,9 @@ fn run(options: Options) -> u8 {
   if out is some(path) {
     if is_among_dumps(path, paths) { return refuse("--out can't be among the dumps") }
     if may_hold_input(path) {
-      return refuse("--out may be a dump or a survey, so it won't be replaced")
+      return refuse(
+        "--out may be a dump or a survey: only an empty file or an inventory is replaced"
+      )
     }
   }
 
