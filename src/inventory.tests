@@ -123,6 +123,23 @@ test "a radio that's heard under no name may be a hub, unless a dump says otherw
   expect outline(pair + [device("c", 900, [bystander])])[0] == "pair ap2: sta1"
 }
 
+test "a network name of NUL characters is a hidden one, and is exported as it was written" {
+  all_dumps = [
+    device("barn", 2000, [ap(2, "\0\0 ")]),
+    device("hill", 1000, [ap(1, "village")]),
+    device("home", 0, [scanner(3, "village", [(1, "village"), (91, "\0\0\0\0\0\0\0")])]),
+    device("shed", 2300, [station(4, "\0\0 ")]),
+  ]
+
+  expect outline(all_dumps) == [
+    "ap2 no_candidate []",
+    "ap1 no_sure_station [sta3]",
+    "sta3 several_hubs [ap1 02:00:00:00:00:91]",
+    "sta4 no_candidate []",
+  ]
+  expect build(Network(all_dumps)).ports[0].ssid == "\0\0 "
+}
+
 test "a hub whose own dump has another network name, or none, is named but not joined" {
   hub = dumps.Port { ..ap(2, ""), ssid: each(none, "", "farm") }
   expect two_ports(500, scanner(1, "village", [(2, "village")]), hub)
