@@ -91,7 +91,7 @@ pub spec fn has_best_lead(net: Network, at: Int, other: Int) -> Bool {
       and every rival in 0..net.ports.size { lead(net, at, rival) != :heard })
 }
 
-spec fn is_nameless(ssid: Text?) -> Bool { not (ssid is some(name) and not name.is_blank()) }
+spec fn is_nameless(ssid: Text?) -> Bool { not (ssid is some(name) and not leads.is_blank_name(name)) }
 
 // No dump has this MAC address, or an access point does that has no network name.
 spec fn may_be_any_hub(net: Network, mac: Mac) -> Bool {
@@ -112,7 +112,7 @@ spec fn is_heard_stranger(net: Network, at: Int, mac: Mac) -> Bool {
   net.ports.get(at) is some(station)
     and station.settings.kind is :station
     and station.settings.ssid is some(ssid)
-    and not ssid.is_blank()
+    and not leads.is_blank_name(ssid)
     and (any neighbor in station.settings.neighbors {
       neighbor.mac == mac
         and (neighbor.ssid == ssid or (is_nameless(neighbor.ssid) and may_be_any_hub(net, mac)))

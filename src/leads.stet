@@ -20,8 +20,18 @@ pub fn marks(port: Port, other: Port) -> Bool {
   port.settings.neighbors.any(neighbor => neighbor.joined and neighbor.mac == other.settings.mac)
 }
 
+// A network name is blank if it has nothing but NUL characters and whitespace.
+pub spec fn is_blank_name(name: Str) -> Bool {
+  opaque
+  every point in utf8_chars(name) { point == 0 or is_blank_char(point) }
+}
+
 // A blank name is one that's unset or hidden, so it matches nothing and rules nothing out.
-pub fn is_named(ssid: Str?) -> Bool { ssid is some(name) and not name.is_blank() }
+pub fn is_named(ssid: Str?) -> Bool {
+  claim result == (ssid is some(name) and not is_blank_name(name))
+
+  ssid is some(name) and not name.is_blank()
+}
 
 pub fn is_same_ssid(a: Str?, b: Str?) -> Bool { is_named(a) and a == b }
 
@@ -67,7 +77,7 @@ pub spec fn is_marked(a: dumps.Port, b: dumps.Port) -> Bool {
 }
 
 pub spec fn is_hub_of(hub: dumps.Port, station: dumps.Port) -> Bool {
-  hub.kind is :ap and station.ssid is some(ssid) and not ssid.is_blank() and hub.ssid == ssid
+  hub.kind is :ap and station.ssid is some(ssid) and not is_blank_name(ssid) and hub.ssid == ssid
 }
 
 // Two different addresses on one subnet, which are both public, or else usable and at one site.
@@ -202,7 +212,7 @@ pub fn share_radio_network(dump: dumps.Dump, other: dumps.Dump) -> Bool {
   claim result == any own in dump.ports {
     own.kind is :ap | :station
       and own.ssid is some(name)
-      and not name.is_blank()
+      and not is_blank_name(name)
       and any theirs in other.ports { theirs.kind is :ap | :station and theirs.ssid == name }
   }
 

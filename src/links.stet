@@ -60,7 +60,7 @@ pub spec fn is_torn(net: Network, at: Int, hub: Int, other_hub: Int) -> Bool {
 }
 
 spec fn is_other_network(ssid: Text?, own: Text?) -> Bool {
-  ssid is some(name) and not name.is_blank() and ssid != own
+  ssid is some(name) and not leads.is_blank_name(name) and ssid != own
 }
 
 // Neither the station's entry for this neighbor nor any dump shows that it isn't the station's hub.
@@ -222,7 +222,7 @@ pub proof fn no_cable_doubles_a_radio_link(
   claim if own.settings.kind is :ap | :station
       and theirs.settings.kind is :ap | :station
       and own.settings.ssid is some(name)
-      and not name.is_blank()
+      and not leads.is_blank_name(name)
       and theirs.settings.ssid == name {
     own.site == theirs.site
   }

@@ -49,7 +49,7 @@ fn is_marked_pair(station: Sketch, hub: Sketch) -> Bool {
   station.kind is :station and hub.kind is :ap and (station.marks(hub) or hub.marks(station))
 }
 
-fn is_blank(ssid: Text?) -> Bool { ssid is not some("village" | "farm") }
+fn is_blank(ssid: Text?) -> Bool { ssid is not some("village" | "farm" | "\0farm") }
 
 fn Sketch.is_on(self, ssid: Text?) -> Bool { not is_blank(@ssid) and @ssid == ssid }
 

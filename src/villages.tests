@@ -56,7 +56,8 @@ pub data Village {
 const spots: List<Int?> = [0, 0, 0, 20, 40, 90, 130, 5000, 40_000, none]
 const kinds: List<Kind> = [:ethernet, :ethernet, :ethernet, :ap, :ap, :station, :station, :other]
 const notes: List<Text?> = ["seen", " dug up ", "", " ", none]
-const ssids: List<Text?> = ["village", "village", "village", "village", "farm", "", " ", none]
+const names: List<Text?> = ["village", "village", "village", "village", "farm"]
+const ssids: List<Text?> = names + names + ["\0farm", "", " ", "\0\0", "\0 \0\u{a0}", none, none]
 
 fn one_of<T: Copy + Owned>(edit rng: Rng, choices: [T]) -> T {
   copy choices[rng.below(choices.size)]
