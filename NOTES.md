@@ -16,7 +16,7 @@ None.
 10. The rules on cables change no radio link.
 11. An inventory has every site and confirmed link of the survey, and no struck pair is linked.
 12. Only confirmed connections say `surveyed`.
-13. Dumps with no marks give the same inventory as they did before there were marks.
+13. Dumps with no marks give the same inventory as they did before there were marks, unless a blank network name has a NUL character.
 14. A radio connection has `joined` evidence just when one of its two ports marks the other.
 15. Marks change no cable and no site.
 16. Unless the survey rules otherwise, a station never joins one device while it marks a third, or a third's access point marks it.
@@ -32,7 +32,6 @@ Rules 3, 4, 8 and 9 are read with the survey's sites, and give way only for the 
 - Ports of one device may share a MAC address.
 - Device names, port names, site names and network names are compared exactly, so case matters.
 - A site's devices are in the order of their names. It has the coordinates of the first that has any, and unless it's surveyed, it's named after the first.
-- A network name that's empty or only whitespace matches nothing.
 - A port's unmarked neighbors are a scan, and not its current peers. So a station that only one hub overhears is joined to that hub, even if a nearer one lists no neighbors at all.
 - A neighbor with no network name may be a hub. So a stranger's hidden network leaves a station unconnected, until its entry is given a name or removed.
 - A network name alone makes a guess even if the hub lists only other stations, or if the house next door hears a second hub that has no dump. Two repeaters whose hub has no dump are each guessed to join the other.

@@ -49,7 +49,7 @@ These are the rules for what no mark or survey settles.
 
 **Sites.** Devices within `--site-meters` share a site, and so do their neighbors in turn. The summary points out a site that has grown wider than that. A device without coordinates has a site of its own, and no cables.
 
-A port is *heard* if either it or the other port lists the other's MAC address as a neighbor. Ports of one device are never linked.
+A port is *heard* if either it or the other port lists the other's MAC address as a neighbor. Ports of one device are never linked. A network name that has nothing but NUL characters and whitespace counts as none, on a port or a neighbor, though a port's entry keeps it as written.
 
 **Radio links.** A station's candidates are the access points with its network name that are heard. If none is, they're those with that name that aren't known to be beyond `--radio-meters`. A neighbor that it hears under that name is a candidate too, even if nobody dumped it or its dump has another name. So is one that it hears under no name, if nobody dumped it or it's an access point whose dump has no name either. The station joins its candidate if it has just one, and both dumps have the name. Neither addresses nor being nearer settle a tie. An access point with one station is a `pair`, and with more it's a `hub`.
 
@@ -169,7 +169,7 @@ The proofs stop at these, which are only tested:
 - Which reason an unconnected port gets, the candidates that are listed in cases other than those above, and that no others are.
 - The words and order of the evidence, including a survey's note, whether a connection that was heard says so in its `basis`, and its `meters`.
 - That the radio links are the same with and without Ethernet ports to cable.
-- That the cables and sites are the same with and without marks, apart from the links' numbers, and that dumps with no marks give the inventory that they always did.
+- That the cables and sites are the same with and without marks, apart from the links' numbers, and that the rules on marks change nothing for dumps that have none.
 - That a site is listed just once, the order of sites, their coordinates, and the summary.
 
 The whole inventory is compared with a plain model on 5,000 generated villages, 8,000 with surveys, and 8,000 with marks, half of which have surveys too. They have several IPv4 and IPv6 addresses on a port, shared MAC addresses, blank network names and varied options.

@@ -91,7 +91,9 @@ pub spec fn has_best_lead(net: Network, at: Int, other: Int) -> Bool {
       and every rival in 0..net.ports.size { lead(net, at, rival) != :heard })
 }
 
-spec fn is_nameless(ssid: Text?) -> Bool { not (ssid is some(name) and not leads.is_blank_name(name)) }
+spec fn is_nameless(ssid: Text?) -> Bool {
+  not (ssid is some(name) and not leads.is_blank_name(name))
+}
 
 // No dump has this MAC address, or an access point does that has no network name.
 spec fn may_be_any_hub(net: Network, mac: Mac) -> Bool {

@@ -30,7 +30,21 @@ pub spec fn is_blank_name(name: Str) -> Bool {
 pub fn is_named(ssid: Str?) -> Bool {
   claim result == (ssid is some(name) and not is_blank_name(name))
 
-  ssid is some(name) and not name.is_blank()
+  name = ssid else return false
+
+  // Some scans give a hidden network's name as NUL characters.
+  proof utf8_chars_replaced(name, "\0", "", point => point != 0)
+  proof nul_takes_a_zero_byte(name.replace("\0", ""))
+  if name.contains("\0") { not name.replace("\0", "").is_blank() } else { not name.is_blank() }
+}
+
+proof fn nul_takes_a_zero_byte(bytes: [u8]) {
+  decreases bytes.size
+  claim bytes.has(0) or every point in utf8_chars(bytes) { point != 0 }
+
+  if bytes.size > 0 and utf8_whole(bytes, 0) {
+    nul_takes_a_zero_byte(bytes[utf8_width(bytes[0])..])
+  }
 }
 
 pub fn is_same_ssid(a: Str?, b: Str?) -> Bool { is_named(a) and a == b }
