@@ -461,6 +461,13 @@ fn decide_by_marks(net: Network, at: Size, hubs: [Size]) -> Decision? {
 
   rivals = find_marked_rivals(net, at)
   unknown_hubs = find_marked_strangers(net, at)
+  prove if hubs.size > 0 { is_candidate(net, at, hubs[0]) }
+  prove if hubs.size > 1 { hubs[0] != hubs[1] and is_candidate(net, at, hubs[1]) }
+  prove if rivals.size > 0 {
+    is_candidate(net, at, rivals[0]) and lead(net, at, rivals[0]) is none
+  }
+
+  prove if unknown_hubs.size > 0 { is_unknown_hub(net, at, unknown_hubs[0]) }
   choice: Choice = match (hubs, rivals[..], unknown_hubs[..]) {
     ([], [], []) => return none
     ([only], [], []) => :sure(only)
