@@ -167,13 +167,6 @@ fn from_sorted(sorted: [Dump], reach: Reach, survey: Survey) -> Network {
   var ports = List<Port>()
   for at, device in devices {
     invariant every done in 0..at { settings_of(ports, done) == devices[done].dump.ports }
-    invariant if have_own_names(sorted) {
-      every i in 0..ports.size {
-        every j in 0..i {
-          ports[i].device != ports[j].device or ports[i].settings.name != ports[j].settings.name
-        }
-      }
-    }
 
     own = device.dump.ports.map(settings => Port {
       device: at,

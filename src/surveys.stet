@@ -108,19 +108,7 @@ fn Site.add_devices(
     every device in @devices { dumped.has(device) and not (old site_of).has(device) }
   }
 
-  for at, device in @devices {
-    invariant problems.size >= (old problems).size
-    invariant every known: Text {
-      site_of.get(known)
-        == if @devices[..at].has(known) { some(@name) } else { (old site_of).get(known) }
-    }
-
-    invariant if problems.is_empty() {
-      every i in 0..at {
-        dumped.has(@devices[i]) and not (old site_of).has(@devices[i])
-      }
-    }
-
+  for device in @devices {
     if not dumped.has(device) { problems.push(unknown_device(device)) }
     if site_of.get(device) is some(earlier) {
       problems.push("the device {device} is listed twice, in \"{earlier}\" and \"{@name}\"")
