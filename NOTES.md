@@ -37,7 +37,7 @@ Rules 3, 4, 8 and 9 are read with the survey's sites, and give way only for the 
 - A network name alone makes a guess even if the hub lists only other stations, or if the house next door hears a second hub that has no dump. Two repeaters whose hub has no dump are each guessed to join the other.
 - If a hub's dump has a station's network name and the station's scan gives it another, the station is joined, since one MAC address may serve several networks.
 - Two dumped stations make a hub, even on one house. One makes a pair, even if the access point hears more without marking them, or marks dumped ports that haven't joined it.
-- A neighbor is no candidate for a station if the dumps show that it's the station's own access point, or a port of that network name that isn't an access point.
+- A neighbor is no candidate for a station if the dumps show that it's the station's own access point. Unless it's marked, nor is a port of that network name that isn't an access point.
 - Addresses for carrier-grade NAT and for documentation count as private. Loopback, multicast and all-zero addresses match nothing, like link-local ones.
 - Links are numbered afresh on each run, so adding a dump or a mark may change their names, even a cable's.
 - A survey stays out of a folder of dumps. A .json file there is taken for a dump and refused, even if `--survey` names it.

@@ -116,6 +116,21 @@ A survey is refused if it has an unknown field, or any of these, each of which g
 - a device that's listed twice in `sites`
 - a site with no devices, or whose name is blank, repeated or begins with `site-`
 
+## Where a link can be wrong
+These follow from the rules, and the summary points out few of them. A survey can strike any such link.
+
+A station may be put on the wrong hub:
+- A hub that merely overhears it wins over a nearer one that lists nothing, or whose dump is missing. A dump in a subfolder, or whose name doesn't end in .json, is left out without a word.
+- An access point's marks rule nobody out, so a station that it lists with `"joined": false` may still be joined to it.
+- Wrong coordinates, as when latitude and longitude are swapped, can put a hub out of range and settle a tie.
+- Two repeaters whose hub has no dump are guessed to join each other.
+- A survey that's out of date overrules a live mark.
+
+A cable may be listed that isn't there:
+- A radio path looks like a cable within a site. It does between near sites too, unless both devices' `ap` or `station` ports share a network name, which homes on two sectors of one mast, or on mesh radios, may not.
+- Two radios on one router look cabled to each other if the router has no dump, if it has no coordinates and nobody lists it, or if they list only its access point.
+- Homes that have the same rough coordinates, or stand in a row of close houses, are one site, so their reused private addresses can make a cable. A borrowed public range can do that between sites.
+
 ## The inventory
 It's one JSON object with four lists.
 
@@ -176,4 +191,4 @@ The whole inventory is compared with a plain model on 5,000 generated villages, 
 
 The proofs are about runs that finish. Indexes, and that each linked port has a basis, are checked as the program runs, and a failure there would stop it without an inventory.
 
-Every pair of ports is compared, so 5,000 devices take about a second, and 20,000 about 12 to 16 seconds, with or without a survey. Long lists of neighbors take more: about 70 seconds if each of the 20,000 lists 20 hubs and marks none. Every candidate is listed, so 1,000 devices on one subnet at one spot make an inventory of over 100 MB.
+Every pair of ports is compared, so 5,000 devices with one or two ports each take about a second, and 20,000 about 12 to 16 seconds, with or without a survey. Long lists of neighbors take more: about 70 seconds if each of the 20,000 lists 20 hubs and marks none. Every candidate is listed, so 1,000 devices on one subnet at one spot make an inventory of over 100 MB.

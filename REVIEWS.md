@@ -1,5 +1,7 @@
 # Reviews
 
+The owner has ruled on all of these. The bug is fixed, and so are cases 1, 2, 5 and 8 of the first review and case 6 of the second. The rest keep their answers, and README.md gives those that can make a wrong link.
+
 ## 2027-01-08, at f3807ea
 One bug, in the command line. None was found in marks.
 
