@@ -356,6 +356,22 @@ test "ports without coordinates come last, and displace neither a guess nor a br
   ]).last() == "eth6 several_ports [eth5 br4 br1 eth2]"
 }
 
+test "those rivals keep a guess from becoming a cable, and are listed in the order of their dump" {
+  expect outline([
+    device("attic", none, [ethernet(1), bridge(2, "")]),
+    device("barn", 5, [bridge(3, "")]),
+    device("dish", 10, [ethernet(4, "10.0.0.3/24")]),
+    device("home", 0, [ethernet(5, "10.0.0.4/24", [2, 1, 3, 91])]),
+  ])
+    == [
+      "eth1 no_candidate []",
+      "br2 no_candidate []",
+      "br3 no_candidate []",
+      "eth4 not_mutual [eth5]",
+      "eth5 several_ports [eth4 br3 eth1 br2]",
+    ]
+}
+
 test "a private subnet neither makes a radio link nor settles a tie" {
   hub = device("a", 0, [with_addresses(ap(1, "village"), "10.0.0.1/24")])
   other_hub = device("b", 900, [ap(2, "village")])
@@ -410,6 +426,29 @@ test "a MAC address stays a candidate while a port that has it isn't struck" {
     ],
     striking(["a sta1 c br3"]),
   )[0] == "sta1 hub_has_no_dump [02:00:00:00:00:03]"
+}
+
+test "a mesh radio is a rival hub until it's struck, but a fellow station or another network isn't" {
+  heard: List<(Int, Str)> = [(1, "village"), (2, "village")]
+  inn = scanner(5, "village", [(1, "village"), (4, "village"), (91, "office")])
+  nameless = dumps.Neighbor { mac: samples.numbered_mac(6) }
+  expect outline(
+    [
+      device("hill", 1000, [ap(1, "village")]),
+      device("school", 2000, [bridge(2, "")]),
+      device("cafe", 1500, [ap(6, "cafe")]),
+      device("farm", 300, [scanner(3, "village", heard)]),
+      device("mill", 600, [scanner(4, "village", heard)]),
+      device("inn", 800, [dumps.Port { ..inn, neighbors: inn.neighbors + [nameless] }]),
+    ],
+    striking(["mill sta4 school br2"]),
+  )
+    == [
+      "hub ap1: sta5 sta4",
+      "ap6 no_candidate []",
+      "sta3 several_hubs [ap1 02:00:00:00:00:02]",
+      "br2 no_candidate []",
+    ]
 }
 
 test "striking a bridge or a port without coordinates takes one rival from one port" {

@@ -7,7 +7,7 @@ import server/scenarios {
 }
 import ./surveys { Survey }
 import ./network
-import ./samples
+import ./samples { ap, device, ethernet, pair, station }
 import ./villages
 
 const barn = `{"name": "barn", "ports": [{"name": "br0", "type": "other"}]}`
@@ -124,6 +124,30 @@ test "the example village, and each option's effect on it" with scenarios {
   })
 }
 
+test "all three distances may be given at once" with scenarios {
+  all_dumps = [
+    device("row1", 0, [ethernet(1, "192.168.1.1/24")]),
+    device("row2", 35, [ethernet(2, "192.168.1.2/24"), station(3, "village")]),
+    device("row3", 70, [ethernet(4, heard: [1])]),
+    device("hill", 1000, [ap(5, "village")]),
+    device("ridge", 5000, [ap(6, "village")]),
+  ]
+
+  with_tool(() => {
+    for dump in all_dumps { write_file("row/{dump.name}.json", json.encode(dump)) }
+    result = run_command("row --site-meters 40 --cable-meters=50 --radio-meters 2000")
+    expect result.stderr.lines() == [
+      "sites: 3, devices: 5, ports: 6 (2 unconnected)",
+      "cables: 1, pairs: 1, hubs: 0, guessed connections: 2",
+      "site-row1 is 70 m across, and may be several homes (see --site-meters)",
+    ]
+
+    links = json.decode<inventory.Inventory>(result.stdout).links
+    expect links.map(link => (link.from.device, link.to[0].device, link.to[0].meters))
+      == [("hill", "row2", 965), ("row1", "row2", 35)]
+  })
+}
+
 test "the bakery is still between two hubs when the school's dump is missing" with scenarios {
   scenarios.run(main, autostart: false, files: example, () => {
     expect run_command("bakery.json hill-sector.json").stderr.lines().last()
@@ -179,7 +203,7 @@ test "a survey settles the example's bakery" with scenarios {
       "surveyed connections: 1",
     ]
 
-    not_links = [samples.pair("bakery wlan0 hill-sector wlan0")]
+    not_links = [pair("bakery wlan0 hill-sector wlan0")]
     write_file("survey", json.encode(Survey { not_links }))
     found = json.decode<inventory.Inventory>(run_command(". --survey survey").stdout)
     expect found.links.last().map(link => (link.from.port, link.to[0].device, link.to[0].basis))
@@ -189,16 +213,14 @@ test "a survey settles the example's bakery" with scenarios {
 
 test "a survey can't give the bakery two hubs, or name a port that the school lacks"
     with scenarios {
-  confirmed = samples.pair("bakery wlan0 school wlan1")
-  links = [confirmed, samples.pair("hill-sector wlan0 bakery wlan0")]
+  confirmed = pair("bakery wlan0 school wlan1")
+  links = [confirmed, pair("hill-sector wlan0 bakery wlan0")]
   scenarios.run(main, autostart: false, files: example, () => {
     write_file("survey", json.encode(Survey { links }))
     expect run_command(". --survey survey")
       == refusal(["survey: bakery wlan0 is confirmed to both school wlan1 and hill-sector wlan0"])
 
-    write_file("survey", json.encode(Survey {
-      not_links: [samples.pair("bakery wlan0 school wlan9")],
-    }))
+    write_file("survey", json.encode(Survey { not_links: [pair("bakery wlan0 school wlan9")] }))
 
     expect run_command(". --survey survey")
       == refusal(["survey: the device school has no port wlan9"])
@@ -223,7 +245,7 @@ test "a survey that can't be used is refused, with its name on each line" with s
 
 test "two surveys are refused" with scenarios {
   scenarios.run(main, autostart: false, files: example, () => {
-    not_links = [samples.pair("mill wlan0 hill-sector wlan0")]
+    not_links = [pair("mill wlan0 hill-sector wlan0")]
     write_file("north", json.encode(Survey { not_links }))
     write_file("south", `{"sites": [{"name": "Hill mast", "devices": ["hill-sector"]}]}`)
     result = run_command(". --survey north --survey south")
@@ -286,6 +308,42 @@ test "a folder's subfolders and other files aren't read" with scenarios {
   })
 }
 
+test "a dump that's named may have any ending, and addresses match however they're spelled"
+    with scenarios {
+  farm = `
+    {"name": "farm", "latitude": 46.5, "longitude": 7.3, "ports": [
+      {"name": "eth0", "type": "ethernet", "mac": "0200.0000.0101",
+       "addresses": ["192.168.1.1/24", "2600:0001:0002:0:0:0:0:1/64", "fe80::1/64"]},
+      {"name": "eth1", "type": "ethernet", "mac": "020000000102", "addresses": ["100.64.0.1/24"]}]}
+    `
+  mill = `
+    {"name": "mill", "latitude": 46.50054, "longitude": 7.3, "ports": [
+      {"name": "eth0", "type": "ethernet", "mac": "02-00-00-00-02-01",
+       "addresses": ["192.168.1.2/24", "2600:1:2::2/64", "FE80::2/64"]},
+      {"name": "eth1", "type": "ethernet", "mac": "020000000202", "addresses": ["100.64.0.2/24"]}]}
+    `
+  spare = `
+    {"name": "spare", "latitude": 0, "longitude": 0, "ports": [
+      {"name": "eth0", "type": "ethernet", "mac": "020000000301", "addresses": ["192.168.1.3/24"]}]}
+    `
+
+  with_tool(() => {
+    write_file("yard/2.json", farm)
+    write_file("yard/1.JSON", mill)
+    write_file("spare.txt", spare)
+    result = run_command("spare.txt yard")
+    expect result.stderr.lines() == [
+      "sites: 3, devices: 3, ports: 5 (3 unconnected)",
+      "cables: 1, pairs: 0, hubs: 0, guessed connections: 1",
+      "spare has no coordinates, so it has a site of its own and no cables",
+    ]
+
+    cable = json.decode<inventory.Inventory>(result.stdout).links[0]
+    expect cable.to[0].evidence.map(each => each.detail)
+      == ["2600:1:2::1 and 2600:1:2::2 are on 2600:1:2::/64"]
+  })
+}
+
 test "every unusable dump is named, and nothing is written" with scenarios {
   with_tool(() => {
     write_file("dumps/3.json", `{"ports": []}`)
@@ -336,6 +394,17 @@ test "a dump that's named twice is refused" with scenarios {
   with_tool(() => {
     expect run_command("dumps ./dumps/1.json")
       == refusal(["./dumps/1.json: the device name hill is also in dumps/1.json"])
+  })
+}
+
+test "a repeated name is reported along with a dump that can't be used" with scenarios {
+  with_tool(() => {
+    write_file("dumps/3.json", `{"name": "mill"}`)
+    write_file("hill-old.json", hill)
+    expect run_command("dumps hill-old.json") == refusal([
+      `dumps/3.json: "ports": is needed`,
+      "hill-old.json: the device name hill is also in dumps/1.json",
+    ])
   })
 }
 
@@ -521,7 +590,10 @@ test "a wrong command line exits with 2, and a failed write with 3" with scenari
   with_tool(() => {
     expect run_command("").exit_code == 2
     expect run_command("--help").stdout.contains("usage")
-    expect run_command("dumps -o gone/out.json").exit_code == 3
+
+    result = run_command("dumps -o gone/out.json")
+    expect result.exit_code == 3 and result.stderr.contains("the inventory wasn't written")
+    expect result.stdout == "" and read_file("gone/out.json") is none
   })
 }
 

@@ -238,6 +238,22 @@ test "access points that share a marked address are all listed, unless the surve
   expect home_beside_twins("guests", "village", ["b"]) == "  home heard 300 m"
 }
 
+test "access points that share an address are one hub if it's marked, and two if it's only heard" {
+  twins = ["guests", "staff"].map(name => dumps.Port { ..ap(2, name), name })
+  expect describe([
+    device("school", 2000, twins + [bridge(2, "")]),
+    device("farm", 300, [marking(scanner(3, "village", [(91, "village")]), 2)]),
+    device("mill", 600, [scanner(4, "village", [(2, "village")])]),
+  ])
+    == [
+      "farm hub_name_differs [school school]",
+      "mill several_hubs [school school]",
+      "school no_sure_station [farm mill]",
+      "school no_sure_station [farm mill]",
+      "school no_candidate []",
+    ]
+}
+
 test "of the access points that share a marked address, the one with the station's name is joined" {
   expect describe([
     device("hill", 0, [ap(1, "village")]),
