@@ -1,0 +1,134 @@
+// The candidates of a station that has a mark, which is its own or an access point's.
+part of choices
+
+// The port is a station with a mark that counts, which is its own or an access point's.
+pub spec fn goes_by_marks(net: Network, at: Int) -> Bool {
+  (any hub in 0..net.ports.size { lead(net, at, hub) == :joined })
+    or (any other in 0..net.ports.size { is_marked_rival(net, at, other) })
+    or any mac: Mac { is_marked_stranger(net, at, mac) }
+}
+
+// A station with a mark that counts has only marked candidates, whatever else it hears. `hubs` are
+// those that it could join.
+fn decide_by_marks(net: Network, at: Size, hubs: [Size]) -> Decision? {
+  require at < net.ports.size
+  proved require not is_surveyed(net, at), is_rising(hubs)
+  proved require every hub in hubs { lead(net, at, hub) == :joined }
+  proved require every hub in 0..net.ports.size {
+    if lead(net, at, hub) == :joined { hubs.has(hub) }
+  }
+
+  claim (result is not none) == goes_by_marks(net, at)
+  claim if result is some(decision) {
+    is_sound(net, at, decision) and every other in 0..net.ports.size {
+      (decision.choice == :sure(other)) == is_settled(net, at, other)
+    }
+  }
+
+  rivals = find_marked_rivals(net, at)
+  unknown_hubs = find_marked_strangers(net, at)
+  prove if hubs.size > 0 { is_candidate(net, at, hubs[0]) }
+  prove if hubs.size > 1 { hubs[0] != hubs[1] and is_candidate(net, at, hubs[1]) }
+  prove if rivals.size > 0 {
+    is_candidate(net, at, rivals[0]) and lead(net, at, rivals[0]) is none
+  }
+
+  prove if unknown_hubs.size > 0 { is_unknown_hub(net, at, unknown_hubs[0]) }
+  choice: Choice = match (hubs, rivals[..], unknown_hubs[..]) {
+    ([], [], []) => return none
+    ([only], [], []) => :sure(only)
+    ([], [], [_]) => :unsure(:hub_has_no_dump)
+    ([], _, []) => :unsure(doubt_about(net, rivals))
+    else => :unsure(:several_hubs)
+  }
+
+  Decision { candidates: hubs + rivals, unknown_hubs, choice }
+}
+
+// One marked address is one hub, however many of its ports can't be joined.
+fn doubt_about(net: Network, rivals: [Size]) -> Doubt {
+  first = net.ports[rivals[0]].settings
+  if rivals.any(other => net.ports[other].settings.mac != first.mac) { return :several_hubs }
+  if first.kind is :ap { :hub_name_differs } else { :not_mutual }
+}
+
+// A station can't join this port of another device, but it marks the port, or the port is an access
+// point that marks it.
+spec fn is_marked_rival(net: Network, at: Int, other: Int) -> Bool {
+  net.ports.get(at) is some(station)
+    and net.ports.get(other) is some(port)
+    and station.settings.kind is :station
+    and port.device != station.device
+    and not leads.is_hub_of(port.settings, station.settings)
+    and not is_struck(net, at, other)
+    and ((port.settings.kind is :ap and leads.marks_mac(port.settings, station.settings.mac))
+      or (leads.marks_mac(station.settings, port.settings.mac)
+        and not has_likelier_twin(net, station, port)))
+}
+
+fn find_marked_rivals(net: Network, at: Size) -> List<Size> {
+  require at < net.ports.size
+  claim is_rising(result)
+  claim every other in result { is_marked_rival(net, at, other) }
+  claim every other in 0..net.ports.size {
+    if is_marked_rival(net, at, other) { result.has(other) }
+  }
+
+  station = net.ports[at]
+  var rivals = List<Size>()
+  if station.settings.kind is not :station { return rivals }
+  marked = station.settings.neighbors.filter(neighbor => neighbor.joined)
+  for other, port in net.ports {
+    is_hub = port.settings.kind is :ap
+    if port.device == station.device or (is_hub and leads.has_same_ssid(station, port)) { continue }
+    is_marked = marked.any(neighbor => neighbor.mac == port.settings.mac)
+    counts = (is_hub and leads.marks(port, station))
+      or (is_marked and not is_outranked(net, station, port))
+    if counts and not net.pairs.strikes(at, other) { rivals.push(other) }
+  }
+
+  rivals
+}
+
+// Ports may share an address. A station's mark then means the access points of its network name,
+// or failing that any access points, and only then the other ports.
+spec fn has_likelier_twin(net: Network, station: Port, port: Port) -> Bool {
+  any twin in net.ports {
+    twin.settings.mac == port.settings.mac
+      and twin.device != station.device
+      and twin.settings.kind is :ap
+      and (port.settings.kind is not :ap or leads.is_hub_of(twin.settings, station.settings))
+  }
+}
+
+fn is_outranked(net: Network, station: Port, port: Port) -> Bool {
+  claim result == has_likelier_twin(net, station, port)
+
+  net.ports.any(twin => {
+    twin.settings.mac == port.settings.mac
+      and twin.device != station.device
+      and twin.settings.kind is :ap
+      and (port.settings.kind is not :ap or leads.has_same_ssid(station, twin))
+  })
+}
+
+// A station marks this address, which no dump has.
+spec fn is_marked_stranger(net: Network, at: Int, mac: Mac) -> Bool {
+  net.ports.get(at) is some(station)
+    and station.settings.kind is :station
+    and leads.marks_mac(station.settings, mac)
+    and every port in net.ports { port.settings.mac != mac }
+}
+
+fn find_marked_strangers(net: Network, at: Size) -> List<Mac> {
+  claim every mac: Mac { result.has(mac) == is_marked_stranger(net, at, mac) }
+
+  station = net.ports[at]
+  var strangers = List<Mac>()
+  if station.settings.kind is not :station { return strangers }
+  for neighbor in station.settings.neighbors {
+    if neighbor.joined and not net.has_mac(neighbor.mac) { strangers.push_unique(neighbor.mac) }
+  }
+
+  strangers
+}

@@ -1,0 +1,143 @@
+// The candidates of a station that has no mark, and goes by the radios that its scan found.
+part of choices
+
+// A station hears this radio under its own network name, or under none that rules it out, and no
+// access point's dump confirms the name.
+spec fn is_heard_stranger(net: Network, at: Int, mac: Mac) -> Bool {
+  opaque
+
+  claim if result {
+    0 <= at < net.ports.size and net.ports[at].settings.kind is :station
+  }
+
+  net.ports.get(at) is some(station)
+    and station.settings.kind is :station
+    and station.settings.ssid is some(ssid)
+    and not leads.is_blank_name(ssid)
+    and (any neighbor in station.settings.neighbors {
+      neighbor.mac == mac
+        and (neighbor.ssid == ssid or (is_nameless(neighbor.ssid) and may_be_any_hub(net, mac)))
+    })
+    and every port in net.ports {
+      not (port.settings.kind is :ap and port.settings.mac == mac and port.settings.ssid == ssid)
+    }
+}
+
+fn find_heard_strangers(net: Network, at: Size) -> List<Mac> {
+  claim every mac: Mac { result.has(mac) == is_heard_stranger(net, at, mac) }
+
+  station = net.ports[at]
+  var strangers = List<Mac>()
+  if station.settings.kind is not :station or not leads.is_named(station.settings.ssid) {
+    return strangers
+  }
+
+  for neighbor in station.settings.neighbors {
+    has_name = leads.is_named(neighbor.ssid)
+    if has_name and neighbor.ssid != station.settings.ssid { continue }
+    is_confirmed = net.ports.any(port => {
+      port.settings.mac == neighbor.mac
+        and port.settings.kind is :ap
+        and leads.has_same_ssid(station, port)
+    })
+
+    if is_confirmed or (not has_name and is_identified(net, neighbor.mac)) { continue }
+    strangers.push_unique(neighbor.mac)
+  }
+
+  strangers
+}
+
+spec fn is_nameless(ssid: Text?) -> Bool {
+  not (ssid is some(name) and not leads.is_blank_name(name))
+}
+
+// No dump has this MAC address, or an access point does that has no network name.
+spec fn may_be_any_hub(net: Network, mac: Mac) -> Bool {
+  (every port in net.ports { port.settings.mac != mac }) or any port in net.ports {
+    port.settings.mac == mac and port.settings.kind is :ap and is_nameless(port.settings.ssid)
+  }
+}
+
+// Do the dumps show that a radio which was heard under no name is no hub, or which network it's on?
+fn is_identified(net: Network, mac: Mac) -> Bool {
+  claim result == not may_be_any_hub(net, mac)
+
+  var is_found = false
+  for port in net.ports {
+    if port.settings.mac != mac { continue }
+    if port.settings.kind is :ap and not leads.is_named(port.settings.ssid) { return false }
+    is_found = true
+  }
+
+  is_found
+}
+
+// The stranger is an access point whose own dump has another network name, or none.
+pub spec fn is_misnamed_hub(net: Network, at: Int, other: Int) -> Bool {
+  net.ports.get(at) is some(station)
+    and net.ports.get(other) is some(hub)
+    and hub.settings.kind is :ap
+    and hub.device != station.device
+    and hub.settings.mac is some(mac)
+    and not goes_by_marks(net, at)
+    and is_heard_stranger(net, at, mac)
+    and not is_struck(net, at, other)
+}
+
+fn find_misnamed_hubs(net: Network, at: Size, strangers: [Mac]) -> List<Size> {
+  proved require not goes_by_marks(net, at)
+  proved require every mac: Mac { strangers.has(mac) == is_heard_stranger(net, at, mac) }
+  claim is_rising(result)
+  claim every other in result {
+    is_misnamed_hub(net, at, other) and lead(net, at, other) is none
+  }
+
+  claim every other in 0..net.ports.size {
+    if is_misnamed_hub(net, at, other) { result.has(other) }
+  }
+
+  var hubs = List<Size>()
+  if strangers.is_empty() { return hubs }
+  for other, port in net.ports {
+    is_hub = port.settings.kind is :ap and port.device != net.ports[at].device
+    if is_hub
+        and port.settings.mac is some(mac)
+        and strangers.has(mac)
+        and not net.pairs.strikes(at, other) {
+      hubs.push(other)
+    }
+  }
+
+  hubs
+}
+
+// Does a dump say what a stranger is? It may be an access point, or a fellow station.
+fn is_dumped(net: Network, at: Size, stranger: Mac) -> Bool {
+  net.ports.any(port => {
+    port.settings.mac == stranger
+      and (port.settings.kind is :ap or leads.has_same_ssid(net.ports[at], port))
+  })
+}
+
+// Some ports have this MAC address, and the survey strikes them all.
+spec fn is_struck_mac(net: Network, at: Int, mac: Mac) -> Bool {
+  (any port in net.ports { port.settings.mac == mac }) and every other, port in net.ports {
+    if port.settings.mac == mac { is_struck(net, at, other) }
+  }
+}
+
+// A stranger may be a port of another type, such as a mesh radio, which a survey can strike too.
+fn is_struck_off(net: Network, at: Size, stranger: Mac) -> Bool {
+  require at < net.ports.size
+  claim result == is_struck_mac(net, at, stranger)
+
+  var is_found = false
+  for other, port in net.ports {
+    if port.settings.mac != stranger { continue }
+    if not net.pairs.strikes(at, other) { return false }
+    is_found = true
+  }
+
+  is_found
+}
