@@ -1,4 +1,8 @@
 // Decides which port each port would join, if only it were asked.
+//
+// Each rule is written twice, so that one slip can't change both: as a spec function for the
+// claims, and as code that's proved to agree. The code for `is_x` is `find_xs`, and for `x_spec`
+// it's `x`.
 part marks, scans, cables
 
 import ./leads { Lead }
@@ -53,13 +57,13 @@ pub spec fn has_best_lead(net: Network, at: Int, other: Int) -> Bool {
       and every rival in 0..net.ports.size { lead(net, at, rival) != :heard })
 }
 
-// No dump says what the stranger is, so it may be a hub.
+// No dump says what the suspect is, so it may be a hub.
 pub spec fn is_unknown_hub(net: Network, at: Int, mac: Mac) -> Bool {
   if is_surveyed(net, at) { return false }
-  if goes_by_marks(net, at) { return is_marked_stranger(net, at, mac) }
+  if goes_by_marks(net, at) { return is_undumped_mark(net, at, mac) }
   net.ports.get(at) is some(station)
-    and is_heard_stranger(net, at, mac)
-    and not is_struck_mac(net, at, mac)
+    and is_suspected_hub(net, at, mac)
+    and not is_struck_mac_spec(net, at, mac)
     and every port in net.ports {
       if port.settings.mac == mac {
         port.settings.kind is not :ap and port.settings.ssid != station.settings.ssid
@@ -178,12 +182,12 @@ pub fn decide(net: Network, at: Size) -> Decision {
   found = find_leads(net, at)
   if decide_by_marks(net, at, found.joined) is some(decision) { return decision }
 
-  strangers = find_heard_strangers(net, at)
+  suspects = find_suspected_hubs(net, at)
   best = if found.heard.is_empty() { found.guessed } else { found.heard }
   rivals = find_cable_rivals(net, at, best)
-  candidates = best + find_misnamed_hubs(net, at, strangers) + rivals.bridges + rivals.unplaced
-  unknown_hubs = strangers.filter(
-    stranger => not is_dumped(net, at, stranger) and not is_struck_off(net, at, stranger)
+  candidates = best + find_misnamed_hubs(net, at, suspects) + rivals.bridges + rivals.unplaced
+  unknown_hubs = suspects.filter(
+    suspect => not is_accounted_for(net, at, suspect) and not is_struck_mac(net, at, suspect)
   )
   prove every other in candidates { other < net.ports.size and is_candidate(net, at, other) }
   prove if candidates.size > 1 {

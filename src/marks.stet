@@ -5,7 +5,7 @@ part of choices
 pub spec fn goes_by_marks(net: Network, at: Int) -> Bool {
   (any hub in 0..net.ports.size { lead(net, at, hub) == :joined })
     or (any other in 0..net.ports.size { is_marked_rival(net, at, other) })
-    or any mac: Mac { is_marked_stranger(net, at, mac) }
+    or any mac: Mac { is_undumped_mark(net, at, mac) }
 }
 
 // A station with a mark that counts has only marked candidates, whatever else it hears. `hubs` are
@@ -26,7 +26,7 @@ fn decide_by_marks(net: Network, at: Size, hubs: [Size]) -> Decision? {
   }
 
   rivals = find_marked_rivals(net, at)
-  unknown_hubs = find_marked_strangers(net, at)
+  unknown_hubs = find_undumped_marks(net, at)
   prove if hubs.size > 0 { is_candidate(net, at, hubs[0]) }
   prove if hubs.size > 1 { hubs[0] != hubs[1] and is_candidate(net, at, hubs[1]) }
   prove if rivals.size > 0 {
@@ -63,7 +63,7 @@ spec fn is_marked_rival(net: Network, at: Int, other: Int) -> Bool {
     and not is_struck(net, at, other)
     and ((port.settings.kind is :ap and leads.marks_mac(port.settings, station.settings.mac))
       or (leads.marks_mac(station.settings, port.settings.mac)
-        and not has_likelier_twin(net, station, port)))
+        and not has_likelier_twin_spec(net, station, port)))
 }
 
 fn find_marked_rivals(net: Network, at: Size) -> List<Size> {
@@ -83,7 +83,7 @@ fn find_marked_rivals(net: Network, at: Size) -> List<Size> {
     if port.device == station.device or (is_hub and leads.has_same_ssid(station, port)) { continue }
     is_marked = marked.any(neighbor => neighbor.mac == port.settings.mac)
     counts = (is_hub and leads.marks(port, station))
-      or (is_marked and not is_outranked(net, station, port))
+      or (is_marked and not has_likelier_twin(net, station, port))
     if counts and not net.pairs.strikes(at, other) { rivals.push(other) }
   }
 
@@ -92,7 +92,7 @@ fn find_marked_rivals(net: Network, at: Size) -> List<Size> {
 
 // Ports may share an address. A station's mark then means the access points of its network name,
 // or failing that any access points, and only then the other ports.
-spec fn has_likelier_twin(net: Network, station: Port, port: Port) -> Bool {
+spec fn has_likelier_twin_spec(net: Network, station: Port, port: Port) -> Bool {
   any twin in net.ports {
     twin.settings.mac == port.settings.mac
       and twin.device != station.device
@@ -101,8 +101,8 @@ spec fn has_likelier_twin(net: Network, station: Port, port: Port) -> Bool {
   }
 }
 
-fn is_outranked(net: Network, station: Port, port: Port) -> Bool {
-  claim result == has_likelier_twin(net, station, port)
+fn has_likelier_twin(net: Network, station: Port, port: Port) -> Bool {
+  claim result == has_likelier_twin_spec(net, station, port)
 
   net.ports.any(twin => {
     twin.settings.mac == port.settings.mac
@@ -113,22 +113,22 @@ fn is_outranked(net: Network, station: Port, port: Port) -> Bool {
 }
 
 // A station marks this address, which no dump has.
-spec fn is_marked_stranger(net: Network, at: Int, mac: Mac) -> Bool {
+spec fn is_undumped_mark(net: Network, at: Int, mac: Mac) -> Bool {
   net.ports.get(at) is some(station)
     and station.settings.kind is :station
     and leads.marks_mac(station.settings, mac)
     and every port in net.ports { port.settings.mac != mac }
 }
 
-fn find_marked_strangers(net: Network, at: Size) -> List<Mac> {
-  claim every mac: Mac { result.has(mac) == is_marked_stranger(net, at, mac) }
+fn find_undumped_marks(net: Network, at: Size) -> List<Mac> {
+  claim every mac: Mac { result.has(mac) == is_undumped_mark(net, at, mac) }
 
   station = net.ports[at]
-  var strangers = List<Mac>()
-  if station.settings.kind is not :station { return strangers }
+  var undumped = List<Mac>()
+  if station.settings.kind is not :station { return undumped }
   for neighbor in station.settings.neighbors {
-    if neighbor.joined and not net.has_mac(neighbor.mac) { strangers.push_unique(neighbor.mac) }
+    if neighbor.joined and not net.has_mac(neighbor.mac) { undumped.push_unique(neighbor.mac) }
   }
 
-  strangers
+  undumped
 }

@@ -1,9 +1,9 @@
 // The candidates of a station that has no mark, and goes by the radios that its scan found.
 part of choices
 
-// A station hears this radio under its own network name, or under none that rules it out, and no
-// access point's dump confirms the name.
-spec fn is_heard_stranger(net: Network, at: Int, mac: Mac) -> Bool {
+// A station hears this radio under its own network name, or under none that rules it out, and it's
+// no dumped access point of that name. It may have no dump, or one that says something else.
+spec fn is_suspected_hub(net: Network, at: Int, mac: Mac) -> Bool {
   opaque
 
   claim if result {
@@ -16,36 +16,37 @@ spec fn is_heard_stranger(net: Network, at: Int, mac: Mac) -> Bool {
     and not leads.is_blank_name(ssid)
     and (any neighbor in station.settings.neighbors {
       neighbor.mac == mac
-        and (neighbor.ssid == ssid or (is_nameless(neighbor.ssid) and may_be_any_hub(net, mac)))
+        and (neighbor.ssid == ssid
+          or (is_nameless(neighbor.ssid) and may_be_any_hub_spec(net, mac)))
     })
     and every port in net.ports {
       not (port.settings.kind is :ap and port.settings.mac == mac and port.settings.ssid == ssid)
     }
 }
 
-fn find_heard_strangers(net: Network, at: Size) -> List<Mac> {
-  claim every mac: Mac { result.has(mac) == is_heard_stranger(net, at, mac) }
+fn find_suspected_hubs(net: Network, at: Size) -> List<Mac> {
+  claim every mac: Mac { result.has(mac) == is_suspected_hub(net, at, mac) }
 
   station = net.ports[at]
-  var strangers = List<Mac>()
+  var suspects = List<Mac>()
   if station.settings.kind is not :station or not leads.is_named(station.settings.ssid) {
-    return strangers
+    return suspects
   }
 
   for neighbor in station.settings.neighbors {
     has_name = leads.is_named(neighbor.ssid)
     if has_name and neighbor.ssid != station.settings.ssid { continue }
-    is_confirmed = net.ports.any(port => {
+    is_ordinary_hub = net.ports.any(port => {
       port.settings.mac == neighbor.mac
         and port.settings.kind is :ap
         and leads.has_same_ssid(station, port)
     })
 
-    if is_confirmed or (not has_name and is_identified(net, neighbor.mac)) { continue }
-    strangers.push_unique(neighbor.mac)
+    if is_ordinary_hub or not (has_name or may_be_any_hub(net, neighbor.mac)) { continue }
+    suspects.push_unique(neighbor.mac)
   }
 
-  strangers
+  suspects
 }
 
 spec fn is_nameless(ssid: Text?) -> Bool {
@@ -53,27 +54,26 @@ spec fn is_nameless(ssid: Text?) -> Bool {
 }
 
 // No dump has this MAC address, or an access point does that has no network name.
-spec fn may_be_any_hub(net: Network, mac: Mac) -> Bool {
+spec fn may_be_any_hub_spec(net: Network, mac: Mac) -> Bool {
   (every port in net.ports { port.settings.mac != mac }) or any port in net.ports {
     port.settings.mac == mac and port.settings.kind is :ap and is_nameless(port.settings.ssid)
   }
 }
 
-// Do the dumps show that a radio which was heard under no name is no hub, or which network it's on?
-fn is_identified(net: Network, mac: Mac) -> Bool {
-  claim result == not may_be_any_hub(net, mac)
+fn may_be_any_hub(net: Network, mac: Mac) -> Bool {
+  claim result == may_be_any_hub_spec(net, mac)
 
-  var is_found = false
+  var is_dumped = false
   for port in net.ports {
     if port.settings.mac != mac { continue }
-    if port.settings.kind is :ap and not leads.is_named(port.settings.ssid) { return false }
-    is_found = true
+    if port.settings.kind is :ap and not leads.is_named(port.settings.ssid) { return true }
+    is_dumped = true
   }
 
-  is_found
+  not is_dumped
 }
 
-// The stranger is an access point whose own dump has another network name, or none.
+// The suspect is an access point whose own dump has another network name, or none.
 pub spec fn is_misnamed_hub(net: Network, at: Int, other: Int) -> Bool {
   net.ports.get(at) is some(station)
     and net.ports.get(other) is some(hub)
@@ -81,13 +81,13 @@ pub spec fn is_misnamed_hub(net: Network, at: Int, other: Int) -> Bool {
     and hub.device != station.device
     and hub.settings.mac is some(mac)
     and not goes_by_marks(net, at)
-    and is_heard_stranger(net, at, mac)
+    and is_suspected_hub(net, at, mac)
     and not is_struck(net, at, other)
 }
 
-fn find_misnamed_hubs(net: Network, at: Size, strangers: [Mac]) -> List<Size> {
+fn find_misnamed_hubs(net: Network, at: Size, suspects: [Mac]) -> List<Size> {
   proved require not goes_by_marks(net, at)
-  proved require every mac: Mac { strangers.has(mac) == is_heard_stranger(net, at, mac) }
+  proved require every mac: Mac { suspects.has(mac) == is_suspected_hub(net, at, mac) }
   claim is_rising(result)
   claim every other in result {
     is_misnamed_hub(net, at, other) and lead(net, at, other) is none
@@ -98,12 +98,12 @@ fn find_misnamed_hubs(net: Network, at: Size, strangers: [Mac]) -> List<Size> {
   }
 
   var hubs = List<Size>()
-  if strangers.is_empty() { return hubs }
+  if suspects.is_empty() { return hubs }
   for other, port in net.ports {
     is_hub = port.settings.kind is :ap and port.device != net.ports[at].device
     if is_hub
         and port.settings.mac is some(mac)
-        and strangers.has(mac)
+        and suspects.has(mac)
         and not net.pairs.strikes(at, other) {
       hubs.push(other)
     }
@@ -112,29 +112,29 @@ fn find_misnamed_hubs(net: Network, at: Size, strangers: [Mac]) -> List<Size> {
   hubs
 }
 
-// Does a dump say what a stranger is? It may be an access point, or a fellow station.
-fn is_dumped(net: Network, at: Size, stranger: Mac) -> Bool {
+// A dump says that the suspect is an access point, or a fellow member of the station's network.
+fn is_accounted_for(net: Network, at: Size, mac: Mac) -> Bool {
   net.ports.any(port => {
-    port.settings.mac == stranger
+    port.settings.mac == mac
       and (port.settings.kind is :ap or leads.has_same_ssid(net.ports[at], port))
   })
 }
 
-// Some ports have this MAC address, and the survey strikes them all.
-spec fn is_struck_mac(net: Network, at: Int, mac: Mac) -> Bool {
+// Some ports have this MAC address, and the survey strikes them all. They may be of any type, such
+// as a mesh radio.
+spec fn is_struck_mac_spec(net: Network, at: Int, mac: Mac) -> Bool {
   (any port in net.ports { port.settings.mac == mac }) and every other, port in net.ports {
     if port.settings.mac == mac { is_struck(net, at, other) }
   }
 }
 
-// A stranger may be a port of another type, such as a mesh radio, which a survey can strike too.
-fn is_struck_off(net: Network, at: Size, stranger: Mac) -> Bool {
+fn is_struck_mac(net: Network, at: Size, mac: Mac) -> Bool {
   require at < net.ports.size
-  claim result == is_struck_mac(net, at, stranger)
+  claim result == is_struck_mac_spec(net, at, mac)
 
   var is_found = false
   for other, port in net.ports {
-    if port.settings.mac != stranger { continue }
+    if port.settings.mac != mac { continue }
     if not net.pairs.strikes(at, other) { return false }
     is_found = true
   }
