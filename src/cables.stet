@@ -1,5 +1,32 @@
-// The candidates of an Ethernet port.
+// Decides for an Ethernet port.
 part of choices
+
+fn decide_cable(net: Network, at: Size, found: Leads) -> Decision {
+  require at < net.ports.size
+  proved require net.ports[at].settings.kind is :ethernet
+  proved require not is_surveyed(net, at), found.belong_to(net, at)
+  claim follows_the_rules(net, at, result)
+
+  prove not goes_by_marks(net, at)
+  best = found.best_unmarked()
+  rivals = find_cable_rivals(net, at, best)
+  candidates = best + rivals.bridges + rivals.unplaced
+  prove every other in candidates { other < net.ports.size and is_candidate(net, at, other) }
+  prove if candidates.size > 1 {
+    candidates[0] != candidates[1]
+      and is_candidate(net, at, candidates[0])
+      and is_candidate(net, at, candidates[1])
+  }
+
+  choice: Choice = match candidates[..] {
+    [] => :unsure(:no_candidate)
+    [_] if best.is_empty() => :unsure(:not_mutual)  // A rival is listed, but never joined.
+    [only] => found.choose_only(net.ports[at], only)
+    else => :unsure(:several_ports)
+  }
+
+  Decision { candidates, unknown_hubs: [], choice }
+}
 
 // An Ethernet port hears this bridge, and none of its best leads is to the bridge's device.
 spec fn is_rival_bridge(net: Network, at: Int, other: Int) -> Bool {
@@ -40,7 +67,7 @@ fn find_cable_rivals(net: Network, at: Size, best: [Size]) -> CableRivals {
 
   var rivals = CableRivals {}
   own = net.ports[at]
-  if own.settings.kind is not :ethernet or own.place is none { return rivals }
+  if own.place is none { return rivals }
   for other, port in net.ports {
     if leads.hears_unplaced(own, port) and not net.pairs.strikes(at, other) {
       rivals.unplaced.push(other)

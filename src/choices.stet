@@ -26,6 +26,30 @@ pub type Choice = sure(Size) | unsure(Doubt)
 // `unknown_hubs` are candidates too, but there's no port to name them by.
 pub data Decision { candidates: List<Size>, unknown_hubs: List<Mac>, choice: Choice }
 
+pub fn decide(net: Network, at: Size) -> Decision {
+  require at < net.ports.size
+  claim is_sound(net, at, result)
+  claim every other in 0..net.ports.size {
+    (result.choice == :sure(other)) == is_settled(net, at, other)
+  }
+
+  // Other ports aren't told, so an end of a confirmed cable is still their candidate.
+  if net.pairs.partner(at) is some(partner) {
+    return Decision { candidates: [partner], unknown_hubs: [], choice: :sure(partner) }
+  }
+
+  match net.ports[at].settings.kind {
+    :station => {
+      found = find_leads(net, at)
+      decide_by_marks(net, at, found) else decide_by_scan(net, at, found)
+    }
+    :ethernet => decide_cable(net, at, find_leads(net, at))
+
+    // An access point is chosen by its stations, and an `other` port is never linked.
+    :ap | :other => Decision { candidates: [], unknown_hubs: [], choice: :unsure(:no_candidate) }
+  }
+}
+
 // The survey says that these two ports aren't linked.
 pub spec fn is_struck(net: Network, at: Int, other: Int) -> Bool {
   0 <= at < net.ports.size and 0 <= other < net.ports.size and net.pairs.strikes(at, other)
@@ -57,18 +81,11 @@ pub spec fn has_best_lead(net: Network, at: Int, other: Int) -> Bool {
       and every rival in 0..net.ports.size { lead(net, at, rival) != :heard })
 }
 
-// No dump says what the suspect is, so it may be a hub.
+// The station may belong to a hub with this MAC address, which no access point's dump has.
 pub spec fn is_unknown_hub(net: Network, at: Int, mac: Mac) -> Bool {
   if is_surveyed(net, at) { return false }
   if goes_by_marks(net, at) { return is_undumped_mark(net, at, mac) }
-  net.ports.get(at) is some(station)
-    and is_suspected_hub(net, at, mac)
-    and not is_struck_mac_spec(net, at, mac)
-    and every port in net.ports {
-      if port.settings.mac == mac {
-        port.settings.kind is not :ap and port.settings.ssid != station.settings.ssid
-      }
-    }
+  is_unexplained_hub(net, at, mac)
 }
 
 pub spec fn is_candidate(net: Network, at: Int, other: Int) -> Bool {
@@ -113,6 +130,13 @@ pub spec fn is_sound(net: Network, at: Int, decision: Decision) -> Bool {
     }
 }
 
+// The decision is sound, and is sure of a port just when the rules settle on that one.
+spec fn follows_the_rules(net: Network, at: Int, decision: Decision) -> Bool {
+  is_sound(net, at, decision) and every other in 0..net.ports.size {
+    (decision.choice == :sure(other)) == is_settled(net, at, other)
+  }
+}
+
 pub spec fn is_rising(ports: [Size]) -> Bool {
   every i in 0..ports.size {
     every j in 0..i { ports[j] < ports[i] }
@@ -122,17 +146,23 @@ pub spec fn is_rising(ports: [Size]) -> Bool {
 // The ports that one port has a lead to, by the kind of lead.
 data Leads { joined: List<Size>, heard: List<Size>, guessed: List<Size> }
 
+spec fn Leads.belong_to(self, net: Network, at: Size) -> Bool {
+  is_rising(@joined)
+    and is_rising(@heard)
+    and is_rising(@guessed)
+    and (every other in @joined { lead(net, at, other) == :joined })
+    and (every other in @heard { lead(net, at, other) == :heard })
+    and (every other in @guessed { lead(net, at, other) == :guessed })
+    and every other in 0..net.ports.size {
+      (if lead(net, at, other) == :joined { @joined.has(other) })
+        and (if lead(net, at, other) == :heard { @heard.has(other) })
+        and (if lead(net, at, other) == :guessed { @guessed.has(other) })
+    }
+}
+
 fn find_leads(net: Network, at: Size) -> Leads {
   require at < net.ports.size
-  claim is_rising(result.joined) and is_rising(result.heard) and is_rising(result.guessed)
-  claim every other in result.joined { lead(net, at, other) == :joined }
-  claim every other in result.heard { lead(net, at, other) == :heard }
-  claim every other in result.guessed { lead(net, at, other) == :guessed }
-  claim every other in 0..net.ports.size {
-    (if lead(net, at, other) == :joined { result.joined.has(other) })
-      and (if lead(net, at, other) == :heard { result.heard.has(other) })
-      and (if lead(net, at, other) == :guessed { result.guessed.has(other) })
-  }
+  claim result.belong_to(net, at)
 
   var joined = List<Size>(), heard = List<Size>(), guessed = List<Size>()
   for other, port in net.ports {
@@ -148,57 +178,14 @@ fn find_leads(net: Network, at: Size) -> Leads {
   Leads { joined, heard, guessed }
 }
 
-fn choose(net: Network, at: Size, candidates: [Size], unknown_hubs: [Mac]) -> Choice {
-  port = net.ports[at]
-  if candidates.size + unknown_hubs.size > 1 {
-    return :unsure(if port.settings.kind is :station { :several_hubs } else { :several_ports })
-  }
-
-  if not unknown_hubs.is_empty() { return :unsure(:hub_has_no_dump) }
-  only = candidates.first() else return :unsure(:no_candidate)
-
-  // A candidate without a lead is a misnamed hub or a cable's rival, and neither is ever joined.
-  basis = leads.between(port, net.ports[only], net.reach) else return :unsure(
-    if port.settings.kind is :station { :hub_name_differs } else { :not_mutual }
-  )
-
-  // A port that hears others, but not its one candidate, is probably linked to one of those.
-  if basis is :guessed and not port.settings.neighbors.is_empty() { return :unsure(:hears_others) }
-  :sure(only)
+fn Leads.best_unmarked(self) -> [Size] {
+  if @heard.is_empty() { @guessed } else { @heard }
 }
 
-pub fn decide(net: Network, at: Size) -> Decision {
-  require at < net.ports.size
-  claim is_sound(net, at, result)
-  claim every other in 0..net.ports.size {
-    (result.choice == :sure(other)) == is_settled(net, at, other)
-  }
-
-  // Other ports aren't told, so an end of a confirmed cable is still their candidate.
-  if net.pairs.partner(at) is some(partner) {
-    return Decision { candidates: [partner], unknown_hubs: [], choice: :sure(partner) }
-  }
-
-  found = find_leads(net, at)
-  if decide_by_marks(net, at, found.joined) is some(decision) { return decision }
-
-  suspects = find_suspected_hubs(net, at)
-  best = if found.heard.is_empty() { found.guessed } else { found.heard }
-  rivals = find_cable_rivals(net, at, best)
-  candidates = best + find_misnamed_hubs(net, at, suspects) + rivals.bridges + rivals.unplaced
-  unknown_hubs = suspects.filter(
-    suspect => not is_accounted_for(net, at, suspect) and not is_struck_mac(net, at, suspect)
-  )
-  prove every other in candidates { other < net.ports.size and is_candidate(net, at, other) }
-  prove if candidates.size > 1 {
-    candidates[0] != candidates[1]
-      and is_candidate(net, at, candidates[0])
-      and is_candidate(net, at, candidates[1])
-  }
-
-  prove every mac: Mac { unknown_hubs.has(mac) == is_unknown_hub(net, at, mac) }
-  prove if unknown_hubs.size > 0 { is_unknown_hub(net, at, unknown_hubs[0]) }
-
-  choice = choose(net, at, candidates, unknown_hubs)
-  Decision { candidates, unknown_hubs, choice }
+// What a port chooses if its best lead is its only candidate. One that hears others, but not that
+// candidate, is probably linked to one of those.
+fn Leads.choose_only(self, port: Port, only: Size) -> Choice {
+  is_guess = @heard.is_empty()
+  if is_guess and not port.settings.neighbors.is_empty() { return :unsure(:hears_others) }
+  :sure(only)
 }

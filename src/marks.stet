@@ -1,30 +1,16 @@
-// The candidates of a station that has a mark, which is its own or an access point's.
+// Decides for a station that has a mark, which is its own or an access point's.
 part of choices
 
-// The port is a station with a mark that counts, which is its own or an access point's.
-pub spec fn goes_by_marks(net: Network, at: Int) -> Bool {
-  (any hub in 0..net.ports.size { lead(net, at, hub) == :joined })
-    or (any other in 0..net.ports.size { is_marked_rival(net, at, other) })
-    or any mac: Mac { is_undumped_mark(net, at, mac) }
-}
-
-// A station with a mark that counts has only marked candidates, whatever else it hears. `hubs` are
-// those that it could join.
-fn decide_by_marks(net: Network, at: Size, hubs: [Size]) -> Decision? {
+// A station with a mark that counts has only marked candidates, whatever else it hears. Returns
+// none if it has no such mark.
+fn decide_by_marks(net: Network, at: Size, found: Leads) -> Decision? {
   require at < net.ports.size
-  proved require not is_surveyed(net, at), is_rising(hubs)
-  proved require every hub in hubs { lead(net, at, hub) == :joined }
-  proved require every hub in 0..net.ports.size {
-    if lead(net, at, hub) == :joined { hubs.has(hub) }
-  }
-
+  proved require net.ports[at].settings.kind is :station
+  proved require not is_surveyed(net, at), found.belong_to(net, at)
   claim (result is not none) == goes_by_marks(net, at)
-  claim if result is some(decision) {
-    is_sound(net, at, decision) and every other in 0..net.ports.size {
-      (decision.choice == :sure(other)) == is_settled(net, at, other)
-    }
-  }
+  claim if result is some(decision) { follows_the_rules(net, at, decision) }
 
+  hubs = found.joined
   rivals = find_marked_rivals(net, at)
   unknown_hubs = find_undumped_marks(net, at)
   prove if hubs.size > 0 { is_candidate(net, at, hubs[0]) }
@@ -34,22 +20,30 @@ fn decide_by_marks(net: Network, at: Size, hubs: [Size]) -> Decision? {
   }
 
   prove if unknown_hubs.size > 0 { is_unknown_hub(net, at, unknown_hubs[0]) }
-  choice: Choice = match (hubs, rivals[..], unknown_hubs[..]) {
+  choice: Choice = match (hubs[..], rivals[..], unknown_hubs[..]) {
     ([], [], []) => return none
     ([only], [], []) => :sure(only)
     ([], [], [_]) => :unsure(:hub_has_no_dump)
-    ([], _, []) => :unsure(doubt_about(net, rivals))
+
+    // A mark says that the station has joined one address, so here rivals that share an address
+    // count as one hub. In a scan, each counts.
+    ([], [first, ..], []) if have_one_mac(net, rivals) =>
+      :unsure(if net.ports[first].settings.kind is :ap { :hub_name_differs } else { :not_mutual })
     else => :unsure(:several_hubs)
   }
 
   Decision { candidates: hubs + rivals, unknown_hubs, choice }
 }
 
-// One marked address is one hub, however many of its ports can't be joined.
-fn doubt_about(net: Network, rivals: [Size]) -> Doubt {
-  first = net.ports[rivals[0]].settings
-  if rivals.any(other => net.ports[other].settings.mac != first.mac) { return :several_hubs }
-  if first.kind is :ap { :hub_name_differs } else { :not_mutual }
+fn have_one_mac(net: Network, ports: [Size]) -> Bool {
+  ports.all(other => net.ports[other].settings.mac == net.ports[ports[0]].settings.mac)
+}
+
+// The port is a station with a mark that counts, which is its own or an access point's.
+pub spec fn goes_by_marks(net: Network, at: Int) -> Bool {
+  (any hub in 0..net.ports.size { lead(net, at, hub) == :joined })
+    or (any other in 0..net.ports.size { is_marked_rival(net, at, other) })
+    or any mac: Mac { is_undumped_mark(net, at, mac) }
 }
 
 // A station can't join this port of another device, but it marks the port, or the port is an access
@@ -68,6 +62,7 @@ spec fn is_marked_rival(net: Network, at: Int, other: Int) -> Bool {
 
 fn find_marked_rivals(net: Network, at: Size) -> List<Size> {
   require at < net.ports.size
+  proved require net.ports[at].settings.kind is :station
   claim is_rising(result)
   claim every other in result { is_marked_rival(net, at, other) }
   claim every other in 0..net.ports.size {
@@ -76,7 +71,6 @@ fn find_marked_rivals(net: Network, at: Size) -> List<Size> {
 
   station = net.ports[at]
   var rivals = List<Size>()
-  if station.settings.kind is not :station { return rivals }
   marked = station.settings.neighbors.filter(neighbor => neighbor.joined)
   for other, port in net.ports {
     is_hub = port.settings.kind is :ap
@@ -121,12 +115,12 @@ spec fn is_undumped_mark(net: Network, at: Int, mac: Mac) -> Bool {
 }
 
 fn find_undumped_marks(net: Network, at: Size) -> List<Mac> {
+  require at < net.ports.size
+  proved require net.ports[at].settings.kind is :station
   claim every mac: Mac { result.has(mac) == is_undumped_mark(net, at, mac) }
 
-  station = net.ports[at]
   var undumped = List<Mac>()
-  if station.settings.kind is not :station { return undumped }
-  for neighbor in station.settings.neighbors {
+  for neighbor in net.ports[at].settings.neighbors {
     if neighbor.joined and not net.has_mac(neighbor.mac) { undumped.push_unique(neighbor.mac) }
   }
 

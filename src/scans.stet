@@ -1,5 +1,33 @@
-// The candidates of a station that has no mark, and goes by the radios that its scan found.
+// Decides for a station that has no mark, and goes by the radios that its scan found.
 part of choices
+
+fn decide_by_scan(net: Network, at: Size, found: Leads) -> Decision {
+  require at < net.ports.size
+  proved require net.ports[at].settings.kind is :station
+  proved require not is_surveyed(net, at), not goes_by_marks(net, at), found.belong_to(net, at)
+  claim follows_the_rules(net, at, result)
+
+  hubs = found.best_unmarked()
+  suspects = find_suspected_hubs(net, at)
+  misnamed = find_misnamed_hubs(net, at, suspects)
+  unknown_hubs = find_unexplained_hubs(net, at, suspects)
+  prove if hubs.size > 0 { is_candidate(net, at, hubs[0]) }
+  prove if hubs.size > 1 { hubs[0] != hubs[1] and is_candidate(net, at, hubs[1]) }
+  prove if misnamed.size > 0 {
+    is_candidate(net, at, misnamed[0]) and lead(net, at, misnamed[0]) is none
+  }
+
+  prove if unknown_hubs.size > 0 { is_unknown_hub(net, at, unknown_hubs[0]) }
+  choice: Choice = match (hubs, misnamed[..], unknown_hubs[..]) {
+    ([], [], []) => :unsure(:no_candidate)
+    ([only], [], []) => found.choose_only(net.ports[at], only)
+    ([], [_], []) => :unsure(:hub_name_differs)
+    ([], [], [_]) => :unsure(:hub_has_no_dump)
+    else => :unsure(:several_hubs)
+  }
+
+  Decision { candidates: hubs + misnamed, unknown_hubs, choice }
+}
 
 // A station hears this radio under its own network name, or under none that rules it out, and it's
 // no dumped access point of that name. It may have no dump, or one that says something else.
@@ -25,14 +53,13 @@ spec fn is_suspected_hub(net: Network, at: Int, mac: Mac) -> Bool {
 }
 
 fn find_suspected_hubs(net: Network, at: Size) -> List<Mac> {
+  require at < net.ports.size
+  proved require net.ports[at].settings.kind is :station
   claim every mac: Mac { result.has(mac) == is_suspected_hub(net, at, mac) }
 
   station = net.ports[at]
   var suspects = List<Mac>()
-  if station.settings.kind is not :station or not leads.is_named(station.settings.ssid) {
-    return suspects
-  }
-
+  if not leads.is_named(station.settings.ssid) { return suspects }
   for neighbor in station.settings.neighbors {
     has_name = leads.is_named(neighbor.ssid)
     if has_name and neighbor.ssid != station.settings.ssid { continue }
@@ -112,8 +139,28 @@ fn find_misnamed_hubs(net: Network, at: Size, suspects: [Mac]) -> List<Size> {
   hubs
 }
 
-// A dump says that the suspect is an access point, or a fellow member of the station's network.
-fn is_accounted_for(net: Network, at: Size, mac: Mac) -> Bool {
+// The suspect isn't struck, and no dump shows it to be an access point or a fellow member of the
+// station's network.
+spec fn is_unexplained_hub(net: Network, at: Int, mac: Mac) -> Bool {
+  net.ports.get(at) is some(station)
+    and is_suspected_hub(net, at, mac)
+    and not is_struck_mac_spec(net, at, mac)
+    and every port in net.ports {
+      if port.settings.mac == mac {
+        port.settings.kind is not :ap and port.settings.ssid != station.settings.ssid
+      }
+    }
+}
+
+fn find_unexplained_hubs(net: Network, at: Size, suspects: [Mac]) -> List<Mac> {
+  require at < net.ports.size
+  proved require every mac: Mac { suspects.has(mac) == is_suspected_hub(net, at, mac) }
+  claim every mac: Mac { result.has(mac) == is_unexplained_hub(net, at, mac) }
+
+  suspects.filter(mac => not is_explained_by_dump(net, at, mac) and not is_struck_mac(net, at, mac))
+}
+
+fn is_explained_by_dump(net: Network, at: Size, mac: Mac) -> Bool {
   net.ports.any(port => {
     port.settings.mac == mac
       and (port.settings.kind is :ap or leads.has_same_ssid(net.ports[at], port))
