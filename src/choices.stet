@@ -8,6 +8,7 @@ part marks, scans, cables
 import ./leads { Lead }
 import ./mac { Mac }
 import ./network { Network, Port }
+import ./ssids
 
 // Why a port is left unconnected.
 pub type Doubt =

@@ -4,6 +4,7 @@ import ./dumps
 import ./geo
 import ./mac { Mac }
 import ./network { Port, Reach }
+import ./ssids
 
 // A lead is `joined` if one radio marks the other, `heard` if one port just lists the other as a
 // neighbor, and `guessed` if only their settings match.
@@ -20,37 +21,8 @@ pub fn marks(port: Port, other: Port) -> Bool {
   port.settings.neighbors.any(neighbor => neighbor.joined and neighbor.mac == other.settings.mac)
 }
 
-// A network name is blank if it has nothing but NUL characters and whitespace.
-pub spec fn is_blank_name(name: Str) -> Bool {
-  opaque
-  every point in utf8_chars(name) { point == 0 or is_blank_char(point) }
-}
-
-// A blank name is one that's unset or hidden, so it matches nothing and rules nothing out.
-pub fn is_named(ssid: Str?) -> Bool {
-  claim result == (ssid is some(name) and not is_blank_name(name))
-
-  name = ssid else return false
-
-  // Some scans give a hidden network's name as NUL characters.
-  proof utf8_chars_replaced(name, "\0", "", point => point != 0)
-  proof nul_takes_a_zero_byte(name.replace("\0", ""))
-  if name.contains("\0") { not name.replace("\0", "").is_blank() } else { not name.is_blank() }
-}
-
-proof fn nul_takes_a_zero_byte(bytes: [u8]) {
-  decreases bytes.size
-  claim bytes.has(0) or every point in utf8_chars(bytes) { point != 0 }
-
-  if bytes.size > 0 and utf8_whole(bytes, 0) {
-    nul_takes_a_zero_byte(bytes[utf8_width(bytes[0])..])
-  }
-}
-
-pub fn is_same_ssid(a: Str?, b: Str?) -> Bool { is_named(a) and a == b }
-
 pub fn has_same_ssid(port: Port, other: Port) -> Bool {
-  is_same_ssid(port.settings.ssid, other.settings.ssid)
+  ssids.are_same(port.settings.ssid, other.settings.ssid)
 }
 
 // Says whether a pair of addresses is a reason to think that these ports are linked. Volunteers
@@ -91,7 +63,7 @@ pub spec fn is_marked(a: dumps.Port, b: dumps.Port) -> Bool {
 }
 
 pub spec fn is_hub_of(hub: dumps.Port, station: dumps.Port) -> Bool {
-  hub.kind is :ap and station.ssid is some(ssid) and not is_blank_name(ssid) and hub.ssid == ssid
+  hub.kind is :ap and not ssids.is_blank_spec(station.ssid) and hub.ssid == station.ssid
 }
 
 // Two different addresses on one subnet, which are both public, or else usable and at one site.
@@ -225,14 +197,13 @@ pub fn hears_unplaced(port: Port, other: Port) -> Bool {
 pub fn share_radio_network(dump: dumps.Dump, other: dumps.Dump) -> Bool {
   claim result == any own in dump.ports {
     own.kind is :ap | :station
-      and own.ssid is some(name)
-      and not is_blank_name(name)
-      and any theirs in other.ports { theirs.kind is :ap | :station and theirs.ssid == name }
+      and not ssids.is_blank_spec(own.ssid)
+      and any theirs in other.ports { theirs.kind is :ap | :station and theirs.ssid == own.ssid }
   }
 
   dump.ports.any(own => {
     is_radio(own)
-      and other.ports.any(theirs => is_radio(theirs) and is_same_ssid(own.ssid, theirs.ssid))
+      and other.ports.any(theirs => is_radio(theirs) and ssids.are_same(own.ssid, theirs.ssid))
   })
 }
 

@@ -5,6 +5,7 @@ import ./geo
 import ./leads
 import ./mac { Mac }
 import ./network { Network }
+import ./ssids
 
 // The members have each joined the anchor, which is an access point or the first end of a cable.
 pub data Link { anchor: Size, members: List<Size> }
@@ -60,7 +61,7 @@ pub spec fn is_torn(net: Network, at: Int, hub: Int, other_hub: Int) -> Bool {
 }
 
 spec fn is_other_network(ssid: Text?, own: Text?) -> Bool {
-  ssid is some(name) and not leads.is_blank_name(name) and ssid != own
+  not ssids.is_blank_spec(ssid) and ssid != own
 }
 
 // Neither the station's entry for this neighbor nor any dump shows that it isn't the station's hub.
@@ -221,9 +222,8 @@ pub proof fn no_cable_doubles_a_radio_link(
   require net.ports.has(theirs), theirs.device == net.ports[anchor].device
   claim if own.settings.kind is :ap | :station
       and theirs.settings.kind is :ap | :station
-      and own.settings.ssid is some(name)
-      and not leads.is_blank_name(name)
-      and theirs.settings.ssid == name {
+      and not ssids.is_blank_spec(own.settings.ssid)
+      and theirs.settings.ssid == own.settings.ssid {
     own.site == theirs.site
   }
 }

@@ -34,7 +34,8 @@ pub spec fn Pairs.fit(self, ports: [Port]) -> Bool {
   }
 }
 
-spec fn is_named(devices: [Device], ports: [Port], at: Size, end: End) -> Bool {
+// The port at `at` is the one that this end of a survey's entry names.
+spec fn is_port_for(devices: [Device], ports: [Port], at: Size, end: End) -> Bool {
   ports.get(at) is some(port)
     and devices.get(port.device) is some(owner)
     and owner.dump.name == end.device
@@ -43,13 +44,13 @@ spec fn is_named(devices: [Device], ports: [Port], at: Size, end: End) -> Bool {
 
 // The survey's entry names these two ports, in either order.
 pub spec fn is_entry_for(pair: Pair, devices: [Device], ports: [Port], a: Size, b: Size) -> Bool {
-  (is_named(devices, ports, a, pair.from) and is_named(devices, ports, b, pair.to))
-    or (is_named(devices, ports, b, pair.from) and is_named(devices, ports, a, pair.to))
+  (is_port_for(devices, ports, a, pair.from) and is_port_for(devices, ports, b, pair.to))
+    or (is_port_for(devices, ports, b, pair.from) and is_port_for(devices, ports, a, pair.to))
 }
 
 pub spec fn have_distinct_names(devices: [Device], ports: [Port]) -> Bool {
   every a: Size, b: Size, end: End {
-    if is_named(devices, ports, a, end) and is_named(devices, ports, b, end) { a == b }
+    if is_port_for(devices, ports, a, end) and is_port_for(devices, ports, b, end) { a == b }
   }
 }
 
@@ -98,7 +99,7 @@ fn name_of(devices: [Device], port: Port) -> End {
 }
 
 fn Directory.new(devices: [Device], ports: [Port]) -> Directory {
-  claim every end, at in result.positions { is_named(devices, ports, at, end) }
+  claim every end, at in result.positions { is_port_for(devices, ports, at, end) }
 
   var positions = Map<End, Size>()
   for at, port in ports { positions[name_of(devices, port)] = at }

@@ -41,11 +41,11 @@ spec fn is_suspected_hub(net: Network, at: Int, mac: Mac) -> Bool {
   net.ports.get(at) is some(station)
     and station.settings.kind is :station
     and station.settings.ssid is some(ssid)
-    and not leads.is_blank_name(ssid)
+    and not ssids.is_blank_spec(ssid)
     and (any neighbor in station.settings.neighbors {
       neighbor.mac == mac
         and (neighbor.ssid == ssid
-          or (is_nameless(neighbor.ssid) and may_be_any_hub_spec(net, mac)))
+          or (ssids.is_blank_spec(neighbor.ssid) and may_be_any_hub_spec(net, mac)))
     })
     and every port in net.ports {
       not (port.settings.kind is :ap and port.settings.mac == mac and port.settings.ssid == ssid)
@@ -59,9 +59,9 @@ fn find_suspected_hubs(net: Network, at: Size) -> List<Mac> {
 
   station = net.ports[at]
   var suspects = List<Mac>()
-  if not leads.is_named(station.settings.ssid) { return suspects }
+  if ssids.is_blank(station.settings.ssid) { return suspects }
   for neighbor in station.settings.neighbors {
-    has_name = leads.is_named(neighbor.ssid)
+    has_name = not ssids.is_blank(neighbor.ssid)
     if has_name and neighbor.ssid != station.settings.ssid { continue }
     is_ordinary_hub = net.ports.any(port => {
       port.settings.mac == neighbor.mac
@@ -76,14 +76,12 @@ fn find_suspected_hubs(net: Network, at: Size) -> List<Mac> {
   suspects
 }
 
-spec fn is_nameless(ssid: Text?) -> Bool {
-  not (ssid is some(name) and not leads.is_blank_name(name))
-}
-
 // No dump has this MAC address, or an access point does that has no network name.
 spec fn may_be_any_hub_spec(net: Network, mac: Mac) -> Bool {
   (every port in net.ports { port.settings.mac != mac }) or any port in net.ports {
-    port.settings.mac == mac and port.settings.kind is :ap and is_nameless(port.settings.ssid)
+    port.settings.mac == mac
+      and port.settings.kind is :ap
+      and ssids.is_blank_spec(port.settings.ssid)
   }
 }
 
@@ -93,7 +91,7 @@ fn may_be_any_hub(net: Network, mac: Mac) -> Bool {
   var is_dumped = false
   for port in net.ports {
     if port.settings.mac != mac { continue }
-    if port.settings.kind is :ap and not leads.is_named(port.settings.ssid) { return true }
+    if port.settings.kind is :ap and ssids.is_blank(port.settings.ssid) { return true }
     is_dumped = true
   }
 
