@@ -32,7 +32,7 @@ fn decide_cable(net: Network, at: Size, found: Leads) -> Decision {
 spec fn is_rival_bridge(net: Network, at: Int, other: Int) -> Bool {
   net.ports.get(at) is some(port)
     and net.ports.get(other) is some(bridge)
-    and leads.hears_bridge(port, bridge, net.reach)
+    and leads.is_heard_bridge(port, bridge, net.reach)
     and not is_struck(net, at, other)
     and every led in 0..net.ports.size {
       if has_best_lead(net, at, led) { net.ports[led].device != bridge.device }
@@ -43,7 +43,7 @@ spec fn is_rival_bridge(net: Network, at: Int, other: Int) -> Bool {
 spec fn is_unplaced_rival(net: Network, at: Int, other: Int) -> Bool {
   net.ports.get(at) is some(port)
     and net.ports.get(other) is some(rival)
-    and leads.hears_unplaced(port, rival)
+    and leads.is_heard_unplaced(port, rival)
     and not is_struck(net, at, other)
 }
 
@@ -69,11 +69,11 @@ fn find_cable_rivals(net: Network, at: Size, best: [Size]) -> CableRivals {
   own = net.ports[at]
   if own.place is none { return rivals }
   for other, port in net.ports {
-    if leads.hears_unplaced(own, port) and not net.pairs.strikes(at, other) {
+    if leads.is_heard_unplaced(own, port) and not net.pairs.strikes(at, other) {
       rivals.unplaced.push(other)
     }
 
-    if not leads.hears_bridge(own, port, net.reach) or net.pairs.strikes(at, other) { continue }
+    if not leads.is_heard_bridge(own, port, net.reach) or net.pairs.strikes(at, other) { continue }
     if best.all(led => net.ports[led].device != port.device) { rivals.bridges.push(other) }
   }
 

@@ -13,10 +13,10 @@ pub spec fn mentions(found: [Evidence], kind: Kind) -> Bool {
 // Each kind of evidence is given if it's true of the two ports, and only then.
 pub spec fn is_truthful(found: [Evidence], anchor: network.Port, member: network.Port) -> Bool {
   mentions(found, :joined)
-      == (anchor.settings.kind is :ap and leads.is_marked(member.settings, anchor.settings))
-    and mentions(found, :heard) == leads.is_heard(member.settings, anchor.settings)
+      == (anchor.settings.kind is :ap and leads.either_marks_spec(member.settings, anchor.settings))
+    and mentions(found, :heard) == leads.either_hears_spec(member.settings, anchor.settings)
     and mentions(found, :same_ssid) == leads.is_hub_of(anchor.settings, member.settings)
-    and mentions(found, :same_subnet) == leads.have_telling_addresses(member, anchor)
+    and mentions(found, :same_subnet) == leads.have_telling_addresses_spec(member, anchor)
     and mentions(found, :same_site) == (member.site == anchor.site)
 }
 
@@ -27,7 +27,7 @@ pub fn collect(net: Network, anchor: Size, member: Size) -> List<Evidence> {
   (first, second) = (net.ports[anchor], net.ports[member])
   var found = List<Evidence>()
   if net.pairs.partner(member) == anchor { found.push(confirmation(net.pairs.note(member))) }
-  if first.settings.kind is :ap and leads.has_mark(second, first) {
+  if first.settings.kind is :ap and leads.either_marks(second, first) {
     found.push(joining(net, member, anchor))
   }
 
@@ -70,12 +70,12 @@ fn hearing(net: Network, listener: Size, speaker: Size) -> Evidence {
 
 fn shared_subnets(first: network.Port, second: network.Port) -> List<Evidence> {
   claim every each in result { each.kind is :same_subnet }
-  claim (result.size > 0) == leads.have_telling_addresses(second, first)
+  claim (result.size > 0) == leads.have_telling_addresses_spec(second, first)
 
   var found = List<Evidence>()
   for own in first.settings.addresses {
     for theirs in second.settings.addresses {
-      if leads.is_telling(first, own, second, theirs) {
+      if leads.are_telling(first, own, second, theirs) {
         found.push_unique(Evidence {
           kind: :same_subnet,
           detail: "{own.host} and {theirs.host} are on {own.subnet}",

@@ -91,7 +91,7 @@ spec fn is_struck_hub(net: Network, at: Int, mac: Mac) -> Bool {
 pub proof fn no_rival_hub_is_overlooked(net: Network, at: Size, hub: Size, neighbor: Neighbor) {
   require joins(net, at, hub), net.ports[at].settings.kind is :station
   require not choices.is_confirmed(net, at, hub)
-  require not leads.is_marked(net.ports[at].settings, net.ports[hub].settings)
+  require not leads.either_marks_spec(net.ports[at].settings, net.ports[hub].settings)
   require net.ports[at].settings.neighbors.has(neighbor)
   claim if may_be_its_hub(net, net.ports[at], neighbor)
       and not is_struck_hub(net, at, neighbor.mac) {
@@ -109,7 +109,7 @@ spec fn is_live(net: Network, at: Int, hub: Int) -> Bool {
     and station.settings.kind is :station
     and station.device != far.device
     and leads.is_hub_of(far.settings, station.settings)
-    and leads.is_marked(station.settings, far.settings)
+    and leads.either_marks_spec(station.settings, far.settings)
     and not choices.is_struck(net, at, hub)
 }
 
@@ -126,7 +126,7 @@ pub proof fn a_lone_mark_is_followed(net: Network, at: Size, hub: Size) {
   }
 
   require every rival, port in net.ports {
-    if port.settings.kind is :ap and leads.marks_mac(port.settings, net.ports[at].settings.mac) {
+    if port.settings.kind is :ap and leads.marks_spec(port.settings, net.ports[at].settings.mac) {
       rival == hub
     }
   }
@@ -151,7 +151,7 @@ pub proof fn no_mark_is_overruled(net: Network, at: Size, hub: Size) {
   }
 
   claim every rival, port in net.ports {
-    if port.settings.kind is :ap and leads.marks_mac(port.settings, net.ports[at].settings.mac) {
+    if port.settings.kind is :ap and leads.marks_spec(port.settings, net.ports[at].settings.mac) {
       rival == hub or port.device == net.ports[at].device or choices.is_struck(net, at, rival)
     }
   }
@@ -201,7 +201,7 @@ pub proof fn no_third_device_is_overlooked(net: Network, at: Size, anchor: Size,
 }
 
 spec fn is_heard_and_may_be_near(net: Network, at: Size, other: Size) -> Bool {
-  leads.is_heard(net.ports[at].settings, net.ports[other].settings)
+  leads.either_hears_spec(net.ports[at].settings, net.ports[other].settings)
     and not choices.is_struck(net, at, other)
     and not (geo.meters_between(net.ports[at].place, net.ports[other].place) is some(meters)
       and meters > F64(net.reach.cable))

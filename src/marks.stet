@@ -55,8 +55,8 @@ spec fn is_marked_rival(net: Network, at: Int, other: Int) -> Bool {
     and port.device != station.device
     and not leads.is_hub_of(port.settings, station.settings)
     and not is_struck(net, at, other)
-    and ((port.settings.kind is :ap and leads.marks_mac(port.settings, station.settings.mac))
-      or (leads.marks_mac(station.settings, port.settings.mac)
+    and ((port.settings.kind is :ap and leads.marks_spec(port.settings, station.settings.mac))
+      or (leads.marks_spec(station.settings, port.settings.mac)
         and not has_likelier_twin_spec(net, station, port)))
 }
 
@@ -110,7 +110,7 @@ fn has_likelier_twin(net: Network, station: Port, port: Port) -> Bool {
 spec fn is_undumped_mark(net: Network, at: Int, mac: Mac) -> Bool {
   net.ports.get(at) is some(station)
     and station.settings.kind is :station
-    and leads.marks_mac(station.settings, mac)
+    and leads.marks_spec(station.settings, mac)
     and every port in net.ports { port.settings.mac != mac }
 }
 
