@@ -116,13 +116,18 @@ pub fn connect(net: Network) -> Wiring {
 }
 
 // The port whose link the one at `at` is a member of. An access point takes every station that's
-// sure of it, but a cable's ends have to choose each other.
+// sure of it, and a cable's later end is a member of the earlier one's link.
 fn anchor_of(net: Network, decisions: [Decision], at: Size) -> Size? {
   :sure(other) = decisions[at].choice else return none
   if net.ports[at].settings.kind is :station { return other }
-  is_mutual = decisions[other].choice == :sure(at)
-  is_cable = is_mutual and (net.pairs.partner(at) == other or not may_be_radio(net, at, other))
-  if other < at and is_cable { other } else { none }
+  if other < at and doubt_about_cable(net, decisions, at, other) is none { other } else { none }
+}
+
+// Why an Ethernet port isn't cabled to the port that it's sure of, or none if it is.
+fn doubt_about_cable(net: Network, decisions: [Decision], at: Size, other: Size) -> Doubt? {
+  if decisions[other].choice != :sure(at) { return :not_mutual }
+  if net.pairs.partner(at) != other and may_be_radio(net, at, other) { return :may_be_radio }
+  none
 }
 
 // Radios bridge their ports, so over the air two Ethernet ports look just as they do over a cable.
@@ -148,13 +153,12 @@ pub fn Wiring.explain(self, net: Network, at: Size) -> (Doubt, List<Size>) {
   }
 
   decision = @decisions[at]
-  match decision.choice {
-    :unsure(doubt) => (doubt, decision.candidates)
-
-    // Ports that are sure of each other are only kept apart by their devices' radios.
-    :sure(other) if @decisions[other].choice == :sure(at) => (:may_be_radio, decision.candidates)
-    :sure(_) => (:not_mutual, decision.candidates)
+  reason = match decision.choice {
+    :unsure(doubt) => doubt
+    :sure(other) => doubt_about_cable(net, @decisions, at, other) else panic("it's in no link")
   }
+
+  (reason, decision.candidates)
 }
 
 pub fn Wiring.undecided_stations(self, net: Network, hub: Size) -> List<Size> {
