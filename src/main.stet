@@ -1,13 +1,12 @@
 // radio-inventory DUMP... [OPTIONS]
 import cli
-import file_details
 import io
-import json
 import printf
 import system
 import ./inventory
 import ./loading
 import ./network { Reach }
+import ./output
 import ./summary
 
 // Turns radios' settings dumps into an inventory of sites, devices and links.
@@ -35,50 +34,14 @@ claim never uses Stdout except [io.save_or_print, cli.read, cli.report]
 claim before io.save_or_print(out, _) {
   any loading.load_network(paths, _, _) returned _ {
     if out is some(path) {
-      is_among_dumps(path, paths) returned false and may_hold_input(path) returned false
+      output.is_among_dumps(path, paths) returned false
+        and output.is_safe_to_write(path) returned true
     }
   }
 }
 
 fn report(exit_code: u8, message: Str) -> u8 {
   io.report(exit_code, "radio-inventory: {system.unquoted_line(message)}")
-}
-
-// A pipe or a device holds nothing to replace, and may have no path to compare.
-fn is_stream(path: Path) -> Bool {
-  io.stat(path) is some(stat) and stat.kind is not :file | :folder
-}
-
-// There the inventory would replace a dump, or be taken for one on the next run.
-fn is_among_dumps(out: Path, dumps: [Path]) -> Bool {
-  if is_stream(out) { return false }
-
-  // A save follows a link to a file that isn't there yet, but `is_within` doesn't.
-  target = file_details.resolve_link(out)
-  dumps.any(path => not is_stream(path) and io.is_within(target, path))
-}
-
-// Any file but an empty one or a whole inventory may be a dump or a survey that needs mending,
-// and so may one that can't be read.
-fn may_hold_input(out: Path) -> Bool {
-  if not (io.stat(out) is some(stat) and stat.kind is :file and stat.size > 0) { return false }
-
-  is_object = opens_object(out) catch _ { return true }
-  if not is_object { return not is_standard_stream(out) }
-
-  _ = json.decode_strict<inventory.Inventory>(io.read(out)) catch _ { return true }
-  false
-}
-
-// If one of these goes to a file, such as a log, that's added to and never replaced.
-fn is_standard_stream(path: Path) -> Bool {
-  "{path}" is "/dev/stdout" | "/dev/stderr" | "/dev/fd/1" | "/dev/fd/2"
-}
-
-// This reads only the start, since a file that was named by mistake may not fit in memory.
-fn opens_object(path: Path) -> Bool {
-  start = io.reader(path).next() else return false
-  start.utf8_lossy().trim_prefix("\u{feff}").trim().starts_with("\{")
 }
 
 fn refuse(message: LogLine) -> u8 { cli.report(cli.invalid("radio-inventory", message)) }
@@ -105,14 +68,7 @@ fn run(options: Options) -> u8 {
     return bad_input
   }
 
-  if out is some(path) {
-    if is_among_dumps(path, paths) { return refuse("--out can't be among the dumps") }
-    if may_hold_input(path) {
-      return refuse(
-        "--out may be a dump or a survey: only an empty file or an inventory is replaced"
-      )
-    }
-  }
+  if out is some(path) and output.refusal(path, paths) is some(reason) { return refuse(reason) }
 
   found = inventory.build(net)
   io.save_or_print(out, add => add(found.to_json()))
