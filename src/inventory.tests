@@ -1,19 +1,5 @@
-import ./samples { ap, bridge, device, ethernet, scanner, station, with_addresses }
+import ./samples { ap, bridge, describe, device, ethernet, scanner, station, with_addresses }
 import ./surveys { Survey }
-
-// A line for each link, and then for each unconnected port.
-fn outline(all_dumps: [dumps.Dump], survey: Survey = Survey {}) -> List<Text> {
-  found = build(Network(all_dumps, survey: survey))
-  linked = found.links.map(link => {
-    "{link.shape.name} {link.from.port}: {link.to.map(end => end.port).join(" ")}"
-  })
-
-  linked + found.ports.filter_map(port => {
-    loose = try port.unconnected
-    names = loose.candidates.map(each => each.port else "{each.mac else panic("it has no name")}")
-    "{port.name} {loose.reason.name} [{names.join(" ")}]"
-  })
-}
 
 test "a site is named after its first device, and has that one's coordinates" {
   found = build(Network([device("mast", 10), device("barn", 900), device("hill", 0)]))
@@ -50,7 +36,8 @@ test "an access point with one station is a pair, and with more it's a hub" {
     device("d", 600, [station(6, "village")]),
   ]
 
-  expect outline(all_dumps) == ["pair ap1: sta4", "hub ap2: sta5 sta6", "ap3 no_candidate []"]
+  expect describe(all_dumps)
+    == ["pair a ap1: b sta4", "hub a ap2: c sta5, d sta6", "a ap3 no_candidate []"]
   expect build(Network(all_dumps)).ports.map(port => port.link else "-").join(" ")
     == "link-1 link-2 - link-1 link-2 link-2"
 }
@@ -74,8 +61,11 @@ test "a radio between two hubs stays unconnected, and both hubs mention it" {
     device("d", 600, [station(4, "village", [1, 2])]),
   ]
 
-  expect outline(all_dumps)
-    == ["pair ap1: sta3", "ap2 no_sure_station [sta4]", "sta4 several_hubs [ap1 ap2]"]
+  expect describe(all_dumps) == [
+    "pair a ap1: c sta3",
+    "b ap2 no_sure_station [d sta4]",
+    "d sta4 several_hubs [a ap1, b ap2]",
+  ]
   expect build(Network(all_dumps)).links[0].undecided == [PortName { device: "d", port: "sta4" }]
 }
 
@@ -88,7 +78,7 @@ test "a hub lists every station that's undecided about it" {
     device("e", 700, [station(5, "village")]),
   ]
 
-  expect outline(all_dumps).has("ap2 no_sure_station [sta4 sta5]")
+  expect describe(all_dumps).has("b ap2 no_sure_station [d sta4, e sta5]")
   expect build(Network(all_dumps)).links[0].undecided.map(each => each.port) == ["sta4", "sta5"]
 }
 
@@ -98,11 +88,11 @@ fn after_scan(heard: [(Int, Str)]) -> List<Text> {
 
 test "a hub that nobody dumped is still a candidate" {
   expect after_scan([(2, "village"), (7, "village"), (7, "village")])
-    == ["sta1 several_hubs [ap2 02:00:00:00:00:07]", "ap2 no_sure_station [sta1]"]
-  expect after_scan([(2, "village"), (7, "cafe")]) == ["pair ap2: sta1"]
+    == ["a sta1 several_hubs [b ap2, 02:00:00:00:00:07]", "b ap2 no_sure_station [a sta1]"]
+  expect after_scan([(2, "village"), (7, "cafe")]) == ["pair b ap2: a sta1"]
 
   alone = scanner(1, "x", [(7, "x")])
-  expect outline([device("a", 0, [alone])]) == ["sta1 hub_has_no_dump [02:00:00:00:00:07]"]
+  expect describe([device("a", 0, [alone])]) == ["a sta1 hub_has_no_dump [02:00:00:00:00:07]"]
 }
 
 test "a radio that's heard under no name may be a hub, unless a dump says otherwise" {
@@ -116,11 +106,11 @@ test "a radio that's heard under no name may be a hub, unless a dump says otherw
     device("b", 500, [ap(2, "village")]),
   ]
 
-  expect outline(pair)[0] == "sta1 several_hubs [ap2 02:00:00:00:00:07]"
-  expect outline(pair + [device("c", 900, [ap(7, "")])])[0] == "sta1 several_hubs [ap2 ap7]"
+  expect describe(pair)[0] == "a sta1 several_hubs [b ap2, 02:00:00:00:00:07]"
+  expect describe(pair + [device("c", 900, [ap(7, "")])])[0] == "a sta1 several_hubs [b ap2, c ap7]"
 
   bystander = each(ap(7, "cafe"), station(7, "cafe"), ethernet(7))
-  expect outline(pair + [device("c", 900, [bystander])])[0] == "pair ap2: sta1"
+  expect describe(pair + [device("c", 900, [bystander])])[0] == "pair b ap2: a sta1"
 }
 
 test "a network name of NUL characters is a hidden one, and is exported as it was written" {
@@ -131,11 +121,11 @@ test "a network name of NUL characters is a hidden one, and is exported as it wa
     device("shed", 2300, [station(4, "\0\0 ")]),
   ]
 
-  expect outline(all_dumps) == [
-    "ap2 no_candidate []",
-    "ap1 no_sure_station [sta3]",
-    "sta3 several_hubs [ap1 02:00:00:00:00:91]",
-    "sta4 no_candidate []",
+  expect describe(all_dumps) == [
+    "barn ap2 no_candidate []",
+    "hill ap1 no_sure_station [home sta3]",
+    "home sta3 several_hubs [hill ap1, 02:00:00:00:00:91]",
+    "shed sta4 no_candidate []",
   ]
   expect build(Network(all_dumps)).ports[0].ssid == "\0\0 "
 }
@@ -143,30 +133,35 @@ test "a network name of NUL characters is a hidden one, and is exported as it wa
 test "a hub whose own dump has another network name, or none, is named but not joined" {
   hub = dumps.Port { ..ap(2, ""), ssid: each(none, "", "farm") }
   expect two_ports(500, scanner(1, "village", [(2, "village")]), hub)
-    == ["sta1 hub_name_differs [ap2]", "ap2 no_sure_station [sta1]"]
+    == ["a sta1 hub_name_differs [b ap2]", "b ap2 no_sure_station [a sta1]"]
 }
 
 test "such a hub is a rival, even if its own station has its MAC address and that name" {
-  expect outline([
+  expect describe([
     device("a", 0, [scanner(1, "village", [(2, "village"), (3, "village")])]),
     device("b", 500, [ap(2, ""), station(2, "village", [3])]),
     device("c", 900, [ap(3, "village")]),
-  ]) == ["pair ap3: sta2", "sta1 several_hubs [ap3 ap2]", "ap2 no_sure_station [sta1]"]
+  ])
+    == [
+      "pair c ap3: b sta2",
+      "a sta1 several_hubs [c ap3, b ap2]",
+      "b ap2 no_sure_station [a sta1]",
+    ]
 }
 
 test "a repeater's own access point is no rival, whatever its dump calls it" {
-  expect outline([
+  expect describe([
     device("a", 0, [scanner(1, "village", [(2, "village"), (3, "village")]), ap(2, "")]),
     device("b", 900, [ap(3, "village")]),
-  ]) == ["pair ap3: sta1", "ap2 no_candidate []"]
+  ]) == ["pair b ap3: a sta1", "a ap2 no_candidate []"]
 }
 
 fn two_ports(apart: Int?, first: dumps.Port, second: dumps.Port) -> List<Text> {
-  outline([device("a", 0, [first]), device("b", apart, [second])])
+  describe([device("a", 0, [first]), device("b", apart, [second])])
 }
 
-const cabled: List<Text> = ["cable eth1: eth2"]
-const strangers: List<Text> = ["eth1 no_candidate []", "eth2 no_candidate []"]
+const cabled: List<Text> = ["cable a eth1: b eth2"]
+const uncabled: List<Text> = ["a eth1 no_candidate []", "b eth2 no_candidate []"]
 
 test "private addresses make a cable within a site, and never between sites" {
   prefix =
@@ -174,8 +169,8 @@ test "private addresses make a cable within a site, and never between sites" {
   length = if prefix.contains(":") { 126 } else { 30 }
   (first, second) = (ethernet(1, "{prefix}1/{length}"), ethernet(2, "{prefix}2/{length}"))
   expect two_ports(24, first, second) == cabled
-  expect two_ports(26, first, second) == strangers
-  expect two_ports(none, first, second) == strangers
+  expect two_ports(26, first, second) == uncabled
+  expect two_ports(none, first, second) == uncabled
 }
 
 test "a public subnet or a neighbor makes a cable between sites, if one could reach" {
@@ -186,11 +181,11 @@ test "a public subnet or a neighbor makes a cable between sites, if one could re
   )
 
   expect two_ports(99, first, second) == cabled
-  expect two_ports(101, first, second) == strangers
+  expect two_ports(101, first, second) == uncabled
 
   is_heard = first.neighbors.size + second.neighbors.size > 0
   expect two_ports(none, first, second)
-    == if is_heard { ["eth1 not_mutual [eth2]", "eth2 no_candidate []"] } else { strangers }
+    == if is_heard { ["a eth1 not_mutual [b eth2]", "b eth2 no_candidate []"] } else { uncabled }
 }
 
 test "any address of one port may match any address of the other" {
@@ -210,44 +205,54 @@ test "a cable has no network name, though its port's entry keeps one" {
 }
 
 test "a reused address makes no cable" {
-  expect two_ports(0, ethernet(1, "192.168.1.20/24"), ethernet(2, "192.168.1.20/24")) == strangers
+  expect two_ports(0, ethernet(1, "192.168.1.20/24"), ethernet(2, "192.168.1.20/24")) == uncabled
 }
 
 test "no cable is guessed to a port that hears only others" {
   expect two_ports(0, ethernet(1, "10.0.0.1/24"), ethernet(2, "10.0.0.2/24", [7]))
-    == ["eth1 not_mutual [eth2]", "eth2 hears_others [eth1]"]
+    == ["a eth1 not_mutual [b eth2]", "b eth2 hears_others [a eth1]"]
 }
 
 test "routers that hear each other across a radio bridge are cabled to their own radios" {
-  expect outline([
+  expect describe([
     device("a", 0, [ethernet(1, "10.0.0.1/24", [2, 5, 6])]),
     device("b", 0, [ethernet(2, "10.0.0.2/24"), ap(3, "bridge")]),
     device("c", 4000, [station(4, "bridge"), ethernet(5, "10.0.0.5/24")]),
     device("d", 4000, [ethernet(6, "10.0.0.6/24", [1, 2, 5])]),
-  ]) == ["cable eth1: eth2", "pair ap3: sta4", "cable eth5: eth6"]
+  ]) == ["cable a eth1: b eth2", "pair b ap3: c sta4", "cable c eth5: d eth6"]
 }
 
 test "a house and a barn that hear each other through their radios get no cable" {
-  expect outline([
+  expect describe([
     device("barn", 60, [ethernet(1, heard: [3]), station(2, "farm", [4])]),
     device("house", 0, [ethernet(3, heard: [1]), ap(4, "farm", [2])]),
-  ]) == ["pair ap4: sta2", "eth1 may_be_radio [eth3]", "eth3 may_be_radio [eth1]"]
+  ])
+    == [
+      "pair house ap4: barn sta2",
+      "barn eth1 may_be_radio [house eth3]",
+      "house eth3 may_be_radio [barn eth1]",
+    ]
 }
 
 test "nor do two homes on one hub that share a public subnet" {
-  expect outline([
+  expect describe([
     device("farm", 0, [ethernet(1, "85.1.2.10/24"), station(2, "village", [5])]),
     device("mill", 70, [ethernet(3, "85.1.2.11/24"), station(4, "village", [5])]),
     device("sector", 1500, [ap(5, "village")]),
-  ]) == ["hub ap5: sta2 sta4", "eth1 may_be_radio [eth3]", "eth3 may_be_radio [eth1]"]
+  ])
+    == [
+      "hub sector ap5: farm sta2, mill sta4",
+      "farm eth1 may_be_radio [mill eth3]",
+      "mill eth3 may_be_radio [farm eth1]",
+    ]
 }
 
 test "radios are still cabled within a site, or if their network names differ" {
-  expect outline([
+  expect describe([
     device("dish", 60, [ethernet(1, heard: [6]), station(2, "backbone")]),
     device("east", 0, [ethernet(3, heard: [5]), ap(4, "village")]),
     device("west", 3, [ethernet(5, heard: [3]), ethernet(6, heard: [1]), ap(7, "village")]),
-  ])[..2] == ["cable eth1: eth6", "cable eth3: eth5"]
+  ])[..2] == ["cable dish eth1: west eth6", "cable east eth3: west eth5"]
 }
 
 test "a blank network name, or one on a port that's no radio, doesn't stop a cable" {
@@ -259,116 +264,136 @@ test "a blank network name, or one on a port that's no radio, doesn't stop a cab
     (dumps.Port { ..ethernet(3), ssid: "farm" }, station(4, "farm")),
   )
 
-  expect outline([
+  expect describe([
     device("a", 0, [ethernet(1, heard: [2]), first]),
     device("b", 60, [ethernet(2), second]),
-  ])[0] == "cable eth1: eth2"
+  ])[0] == "cable a eth1: b eth2"
 }
 
 test "radios of one network don't change the reason where there would be no cable anyway" {
-  expect outline([
+  expect describe([
     device("a", 0, [ethernet(1, "8.8.4.1/30"), ap(3, "farm")]),
     device("b", 60, [ethernet(2, "8.8.4.2/30", [7]), station(4, "farm")]),
-  ]) == ["pair ap3: sta4", "eth1 not_mutual [eth2]", "eth2 hears_others [eth1]"]
+  ]) == ["pair a ap3: b sta4", "a eth1 not_mutual [b eth2]", "b eth2 hears_others [a eth1]"]
 }
 
 test "three ports on a switch have no cable between them" {
-  expect outline([
+  expect describe([
     device("a", 0, [ethernet(1, heard: [2, 3])]),
     device("b", 0, [ethernet(2, heard: [3])]),
     device("c", 0, [ethernet(3)]),
   ])
     == [
-      "eth1 several_ports [eth2 eth3]",
-      "eth2 several_ports [eth1 eth3]",
-      "eth3 several_ports [eth1 eth2]",
+      "a eth1 several_ports [b eth2, c eth3]",
+      "b eth2 several_ports [a eth1, c eth3]",
+      "c eth3 several_ports [a eth1, b eth2]",
     ]
 }
 
 test "a port that's heard wins over one that only shares the subnet" {
-  expect outline([
+  expect describe([
     device("a", 0, [ethernet(1, "10.0.0.1/24", [2]), ethernet(4)]),
     device("b", 0, [ethernet(2, "10.0.0.2/24")]),
     device("c", 0, [ethernet(3, "10.0.0.3/24")]),
-  ]) == ["cable eth1: eth2", "eth4 no_candidate []", "eth3 several_ports [eth1 eth2]"]
+  ]) == ["cable a eth1: b eth2", "a eth4 no_candidate []", "c eth3 several_ports [a eth1, b eth2]"]
 }
 
 test "two radios on a router's bridge aren't cabled to each other" {
-  expect outline([
+  expect describe([
     device("a", 0, [ethernet(1, "10.0.0.1/24")]),
     device("b", 0, [ethernet(2, "10.0.0.2/24")]),
     device("router", 0, [bridge(3, "10.0.0.3/24")]),
-  ]) == ["eth1 several_ports [eth2 br3]", "eth2 several_ports [eth1 br3]", "br3 no_candidate []"]
+  ])
+    == [
+      "a eth1 several_ports [b eth2, router br3]",
+      "b eth2 several_ports [a eth1, router br3]",
+      "router br3 no_candidate []",
+    ]
 }
 
 test "nor are they cabled when they hear each other through that bridge" {
-  expect outline([
+  expect describe([
     device("a", 0, [ethernet(1, heard: [2, 3])]),
     device("b", 0, [ethernet(2, heard: [1, 3])]),
     device("router", 0, [bridge(3, "")]),
-  ]) == ["eth1 several_ports [eth2 br3]", "eth2 several_ports [eth1 br3]", "br3 no_candidate []"]
+  ])
+    == [
+      "a eth1 several_ports [b eth2, router br3]",
+      "b eth2 several_ports [a eth1, router br3]",
+      "router br3 no_candidate []",
+    ]
 }
 
 test "a bridge that has its port's MAC address doesn't hide the cable" {
-  expect outline([
+  expect describe([
     device("a", 0, [ethernet(1, heard: [2])]),
     device("router", 0, [bridge(2, "10.0.0.3/24"), ethernet(2)]),
-  ]) == ["cable eth1: eth2", "br2 no_candidate []"]
+  ]) == ["cable a eth1: router eth2", "router br2 no_candidate []"]
 }
 
 test "a bridge is no rival if it's at the cable's other end, or out of reach" {
-  expect outline([
+  expect describe([
     device("a", 0, [ethernet(1, heard: [2, 3, 4])]),
     device("far", 101, [bridge(4, "")]),
     device("router", 0, [bridge(3, ""), ethernet(2)]),
-  ])[0] == "cable eth1: eth2"
+  ])[0] == "cable a eth1: router eth2"
 }
 
 test "a port that hears just a bridge lists it" {
   expect two_ports(0, ethernet(1, heard: [2]), bridge(2, ""))
-    == ["eth1 not_mutual [br2]", "br2 no_candidate []"]
+    == ["a eth1 not_mutual [b br2]", "b br2 no_candidate []"]
 }
 
 test "two radios aren't cabled to each other through a router that has no coordinates" {
-  expect outline([
+  expect describe([
     device("dish", 0, [ethernet(1, heard: [2, 3])]),
     device("router", none, [ethernet(3)]),
     device("sector", 3, [ethernet(2, heard: [1, 3])]),
-  ]) == ["eth1 several_ports [eth2 eth3]", "eth3 no_candidate []", "eth2 several_ports [eth1 eth3]"]
+  ])
+    == [
+      "dish eth1 several_ports [sector eth2, router eth3]",
+      "router eth3 no_candidate []",
+      "sector eth2 several_ports [dish eth1, router eth3]",
+    ]
 }
 
 test "a port without coordinates is listed but never joined, and one without a dump is no rival" {
   neighbors = [dumps.Neighbor { mac: samples.numbered_mac(3) }]
-  expect outline([
+  expect describe([
     device("dish", 0, [ethernet(1, heard: [2, 9])]),
     device("farm", 900, [ethernet(3)]),
     device("router", none, [dumps.Port { ..bridge(4, ""), neighbors }]),
     device("sector", 3, [ethernet(2, heard: [1])]),
-  ]) == ["cable eth1: eth2", "eth3 not_mutual [br4]", "br4 no_candidate []"]
+  ])
+    == [
+      "cable dish eth1: sector eth2",
+      "farm eth3 not_mutual [router br4]",
+      "router br4 no_candidate []",
+    ]
 }
 
 test "ports without coordinates come last, and displace neither a guess nor a bridge" {
-  expect outline([
+  expect describe([
     device("a", none, [bridge(1, ""), ethernet(2), ap(3, "village")]),
     device("b", 0, [bridge(4, "")]),
     device("c", 0, [ethernet(5, "10.0.0.5/24")]),
     device("home", 0, [ethernet(6, "10.0.0.6/24", [4, 3, 2, 1])]),
-  ]).last() == "eth6 several_ports [eth5 br4 br1 eth2]"
+  ]).last() == "home eth6 several_ports [c eth5, b br4, a br1, a eth2]"
 }
 
 test "those rivals keep a guess from becoming a cable, and are listed in the order of their dump" {
-  expect outline([
+  expect describe([
     device("attic", none, [ethernet(1), bridge(2, "")]),
     device("barn", 5, [bridge(3, "")]),
     device("dish", 10, [ethernet(4, "10.0.0.3/24")]),
     device("home", 0, [ethernet(5, "10.0.0.4/24", [2, 1, 3, 91])]),
   ])
     == [
-      "eth1 no_candidate []",
-      "br2 no_candidate []",
-      "br3 no_candidate []",
-      "eth4 not_mutual [eth5]",
-      "eth5 several_ports [eth4 br3 eth1 br2]",
+      "attic eth1 no_candidate []",
+      "attic br2 no_candidate []",
+      "barn br3 no_candidate []",
+      "dish eth4 not_mutual [home eth5]",
+      "home eth5 several_ports [dish eth4, barn br3, attic eth1, attic br2]",
     ]
 }
 
@@ -384,7 +409,8 @@ test "a street that has become one site gets no cable from end to end" {
   var street = List.filled_by(9, house => device("house-{house}", house * 20))
   street[0].ports.push(ethernet(1, "10.0.0.1/24", [2]))
   street[8].ports.push(ethernet(2, "10.0.0.2/24"))
-  expect build(Network(street)).sites.size == 1 and outline(street) == strangers
+  expect build(Network(street)).sites.size == 1
+  expect describe(street) == ["house-0 eth1 no_candidate []", "house-8 eth2 no_candidate []"]
 }
 
 fn striking(pairs: [Str]) -> Survey {
@@ -399,13 +425,13 @@ test "a station joins its other hub, whichever kind of hub is struck" {
     device("c", 900, [struck]),
   ]
 
-  expect outline(all_dumps)[0].starts_with("sta1 several_hubs")
-  expect outline(all_dumps, striking(["c {struck.name} a sta1"]))
-    == ["pair ap2: sta1", "{struck.name} no_candidate []"]
+  expect describe(all_dumps)[0].starts_with("a sta1 several_hubs")
+  expect describe(all_dumps, striking(["c {struck.name} a sta1"]))
+    == ["pair b ap2: a sta1", "c {struck.name} no_candidate []"]
 }
 
 test "a struck hub's other networks don't take its place" {
-  expect outline(
+  expect describe(
     [
       device("a", 0, [scanner(1, "village", [(2, "village"), (3, "village")])]),
       device("b", 500, [ap(2, "village")]),
@@ -415,24 +441,24 @@ test "a struck hub's other networks don't take its place" {
       ]),
     ],
     striking(["a sta1 c ap3"]),
-  )[0] == "pair ap2: sta1"
+  )[0] == "pair b ap2: a sta1"
 }
 
 test "a MAC address stays a candidate while a port that has it isn't struck" {
-  expect outline(
+  expect describe(
     [
       device("a", 0, [scanner(1, "village", [(3, "village")])]),
       device("c", 900, [bridge(3, ""), ethernet(3)]),
     ],
     striking(["a sta1 c br3"]),
-  )[0] == "sta1 hub_has_no_dump [02:00:00:00:00:03]"
+  )[0] == "a sta1 hub_has_no_dump [02:00:00:00:00:03]"
 }
 
 test "a mesh radio is a rival hub until it's struck, but a fellow station or another network isn't" {
   heard: List<(Int, Str)> = [(1, "village"), (2, "village")]
   inn = scanner(5, "village", [(1, "village"), (4, "village"), (91, "office")])
   nameless = dumps.Neighbor { mac: samples.numbered_mac(6) }
-  expect outline(
+  expect describe(
     [
       device("hill", 1000, [ap(1, "village")]),
       device("school", 2000, [bridge(2, "")]),
@@ -444,10 +470,10 @@ test "a mesh radio is a rival hub until it's struck, but a fellow station or ano
     striking(["mill sta4 school br2"]),
   )
     == [
-      "hub ap1: sta5 sta4",
-      "ap6 no_candidate []",
-      "sta3 several_hubs [ap1 02:00:00:00:00:02]",
-      "br2 no_candidate []",
+      "hub hill ap1: inn sta5, mill sta4",
+      "cafe ap6 no_candidate []",
+      "farm sta3 several_hubs [hill ap1, 02:00:00:00:00:02]",
+      "school br2 no_candidate []",
     ]
 }
 
@@ -458,43 +484,43 @@ test "striking a bridge or a port without coordinates takes one rival from one p
     device("router", each(0, none), [bridge(3, "")]),
   ]
 
-  expect outline(all_dumps, striking(["a eth1 router br3"]))[..2]
-    == ["eth1 not_mutual [eth2]", "eth2 several_ports [eth1 br3]"]
-  expect outline(all_dumps, striking(["a eth1 router br3", "b eth2 router br3"]))[0]
-    == "cable eth1: eth2"
+  expect describe(all_dumps, striking(["a eth1 router br3"]))[..2]
+    == ["a eth1 not_mutual [b eth2]", "b eth2 several_ports [a eth1, router br3]"]
+  expect describe(all_dumps, striking(["a eth1 router br3", "b eth2 router br3"]))[0]
+    == "cable a eth1: b eth2"
 }
 
 test "a bridge that's heard becomes a rival when its device's Ethernet port is struck" {
-  expect outline(
+  expect describe(
     [
       device("a", 0, [ethernet(1, heard: [2, 3])]),
       device("b", 0, [ethernet(2)]),
       device("router", 0, [bridge(3, ""), ethernet(3)]),
     ],
     striking(["a eth1 router eth3"]),
-  )[0] == "eth1 several_ports [eth2 br3]"
+  )[0] == "a eth1 several_ports [b eth2, router br3]"
 }
 
 fn confirming(pairs: [Str]) -> Survey { Survey { links: pairs.map(names => samples.pair(names)) } }
 
 test "a confirmed station is joined, even beside a hub that has no dump" {
-  expect outline(
+  expect describe(
     [
       device("a", 0, [scanner(1, "village", [(2, "village"), (7, "village")])]),
       device("b", 500, [ap(2, "village")]),
       device("c", 90_000, [ap(3, "farm")]),
     ],
     confirming([each("a sta1 c ap3", "c ap3 a sta1")]),
-  ) == ["pair ap3: sta1", "ap2 no_candidate []"]
+  ) == ["pair c ap3: a sta1", "b ap2 no_candidate []"]
 }
 
 test "a confirmed cable isn't taken for a radio link, and a port that's sure of one end is left" {
-  expect outline(
+  expect describe(
     [
       device("a", 0, [ethernet(1, heard: [3]), ap(2, "farm")]),
       device("b", 60, [ethernet(3), station(4, "farm")]),
       device("c", 900, [ethernet(5), station(6, "farm")]),
     ],
     confirming(["c eth5 a eth1"]),
-  ) == ["cable eth1: eth5", "hub ap2: sta4 sta6", "eth3 not_mutual [eth1]"]
+  ) == ["cable a eth1: c eth5", "hub a ap2: b sta4, c sta6", "b eth3 not_mutual [a eth1]"]
 }

@@ -68,25 +68,46 @@ pub fn pair(names: Str, note: Text? = none) -> Pair {
   Pair { from: End { device: a, port: a_port }, to: End { device: b, port: b_port }, note }
 }
 
-// A line for each link, connection and piece of evidence, and then for each unconnected port.
-pub fn describe(all_dumps: [Dump], survey: Survey = Survey {}) -> List<Text> {
-  found = inventory.build(Network(all_dumps, survey: survey))
-  var lines = List<Text>()
-  for link in found.links {
-    lines.push("{link.name}: {link.shape.name} from {link.from.device}, {link.ssid else "-"}")
-    for end in link.to {
-      lines.push(
-        "  {end.device} {end.basis.name} {end.meters.map(meters => "{meters} m") else "-"}"
-      )
-      for each in end.evidence { lines.push("    {each.kind.name}: {each.detail}") }
-    }
+// How much `describe` says of a link: just its ports, or a line for each connection too, or also a
+// line for each piece of evidence.
+pub type Detail = ports | connections | evidence
 
-    for end in link.undecided { lines.push("  {end.device} undecided") }
+// The inventory's links, and then a line for each unconnected port.
+pub fn describe(
+  all_dumps: [Dump],
+  survey: Survey = Survey {},
+  detail: Detail = :ports,
+) -> List<Text> {
+  found = inventory.build(Network(all_dumps, survey: survey))
+  found.links.flat_map(link => describe_link(link, detail)) + found.ports.filter_map(port => {
+    loose = try port.unconnected
+    names = loose.candidates.map(candidate => describe_candidate(candidate))
+    "{port.device} {port.name} {loose.reason.name} [{names.join(", ")}]"
+  })
+}
+
+fn describe_link(link: inventory.Link, detail: Detail) -> List<Text> {
+  from = "{link.from.device} {link.from.port}"
+  if detail is :ports {
+    return ["{link.shape.name} {from}: {link.to.map(end => "{end.device} {end.port}").join(", ")}"]
   }
 
-  lines + found.ports.filter_map(port => {
-    loose = try port.unconnected
-    names = loose.candidates.map(each => each.device else "{each.mac else panic("it has no name")}")
-    "{port.device} {loose.reason.name} [{names.join(" ")}]"
-  })
+  var lines: List<Text> = ["{link.name}: {link.shape.name} from {from}, {link.ssid else "-"}"]
+  for end in link.to {
+    length = end.meters.map(meters => "{meters} m") else "-"
+    lines.push("  {end.device} {end.port} {end.basis.name} {length}")
+    if detail is :evidence {
+      for each in end.evidence { lines.push("    {each.kind.name}: {each.detail}") }
+    }
+  }
+
+  lines + link.undecided.map(end => "  {end.device} {end.port} undecided")
+}
+
+fn describe_candidate(candidate: inventory.Candidate) -> Text {
+  if candidate.device is some(name) and candidate.port is some(port_name) {
+    return "{name} {port_name}"
+  }
+
+  "{candidate.mac else panic("a hub with no dump has a MAC address")}"
 }

@@ -14,18 +14,18 @@ test "confirmed stations share a hub with one that's heard, whatever their own s
   ]
 
   links = [pair("bakery sta3 school ap2", "seen from the roof"), pair("school ap2 mill sta5", " ")]
-  expect describe(all_dumps, Survey { links }) == [
-    "link-1: hub from school, village",
-    "  bakery surveyed 900 m",
+  expect describe(all_dumps, Survey { links }, :evidence) == [
+    "link-1: hub from school ap2, village",
+    "  bakery sta3 surveyed 900 m",
     "    surveyed: seen from the roof",
     "    heard: bakery sta3 hears school ap2",
     "    same_ssid: both are on the network village",
-    "  farm heard 500 m",
+    "  farm sta4 heard 500 m",
     "    heard: farm sta4 hears school ap2",
     "    same_ssid: both are on the network village",
-    "  mill surveyed -",
+    "  mill sta5 surveyed -",
     "    surveyed: confirmed by the survey",
-    "hill no_candidate []",
+    "hill ap1 no_candidate []",
   ]
 }
 
@@ -44,16 +44,16 @@ test "with its hub struck, a station is heard or guessed to another, unless it h
     pair("mill sta5 hill ap1"),
   ]
 
-  expect describe(all_dumps, Survey { not_links }) == [
-    "link-1: hub from school, village",
-    "  bakery heard 900 m",
+  expect describe(all_dumps, Survey { not_links }, :evidence) == [
+    "link-1: hub from school ap2, village",
+    "  bakery sta3 heard 900 m",
     "    heard: bakery sta3 hears school ap2",
     "    same_ssid: both are on the network village",
-    "  farm guessed 500 m",
+    "  farm sta4 guessed 500 m",
     "    same_ssid: both are on the network village",
-    "  mill undecided",
-    "hill no_candidate []",
-    "mill hears_others [school]",
+    "  mill sta5 undecided",
+    "hill ap1 no_candidate []",
+    "mill sta5 hears_others [school ap2]",
   ]
 }
 
@@ -67,20 +67,20 @@ test "a cable may be confirmed beside a radio link, or to a device without coord
   ]
 
   links = [pair("house eth3 barn eth1", "buried spare"), pair("router eth7 dish eth5")]
-  expect describe(all_dumps, Survey { links }) == [
-    "link-1: cable from barn, -",
-    "  house surveyed 60 m",
+  expect describe(all_dumps, Survey { links }, :evidence) == [
+    "link-1: cable from barn eth1, -",
+    "  house eth3 surveyed 60 m",
     "    surveyed: buried spare",
     "    heard: barn eth1 hears house eth3",
     "    heard: house eth3 hears barn eth1",
-    "link-2: cable from dish, -",
-    "  router surveyed -",
+    "link-2: cable from dish eth5, -",
+    "  router eth7 surveyed -",
     "    surveyed: confirmed by the survey",
-    "link-3: pair from house, yard",
-    "  barn heard 60 m",
+    "link-3: pair from house ap4, yard",
+    "  barn sta2 heard 60 m",
     "    heard: barn sta2 hears house ap4",
     "    same_ssid: both are on the network yard",
-    "sector not_mutual [dish]",
+    "sector eth6 not_mutual [dish eth5]",
   ]
 }
 
@@ -100,21 +100,21 @@ test "on a switch, a confirmed cable settles no other, but struck pairs may" {
     not_links: [pair("west1 eth5 west3 eth7"), pair("west2 eth6 west3 eth7")],
   }
 
-  expect describe(all_dumps, survey) == [
-    "link-1: cable from east1, -",
-    "  east2 surveyed 0 m",
+  expect describe(all_dumps, survey, :evidence) == [
+    "link-1: cable from east1 eth1, -",
+    "  east2 eth2 surveyed 0 m",
     "    surveyed: confirmed by the survey",
     "    heard: east1 eth1 hears east2 eth2",
     "    heard: east2 eth2 hears east1 eth1",
     "    same_site: both are at site-east1",
-    "link-2: cable from west1, -",
-    "  west2 heard 0 m",
+    "link-2: cable from west1 eth5, -",
+    "  west2 eth6 heard 0 m",
     "    heard: west1 eth5 hears west2 eth6",
     "    heard: west2 eth6 hears west1 eth5",
     "    same_site: both are at site-west1",
-    "east3 several_ports [east1 east2 east4]",
-    "east4 several_ports [east1 east2 east3]",
-    "west3 no_candidate []",
+    "east3 eth3 several_ports [east1 eth1, east2 eth2, east4 eth4]",
+    "east4 eth4 several_ports [east1 eth1, east2 eth2, east3 eth3]",
+    "west3 eth7 no_candidate []",
   ]
 }
 
@@ -139,14 +139,14 @@ test "surveyed sites split a row of houses and join a mast, and private addresse
   expect sites.map(site => "{site.name}: {site.devices.join(" ")}")
     == ["Middle house: attic row2", "Hill mast: dish shed", "site-row1: row1", "site-row3: row3"]
   expect sites[0].latitude == all_dumps[1].latitude and sites[1].latitude == all_dumps[4].latitude
-  expect describe(all_dumps, survey) == [
-    "link-1: cable from dish, -",
-    "  shed guessed 60 m",
+  expect describe(all_dumps, survey, :evidence) == [
+    "link-1: cable from dish eth5, -",
+    "  shed eth6 guessed 60 m",
     "    same_subnet: 192.168.1.1 and 192.168.1.2 are on 192.168.1.0/24",
     "    same_site: both are at Hill mast",
-    "attic no_candidate []",
-    "row1 no_candidate []",
-    "row2 no_candidate []",
-    "row3 no_candidate []",
+    "attic eth4 no_candidate []",
+    "row1 eth1 no_candidate []",
+    "row2 eth2 no_candidate []",
+    "row3 eth3 no_candidate []",
   ]
 }
