@@ -111,3 +111,8 @@ fn describe_candidate(candidate: inventory.Candidate) -> Text {
 
   "{candidate.mac else panic("a hub with no dump has a MAC address")}"
 }
+
+// Describes the devices a and b, which have one port each.
+pub fn two_ports(apart: Int?, first: Port, second: Port) -> List<Text> {
+  describe([device("a", 0, [first]), device("b", apart, [second])])
+}

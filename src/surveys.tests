@@ -1,3 +1,5 @@
+// Reading a survey, and refusing one whose sites are wrong. survey_effects.tests has what a good
+// one does.
 import ./network { Network }
 import ./samples { device }
 

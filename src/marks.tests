@@ -169,30 +169,6 @@ test "marked candidates are listed by kind, and those with one address are one h
   ]).has(line)
 }
 
-test "the survey outranks marks that could never be joined" {
-  all_dumps = [
-    device("hill", 1000, [ap(1, "village")]),
-    device("school", 2000, [marking(marking(ap(2, ""), 3), 5), bridge(6, "")]),
-    device("home", 0, [station(3, "village", [1])]),
-    device("farm", 300, [marking(station(4, "village", [1]), 6)]),
-    device("mill", 600, [station(5, "village")]),
-  ]
-
-  survey = Survey {
-    links: [pair("mill sta5 hill ap1")],
-    not_links: [pair("home sta3 school ap2"), pair("farm sta4 school br6")],
-  }
-
-  expect describe(all_dumps, survey, :connections) == [
-    "link-1: hub from hill ap1, village",
-    "  farm sta4 heard 700 m",
-    "  home sta3 heard 1000 m",
-    "  mill sta5 surveyed 400 m",
-    "school ap2 no_candidate []",
-    "school br6 no_candidate []",
-  ]
-}
-
 test "a station that marks a hub with no dump, or with another name, has just that candidate" {
   bakery = scanner(3, "village", [(1, "village"), (92, "village")])
   expect describe([
@@ -277,38 +253,6 @@ test "of the access points that share a marked address, the one with the station
     "    same_ssid: both are on the network village",
     "hill ap1 no_candidate []",
     "school guests no_candidate []",
-  ]
-}
-
-test "the survey outranks marks" {
-  all_dumps = [
-    device("hill", 0, [ap(1, "village")]),
-    device("school", 900, [ap(2, "village")]),
-    device("bakery", 300, [marking(scanner(3, "village", [(1, "village")]), 2, "village")]),
-    device("farm", 600, [marking(scanner(4, "village", [(1, "village")]), 2, "village")]),
-    device("mill", 1500, [marking(scanner(5, "village", [(1, "village")]), 2, "village")]),
-  ]
-
-  survey = Survey {
-    links: [pair("farm sta4 hill ap1", "moved last week"), pair("school ap2 mill sta5")],
-    not_links: [pair("bakery sta3 school ap2")],
-  }
-
-  expect describe(all_dumps, survey, :evidence) == [
-    "link-1: hub from hill ap1, village",
-    "  bakery sta3 heard 300 m",
-    "    heard: bakery sta3 hears hill ap1",
-    "    same_ssid: both are on the network village",
-    "  farm sta4 surveyed 600 m",
-    "    surveyed: moved last week",
-    "    heard: farm sta4 hears hill ap1",
-    "    same_ssid: both are on the network village",
-    "link-2: pair from school ap2, village",
-    "  mill sta5 surveyed 600 m",
-    "    surveyed: confirmed by the survey",
-    "    joined: mill sta5 has joined school ap2",
-    "    heard: mill sta5 hears school ap2",
-    "    same_ssid: both are on the network village",
   ]
 }
 
