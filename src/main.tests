@@ -23,8 +23,19 @@ fn with_tool(scene: fn()) {
   )
 }
 
+const example = embed "../example/"
+
+// The working folder holds the example's dumps.
+fn with_example(scene: fn()) { scenarios.run(main, autostart: false, files: example, scene) }
+
 fn refusal(problems: [Str]) -> CommandResult {
   CommandResult { exit_code: 1, stderr: problems.map(line => "radio-inventory: {line}\n").join("") }
+}
+
+// The command line is refused for this reason.
+fn expect_refused(arguments: Str, reason: Str) {
+  result = run_command(arguments)
+  expect result.exit_code == 2 and result.stdout == "" and result.stderr.contains(reason)
 }
 
 test "a folder and its files in any order give the same inventory" with scenarios {
@@ -90,10 +101,8 @@ test "every field of the document is written, under the name that an importer ex
   })
 }
 
-const example = embed "../example/"
-
 test "the example village, and each option's effect on it" with scenarios {
-  scenarios.run(main, autostart: false, files: example, () => {
+  with_example(() => {
     result = run_command(".")
     expect result.exit_code == 0
     expect result.stderr.lines() == [
@@ -149,14 +158,14 @@ test "all three distances may be given at once" with scenarios {
 }
 
 test "the bakery is still between two hubs when the school's dump is missing" with scenarios {
-  scenarios.run(main, autostart: false, files: example, () => {
+  with_example(() => {
     expect run_command("bakery.json hill-sector.json").stderr.lines().last()
       == "bakery wlan0 is unconnected (several_hubs): hill-sector wlan0, 02:00:00:00:01:02 (no dump)"
   })
 }
 
 test "a mark settles the example's bakery, and `false` is the same as none" with scenarios {
-  scenarios.run(main, autostart: false, files: example, () => {
+  with_example(() => {
     before = run_command(".")
     bakery = read_file("bakery.json") else panic("it's in the example")
     write_file("bakery.json", bakery.replace(`01:02"`, `01:02", "joined": false`))
@@ -178,7 +187,7 @@ test "a mark settles the example's bakery, and `false` is the same as none" with
 }
 
 test "an empty survey changes nothing in the inventory" with scenarios {
-  scenarios.run(main, autostart: false, files: example, () => {
+  with_example(() => {
     write_file("survey", each(`{}`, "\u{feff}\{\"sites\": []}"))
     result = run_command(". --survey survey")
     expect result.exit_code == 0 and result.stdout == run_command(".").stdout
@@ -195,7 +204,7 @@ const bakery_survey = `
   `
 
 test "a survey settles the example's bakery" with scenarios {
-  scenarios.run(main, autostart: false, files: example, () => {
+  with_example(() => {
     write_file("survey", bakery_survey)
     expect run_command(". --survey survey").stderr.lines() == [
       "sites: 5, devices: 6, ports: 11 (2 unconnected)",
@@ -215,7 +224,7 @@ test "a survey can't give the bakery two hubs, or name a port that the school la
     with scenarios {
   confirmed = pair("bakery wlan0 school wlan1")
   links = [confirmed, pair("hill-sector wlan0 bakery wlan0")]
-  scenarios.run(main, autostart: false, files: example, () => {
+  with_example(() => {
     write_file("survey", json.encode(Survey { links }))
     expect run_command(". --survey survey")
       == refusal(["survey: bakery wlan0 is confirmed to both school wlan1 and hill-sector wlan0"])
@@ -244,13 +253,11 @@ test "a survey that can't be used is refused, with its name on each line" with s
 }
 
 test "two surveys are refused" with scenarios {
-  scenarios.run(main, autostart: false, files: example, () => {
+  with_example(() => {
     not_links = [pair("mill wlan0 hill-sector wlan0")]
     write_file("north", json.encode(Survey { not_links }))
     write_file("south", `{"sites": [{"name": "Hill mast", "devices": ["hill-sector"]}]}`)
-    result = run_command(". --survey north --survey south")
-    expect result.exit_code == 2 and result.stdout == ""
-    expect result.stderr.contains("--survey may be given only once")
+    expect_refused(". --survey north --survey south", "--survey may be given only once")
   })
 }
 
@@ -289,14 +296,6 @@ test "a dump that's called --survey is no second survey" with scenarios {
     write_file("--survey", tower)
     write_file("s.json", `{}`)
     expect run_command("--survey s.json -- --survey").exit_code == 0
-  })
-}
-
-test "the survey that's named isn't replaced" with scenarios {
-  with_tool(() => {
-    write_file("s.json", `{"sites": []}`)
-    expect run_command("dumps --survey s.json -o ./s.json").exit_code == 2
-    expect read_file("s.json") == `{"sites": []}`
   })
 }
 
@@ -437,23 +436,29 @@ test "on any other type of port, a MAC address of all zeros still clashes" with 
   })
 }
 
+const may_be_input = "--out may be a dump or a survey"
+
+// The command is refused, and leaves a file that has these contents as it was.
+fn expect_kept(contents: [u8], file: Str = "kept", arguments: Str = "dumps -o kept") {
+  with_tool(() => {
+    write_file(file, contents)
+    expect_refused(arguments, may_be_input)
+    expect read_file_bytes(file) == contents
+  })
+}
+
 test "the inventory can't be written among the dumps" with scenarios {
   with_tool(() => {
     arguments =
       each("dumps -o dumps/1.json", "dumps -o dumps/new.json", "dumps/1.json -o ./dumps/1.json")
-    result = run_command(arguments)
-    expect result.exit_code == 2 and result.stderr.contains("--out can't be among the dumps")
+    expect_refused(arguments, "--out can't be among the dumps")
     expect read_file("dumps/1.json") == hill and read_file("dumps/new.json") is none
   })
 }
 
 test "a dump that a wildcard puts after --out isn't replaced" with scenarios {
-  with_tool(() => {
-    // This is what a shell makes of `-o dumps/*`, when the name of the output was forgotten.
-    result = run_command("-o dumps/1.json dumps/2.JSON")
-    expect read_file("dumps/1.json") == hill
-    expect result.exit_code == 2 and result.stderr.contains("--out may be a dump")
-  })
+  // This is what a shell makes of `-o dumps/*`, when the name of the output was forgotten.
+  expect_kept(hill, "dumps/1.json", "-o dumps/1.json dumps/2.JSON")
 }
 
 test "no dump is replaced, wherever it is, and even if it needs mending" (
@@ -466,11 +471,11 @@ test "no dump is replaced, wherever it is, and even if it needs mending" (
   // A character is missing, or all the rest, unless `at` is at the end.
   at = opening + 1 + Int(position) % (whole.size - opening)
   dump = whole[..at] + if is_cut { "" } else { whole[min(at + 1, whole.size)..] }
-  with_tool(() => {
-    write_file("etc/radio", dump)
-    expect run_command("dumps -o etc/radio").exit_code == 2
-    expect read_file("etc/radio") == dump
-  })
+  expect_kept(dump, "etc/radio", "dumps -o etc/radio")
+}
+
+test "the survey that's named isn't replaced" with scenarios {
+  expect_kept(`{"sites": []}`, "s.json", "dumps --survey s.json -o ./s.json")
 }
 
 test "a survey that isn't named is never replaced, even if it needs mending" with scenarios {
@@ -483,27 +488,13 @@ test "a survey that isn't named is never replaced, even if it needs mending" wit
     `{"sites": [{"name": "Barn", "devices": ["barn"]},]}`,
   )
 
-  with_tool(() => {
-    write_file("survey.json", text)
-    result = run_command("dumps --out survey.json")
-    expect result.exit_code == 2 and result.stderr.contains("--out may be a dump or a survey")
-    expect result.stdout == "" and read_file("survey.json") == text
-  })
+  expect_kept(text, "survey.json", "dumps --out survey.json")
 }
 
 test "a dump in UTF-16 isn't replaced, nor is a survey that begins with a comment" with scenarios {
   var utf16: List<u8> = [0xff, 0xfe]
   for byte in barn.bytes { utf16.put_le16(byte) }
   expect_kept(each(utf16, copy "// walked in May\n\{\"not_links\": []}".bytes))
-}
-
-fn expect_kept(contents: [u8]) {
-  with_tool(() => {
-    write_file("kept", contents)
-    result = run_command("dumps -o kept")
-    expect read_file_bytes("kept") == contents
-    expect result.exit_code == 2 and result.stdout == "" and result.stderr.contains("--out")
-  })
 }
 
 test "a file with any other bytes than an inventory's is kept" (first: u8, rest: List<u8>)
@@ -540,9 +531,9 @@ test "a file that can't be read is kept" with scenarios {
   with_tool(() => {
     write_file("kept", barn)
     file_details.chmod("kept", 0o200)
-    result = run_command("dumps -o kept")
+    expect_refused("dumps -o kept", may_be_input)
     file_details.chmod("kept", 0o600)
-    expect result.exit_code == 2 and result.stderr.contains("--out") and read_file("kept") == barn
+    expect read_file("kept") == barn
   })
 }
 
