@@ -6,7 +6,6 @@ import server/scenarios {
   write_file,
 }
 import ./surveys { Survey }
-import ./network
 import ./samples { ap, device, ethernet, pair, station }
 import ./villages
 
@@ -557,9 +556,7 @@ test "an earlier inventory is replaced, and so is an empty file" with scenarios 
 }
 
 test "any village's inventory is replaced" (seed: u64) with scenarios {
-  village = villages.draw_marked(seed)
-  net = network.Network(village.to_dumps(), village.reach, village.to_survey())
-  expect_replaced(inventory.build(net).to_json())
+  expect_replaced(villages.inventory_of(villages.draw_marked(seed)).to_json())
 }
 
 test "a name can't add lines or colors to the summary" with scenarios {

@@ -1,7 +1,8 @@
-// Draws small, crowded villages in whole numbers, for the model to work on.
+// Draws small, crowded villages in whole numbers, for the model and other tests to work on.
 import random { Rng }
 import ./dumps { Dump, Kind, Neighbor }
-import ./network { Reach }
+import ./inventory { Inventory }
+import ./network { Network, Reach }
 import ./samples { numbered_mac }
 import ./surveys { End, Pair, Survey }
 
@@ -197,4 +198,9 @@ pub fn Village.to_survey(self) -> Survey {
     links: @confirmed.map(((a, b), note) => Pair { from: @end(a), to: @end(b), note }),
     not_links: @struck.map(((a, b)) => Pair { from: @end(a), to: @end(b) }),
   }
+}
+
+// What the program makes of the village.
+pub fn inventory_of(village: Village) -> Inventory {
+  inventory.build(Network(village.to_dumps(), village.reach, village.to_survey()))
 }
