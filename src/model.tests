@@ -40,6 +40,8 @@ fn Village.site_name(self, device: Int) -> Text {
 
 fn Sketch.lists(self, other: Sketch) -> Bool { @heard.any(((mac, _)) => other.mac == mac) }
 
+fn is_heard_pair(a: Sketch, b: Sketch) -> Bool { a.lists(b) or b.lists(a) }
+
 fn Sketch.marked_macs(self) -> List<Int> { Set.of(@marked.map(at => @heard[at].0)).keys() }
 
 fn Sketch.marks(self, other: Sketch) -> Bool { @marked_macs().any(mac => other.mac == mac) }
@@ -48,7 +50,11 @@ fn is_marked_pair(station: Sketch, hub: Sketch) -> Bool {
   station.kind is :station and hub.kind is :ap and (station.marks(hub) or hub.marks(station))
 }
 
-fn is_blank(ssid: Text?) -> Bool { ssid is not some("village" | "farm" | "\0farm") }
+// Whitespace includes the characters that have no width.
+fn is_blank(ssid: Text?) -> Bool {
+  name = ssid else return true
+  name.chars.all(c => c.is_space() or c is '\0' | '\u{200b}'..='\u{200d}' | '\u{2060}' | '\u{feff}')
+}
 
 fn Sketch.is_on(self, ssid: Text?) -> Bool { not is_blank(@ssid) and @ssid == ssid }
 
@@ -70,119 +76,121 @@ fn Village.is_struck(self, port: Sketch, other: Sketch) -> Bool {
   @struck.has((port.number, other.number)) or @struck.has((other.number, port.number))
 }
 
-// The ports that the survey doesn't strike for this one.
-fn Village.left(self, port: Sketch) -> List<Sketch> {
-  @ports.filter(other => not @is_struck(port, other))
+// The ports of other devices that the survey doesn't strike for this one.
+fn Village.others(self, port: Sketch) -> List<Sketch> {
+  @ports.filter(other => other.device != port.device and not @is_struck(port, other))
 }
 
-// The access points that a station has joined, by its own marks or theirs.
-fn Village.joined_hubs(self, port: Sketch) -> List<Sketch> {
-  @left(port)
-    .filter(hub => is_marked_pair(port, hub) and hub.device != port.device and port.is_on(hub.ssid))
+fn Village.owners(self, mac: Int?) -> List<Sketch> { @ports.filter(port => port.mac == mac) }
+
+fn Village.undumped_marks(self, port: Sketch) -> List<Int> {
+  port.marked_macs().filter(mac => @owners(mac).is_empty())
 }
 
-// The addresses that a station marks, and no dump has.
-fn Village.marked_unknowns(self, port: Sketch) -> List<Int> {
-  if port.kind is not :station { return [] }
-  port.marked_macs().filter(mac => @ports.all(other => other.mac != mac))
+type Source = marks | neighbors | settings
+
+// A port's candidates: those that it could join, the dumped ones that it can't, and the MAC
+// addresses of unknown hubs. `source` says what the first were found by.
+data Prospects {
+  source: Source,
+  joinable: List<Sketch> = [],
+  rivals: List<Sketch> = [],
+  unknown: List<Int> = [],
 }
 
-// Other devices' access points that a station marks, if none of their address has its network name.
-fn Village.marked_misnamed(self, port: Sketch) -> List<Sketch> {
-  if port.kind is not :station { return [] }
-  hubs = @ports.filter(hub => hub.kind is :ap and hub.device != port.device and port.marks(hub))
-  hubs.filter(hub => {
-    not @is_struck(port, hub)
-      and not hubs.any(twin => twin.mac == hub.mac and port.is_on(twin.ssid))
+fn Prospects.dumped(self) -> List<Sketch> { @joinable + @rivals }
+
+fn Prospects.size(self) -> Int { @joinable.size + @rivals.size + @unknown.size }
+
+fn Village.prospects(self, port: Sketch) -> Prospects {
+  if port.kind is :ethernet { return @by_cable(port) }
+  if port.kind is not :station { return Prospects { source: :settings } }
+  marked = @by_marks(port)
+  if marked.size() > 0 { marked } else { @by_scan(port) }
+}
+
+// Some access point has this MAC address and the station's network name.
+fn Village.has_hub_for(self, station: Sketch, mac: Int?) -> Bool {
+  @owners(mac).any(hub => hub.kind is :ap and station.is_on(hub.ssid))
+}
+
+fn Village.by_marks(self, station: Sketch) -> Prospects {
+  others = @others(station)
+  rivals = others.filter(other => {
+    if other.kind is :ap {
+      (other.marks(station) and not station.is_on(other.ssid))
+        or (station.marks(other) and not @has_hub_for(station, other.mac))
+    } else {
+      station.marks(other) and @owners(other.mac).all(owner => owner.kind is not :ap)
+    }
   })
-}
 
-// The marked ports that a station can't join, in the inventory's order. Besides the misnamed access
-// points that it marks, they're those that mark it, and the ports of a marked address that no
-// access point has.
-fn Village.marked_unjoinable(self, port: Sketch) -> List<Sketch> {
-  if port.kind is not :station { return [] }
-  hubs = @ports.filter(hub => hub.kind is :ap)
-  @left(port).filter(other => other.device != port.device).filter(other => {
-    @marked_misnamed(port).has(other)
-      or (other.kind is :ap and other.marks(port) and not port.is_on(other.ssid))
-      or (port.marks(other) and hubs.all(hub => hub.mac != other.mac))
-  })
-}
-
-fn Village.goes_by_marks(self, port: Sketch) -> Bool {
-  @joined_hubs(port).size + @marked_unknowns(port).size + @marked_unjoinable(port).size > 0
-}
-
-// The ports that a port has its best leads to, and whether they were heard.
-fn Village.leads(self, port: Sketch) -> (List<Sketch>, Bool) {
-  if @goes_by_marks(port) { return (@joined_hubs(port), true) }
-  others = @left(port).filter(other => other.device != port.device)
-  if port.kind is :station {
-    hubs = others.filter(hub => hub.kind is :ap and port.is_on(hub.ssid))
-    heard = hubs.filter(hub => port.lists(hub) or hub.lists(port))
-    if heard.size > 0 { return (heard, true) }
-    return (hubs.filter(hub => (@apart(port.device, hub.device) else 0) <= @reach.radio), false)
+  Prospects {
+    source: :marks,
+    joinable: others.filter(hub => is_marked_pair(station, hub) and station.is_on(hub.ssid)),
+    rivals,
+    unknown: @undumped_marks(station),
   }
-
-  if port.kind is not :ethernet { return ([], false) }
-  near = others.filter(other => @is_within(port.device, other.device, @reach.cable))
-  heard = near.filter(other => other.kind is :ethernet and (port.lists(other) or other.lists(port)))
-  if heard.size > 0 { return (heard, true) }
-  (near.filter(other => other.kind is :ethernet | :other and @matches(port, other).size > 0), false)
 }
 
 // The MAC addresses that a station hears under its own network name, or that nothing gives a name.
-fn Village.suspects(self, port: Sketch) -> List<Int> {
-  if port.kind is not :station or is_blank(port.ssid) { return [] }
-  suspected = port.heard.filter(((mac, ssid)) => {
-    owners = @ports.filter(owner => owner.mac == mac)
+fn Village.suspects(self, station: Sketch) -> List<Int> {
+  if is_blank(station.ssid) { return [] }
+  suspected = station.heard.filter(((mac, ssid)) => {
+    owners = @owners(mac)
     is_open = owners.is_empty() or owners.any(owner => owner.kind is :ap and is_blank(owner.ssid))
-    port.is_on(ssid) or (is_blank(ssid) and is_open)
+    station.is_on(ssid) or (is_blank(ssid) and is_open)
   })
 
   Set.of(suspected.map(((mac, _)) => mac)).keys()
 }
 
-// A station's dumped candidates that it can't join. With no mark, they're the misnamed hubs.
-fn Village.unjoinable(self, port: Sketch) -> List<Sketch> {
-  if @goes_by_marks(port) { return @marked_unjoinable(port) }
-  hubs = @ports.filter(hub => hub.kind is :ap and hub.device != port.device)
-  hubs.filter(hub => {
-    @suspects(port).any(mac => hub.mac == mac)
-      and not @is_struck(port, hub)
-      and not hubs.any(twin => twin.mac == hub.mac and twin.ssid == port.ssid)
+fn Village.by_scan(self, station: Sketch) -> Prospects {
+  hubs = @others(station).filter(hub => hub.kind is :ap)
+  suspects = @suspects(station)
+  rivals = hubs.filter(hub => {
+    suspects.any(mac => hub.mac == mac) and not @has_hub_for(station, hub.mac)
   })
+
+  unknown = suspects.filter(mac => {
+    owners = @owners(mac)
+    is_struck = owners.size > 0 and owners.all(owner => @is_struck(station, owner))
+    not is_struck and not owners.any(owner => owner.kind is :ap or owner.ssid == station.ssid)
+  })
+
+  named = hubs.filter(hub => station.is_on(hub.ssid))
+  heard = named.filter(hub => is_heard_pair(station, hub))
+  if heard.size > 0 {
+    return Prospects { source: :neighbors, joinable: heard, rivals, unknown }
+  }
+
+  in_range = named.filter(hub => (@apart(station.device, hub.device) else 0) <= @reach.radio)
+  Prospects { source: :settings, joinable: in_range, rivals, unknown }
 }
 
-fn Village.unknown_hubs(self, port: Sketch) -> List<Int> {
-  if @goes_by_marks(port) { return @marked_unknowns(port) }
-  known = @ports.filter(other => other.kind is :ap or other.ssid == port.ssid)
-  @suspects(port).filter(mac => {
-    is_struck =
-      @ports.any(other => other.mac == mac) and not @left(port).any(other => other.mac == mac)
-    not is_struck and not known.any(other => other.mac == mac)
-  })
-}
+fn Village.by_cable(self, port: Sketch) -> Prospects {
+  if @spots[port.device] is none { return Prospects { source: :settings } }
+  wired = @others(port).filter(other => other.kind is :ethernet | :other)
+  near = wired.filter(other => @is_within(port.device, other.device, @reach.cable))
+  heard = near.filter(other => other.kind is :ethernet and is_heard_pair(port, other))
+  joinable = if heard.size > 0 {
+    heard
+  } else {
+    near.filter(other => @matches(port, other).size > 0)
+  }
 
-fn Village.rival_bridges(self, port: Sketch) -> List<Sketch> {
-  if port.kind is not :ethernet { return [] }
-  explained = @leads(port).0.map(other => other.device) + [port.device]
-  @left(port).filter(bridge => {
+  bridges = near.filter(bridge => {
     bridge.kind is :other
-      and (port.lists(bridge) or bridge.lists(port))
-      and @is_within(port.device, bridge.device, @reach.cable)
-      and not explained.has(bridge.device)
+      and is_heard_pair(port, bridge)
+      and joinable.all(other => other.device != bridge.device)
   })
-}
 
-fn Village.unplaced_rivals(self, port: Sketch) -> List<Sketch> {
-  if port.kind is not :ethernet or @spots[port.device] is none { return [] }
-  @left(port).filter(other => {
-    other.kind is :ethernet | :other
-      and @spots[other.device] is none
-      and (port.lists(other) or other.lists(port))
-  })
+  unplaced = wired.filter(other => @spots[other.device] is none and is_heard_pair(port, other))
+  Prospects {
+    source: if heard.size > 0 { :neighbors } else { :settings },
+    joinable,
+    rivals: bridges + unplaced,
+  }
 }
 
 fn Village.confirms(self, port: Sketch, other: Sketch) -> Bool {
@@ -192,9 +200,9 @@ fn Village.confirms(self, port: Sketch, other: Sketch) -> Bool {
 // What the dumps make a port sure of. An end of a confirmed link joins nothing else.
 fn Village.pick(self, port: Sketch) -> Int? {
   if @is_confirmed(port) { return none }
-  ([only], was_heard) = @leads(port) else return none
-  has_rival = @candidates(port).size + @unknown_hubs(port).size > 1
-  if not has_rival and (was_heard or port.heard.is_empty()) { only.number } else { none }
+  found = @prospects(port)
+  hears_others = found.source is :settings and port.heard.size > 0
+  if found.size() > 1 or hears_others { none } else { found.joinable.first()?.number }
 }
 
 fn Village.would_cable(self, port: Sketch, other: Sketch) -> Bool {
@@ -232,44 +240,32 @@ fn Village.link_name(self, port: Sketch) -> Text? {
   "link-{at + 1}"
 }
 
-fn Village.candidates(self, port: Sketch) -> List<Sketch> {
-  @leads(port).0 + @unjoinable(port) + @rival_bridges(port) + @unplaced_rivals(port)
-}
-
 fn Village.undecided(self, hub: Sketch) -> List<Sketch> {
   if hub.kind is not :ap { return [] }
   @ports.filter(
     port => port.kind is :station
       and not @is_confirmed(port)
       and @pick(port) is none
-      and @candidates(port).has(hub)
+      and @prospects(port).dumped().has(hub)
   )
 }
 
 // The rows of README.md's table, for a port that's in no link.
 fn Village.reason(self, port: Sketch) -> Doubt {
   if @undecided(port).size > 0 { return :no_sure_station }
-  (matched, was_heard) = @leads(port)
-  if matched.any(other => @would_cable(port, other) and @may_be_radio(port, other)) {
+  found = @prospects(port)
+  if found.joinable.any(other => @would_cable(port, other) and @may_be_radio(port, other)) {
     return :may_be_radio
   }
 
-  rivals = @rival_bridges(port).size + @unplaced_rivals(port).size
-
   // Marked ports that can't be joined count as one if they share an address.
-  unjoinable = @unjoinable(port)
-  count = if @goes_by_marks(port) {
-    Set.of(unjoinable.map(other => other.mac)).size
-  } else {
-    unjoinable.size
-  }
-
-  match (matched.size, count, @unknown_hubs(port).size, rivals) {
-    (0, 0, 0, 0) => :no_candidate
-    (0, 0, 0, 1) => :not_mutual
-    (0, 0, 1, 0) => :hub_has_no_dump
-    (0, 1, 0, 0) => if unjoinable[0].kind is :ap { :hub_name_differs } else { :not_mutual }
-    (1, 0, 0, 0) => if was_heard or port.heard.is_empty() { :not_mutual } else { :hears_others }
+  addresses = Set.of(found.rivals.map(other => other.mac))
+  rivals = if found.source is :marks { addresses.size } else { found.rivals.size }
+  match (found.joinable.size, rivals, found.unknown.size) {
+    (0, 0, 0) => :no_candidate
+    (0, 0, 1) => :hub_has_no_dump
+    (0, 1, 0) => if found.rivals[0].kind is :ap { :hub_name_differs } else { :not_mutual }
+    (1, 0, 0) => if @pick(port) is none { :hears_others } else { :not_mutual }
     else => if port.kind is :station { :several_hubs } else { :several_ports }
   }
 }
@@ -281,13 +277,14 @@ fn Sketch.label(self) -> Text { "d{@device} {@number}" }
 fn Sketch.hardware(self) -> Mac? { @mac.map(number => numbered_mac(number)) }
 
 fn Village.unconnected(self, port: Sketch) -> Unconnected {
-  dumped = (@candidates(port) + @undecided(port)).map(other => Candidate {
+  found = @prospects(port)
+  dumped = (found.dumped() + @undecided(port)).map(other => Candidate {
     device: other.name().device,
     port: other.name().port,
     mac: other.hardware(),
   })
 
-  unknown = @unknown_hubs(port).map(number => Candidate { mac: numbered_mac(number) })
+  unknown = found.unknown.map(number => Candidate { mac: numbered_mac(number) })
   Unconnected { reason: @reason(port), candidates: dumped + unknown }
 }
 
@@ -333,8 +330,7 @@ fn Village.facts(self, anchor: Sketch, port: Sketch) -> List<Evidence> {
 
 fn Village.link(self, anchor: Sketch) -> Link {
   members = @members(anchor)
-  undumped = anchor.marked_macs().filter(mac => @ports.all(port => port.mac != mac))
-  is_hub = members.size > 1 or undumped.size > 0
+  is_hub = members.size > 1 or @undumped_marks(anchor).size > 0
   Link {
     name: @link_name(anchor) else panic("it's an anchor"),
     shape: if anchor.kind is :ethernet { :cable } else if is_hub { :hub } else { :pair },
@@ -347,7 +343,7 @@ fn Village.link(self, anchor: Sketch) -> Link {
         :surveyed
       } else if is_marked_pair(port, anchor) {
         :joined
-      } else if port.lists(anchor) or anchor.lists(port) {
+      } else if is_heard_pair(port, anchor) {
         :heard
       } else {
         :guessed
@@ -394,16 +390,38 @@ fn expect_ports(village: Village, found: Inventory) {
   }
 }
 
+// Each connection's basis and shape, each kind of evidence, and each unconnected port's reason.
 fn outcomes(found: Inventory) -> List<Text> {
   connections = found.links.flat_map(link => link.to.flat_map(end => {
-    ["{end.basis.name} {link.shape.name}"] + end.evidence.map(each => "{each.kind.name}")
+    ["{end.basis.name} {link.shape.name}"] + end.evidence.map(each => "{each.kind.name} evidence")
   }))
 
   connections + found.ports.filter_map(port => port.unconnected.map(loose => "{loose.reason.name}"))
 }
 
-// Returns how often each outcome came up.
-fn compare_villages(count: Int, draw: fn(u64) -> Village) -> Map<Text, Int> {
+const plain_outcomes: List<Text> = [
+  "heard cable",
+  "heard pair",
+  "heard hub",
+  "guessed cable",
+  "guessed pair",
+  "guessed hub",
+  "heard evidence",
+  "same_ssid evidence",
+  "same_subnet evidence",
+  "same_site evidence",
+] + Doubt.all.map(reason => "{reason.name}")
+
+const surveyed_outcomes: List<Text> = [
+  "surveyed cable", "surveyed pair", "surveyed hub", "surveyed evidence",
+]
+
+// No cable's basis is `joined`.
+const marked_outcomes: List<Text> = ["joined pair", "joined hub", "joined evidence"]
+
+// Compares this many villages with the model. They have to reach each of the `expected` outcomes
+// often, and no other.
+fn compare_villages(count: Int, draw: fn(u64) -> Village, expected: [Text]) {
   var counts = Map<Text, Int>()
   for seed in 0..count {
     village = draw(u64(seed))
@@ -414,32 +432,23 @@ fn compare_villages(count: Int, draw: fn(u64) -> Village) -> Map<Text, Int> {
     for outcome in outcomes(found) { counts.increment(outcome) }
   }
 
-  counts
+  expect counts.keys().sorted() == expected.sorted()
+  expect counts.filter((_, times) => times < 20).is_empty()
 }
 
 test "the whole inventory is the model's" {
   set_time_limit(120s)
-  counts = compare_villages(5000, villages.draw)
-
-  // The villages often reach each shape with each basis, each kind of evidence and each reason.
-  expect counts.size == 3 * 2 + 4 + Doubt.all.size
-  expect counts.filter((_, count) => count < 20).is_empty()
+  compare_villages(5000, villages.draw, plain_outcomes)
 }
 
 test "the whole inventory of a surveyed village is the model's" {
   set_time_limit(120s)
-  counts = compare_villages(8000, villages.draw_surveyed)
-  expect counts.size == 3 * 3 + 5 + Doubt.all.size
-  expect counts.filter((_, count) => count < 20).is_empty()
+  compare_villages(8000, villages.draw_surveyed, plain_outcomes + surveyed_outcomes)
 }
 
 test "the whole inventory of a village with marks is the model's" {
   set_time_limit(120s)
-  counts = compare_villages(8000, villages.draw_marked)
-
-  // No cable's basis is `joined`.
-  expect counts.size == 3 * 4 - 1 + 6 + Doubt.all.size
-  expect counts.filter((_, count) => count < 20).is_empty()
+  compare_villages(8000, villages.draw_marked, plain_outcomes + surveyed_outcomes + marked_outcomes)
 }
 
 test "any pairs at all are refused just when they break a rule, and otherwise obeyed" {
