@@ -40,7 +40,6 @@ Rules 2, 3, 7 and 8 are read with the survey's sites, and give way only for the 
 ### Radio links
 - A network name alone makes a guess even if the hub lists only other stations, or if the house next door hears a second hub that has no dump.
 - A neighbor is no candidate for a station if the dumps show that it's the station's own access point. Unless it's marked, nor is a port of that network name that isn't an access point.
-- Two dumped stations make a hub, even on one house. One makes a pair, even if the access point hears more without marking them, or marks dumped ports that haven't joined it.
 - A neighbor that's listed twice is marked if either entry is.
 - A station's own mark counts for no more than an access point's, so marks that disagree give `several_hubs`. That holds even for two access points of one device.
 - A station with no network name never joins by a mark, but marks still give it candidates.
